@@ -1,0 +1,68 @@
+// These tests run the real main on a simulated network, disk and clock.
+import tasks
+import server/scenarios { checkpoint, power_loss, send_sigterm, start, write_bytes }
+
+with scenarios
+
+fn with_server(scenario: fn()) {
+  scenarios.run(main, settings: ["--listen", "127.0.0.1:8090"], scenario)
+}
+
+// Sends a line on the named connection, which stays open, and returns all that arrives.
+fn send(connection: Str, line: Str) -> Text {
+  write_bytes(connection, "{line}\n", 1s).bytes().utf8_lossy().trim_end()
+}
+
+// Joins on a connection of the same name, and returns the line to come back with.
+fn join(name: Str) -> Text {
+  send(name, "join {name}").lines().first_where(line => line.starts_with("join {name} "))
+    else panic("{name} got no key")
+}
+
+test "a name belongs to whoever has its key, even after a power failure" {
+  with_server(() => {
+    come_back = join("ann")
+    expect send("ann", "join bo") == "! You have already joined."
+
+    power_loss()
+    start([])
+    expect send("thief", "join ann").ends_with("! That name is taken. If it's yours: join NAME KEY")
+    reply = write_bytes("thief", "join ann 00\n{come_back}\n", 1s)
+    expect reply.bytes() == "! That key doesn't fit that name. Connect again to retry.\n\n"
+    expect reply.is_closed()
+    expect send("later", come_back).contains("Welcome back, ann.")
+  })
+}
+
+test "when several ask for one name at once, only one gets it" {
+  with_server(() => {
+    replies = simulate(only: [], () => tasks.map_index(3, i => send("client-{i}", "join ann")))
+    expect replies.count(reply => reply.contains("Welcome, ann.")) == 1
+    expect replies.count(reply => reply.contains("That name is taken.")) == 2
+  })
+}
+
+test "nonsense ends a stranger's connection, but a dyer may mistype" {
+  with_server(() => {
+    reply = write_bytes("stranger", "EHLO there\njoin ann\n", 1s)
+    expect reply.is_closed() and not reply.contains("Welcome")
+
+    _ = join("ann")
+    expect send("ann", "hlep") == "! That isn't a command. Try: help"
+    expect send("ann", "quit now") == "! Write it as: quit"
+    expect send("ann", "HELP").contains("join NAME [KEY]")
+    expect write_bytes("ann", "quit\n", 1s).is_closed()
+  })
+}
+
+test "a shutdown doesn't wait for an idle player" {
+  with_server(() => {
+    _ = join("ann")
+    since = checkpoint()
+    send_sigterm()
+    expect since.exit_codes() == [0]
+    elapsed_ms = checkpoint().at - since.at
+    expect elapsed_ms < 1000
+    expect send("ann", "") == "! The yard is closing. Your work is saved."
+  })
+}

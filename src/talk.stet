@@ -1,0 +1,93 @@
+// Handles one connection. A change gets its reply only once it's on disk.
+import codec
+import error
+import net
+import server/listener
+import server/rules
+import ./names { Name }
+import ./protocol { Verb }
+import ./refusal { Refusal }
+import ./state { database }
+
+const max_line_size = 1_024
+
+pub const options: listener.Options = listener.Options {
+  idle_timeout: 5m,
+  request_read_timeout: 5m,
+  shutdown_timeout: 4s,
+  files_per_connection: 0,
+}
+
+// What one connection knows about its player.
+type Session { dyer: Name? = none, is_over: Bool = false }
+
+pub fn handle_connection(edit connection: listener.Connection) {
+  var session = Session {}
+  send_reply(edit connection, "The Common Woad Vat. To come in: join NAME")
+  while not session.is_over {
+    connection.mark_idle()  // A shutdown doesn't wait for a connection that is between requests.
+    line = connection.read_line(max_line_size).utf8_lossy()
+    if not line.is_blank() { send_reply(edit connection, session.answer(line)) }
+  }
+}
+
+// An empty line ends each reply.
+fn send_reply(edit connection: listener.Connection, reply: Str) { connection.send("{reply}\n\n") }
+
+pub fn send_goodbye(socket: net.Conn, reason: listener.EndReason) {
+  match reason {
+    :full => _ = Net.write(socket, "! The yard is too crowded. Come back later.\n\n")
+    :draining => _ = Net.write(socket, "! The yard is closing. Your work is saved.\n\n")
+    :idle => _ = Net.write(socket, "! You have been silent for too long.\n\n")
+    :too_long => _ = Net.write(socket, "! That line is too long.\n\n")
+    :stopped(_) | :closed | :aborted => {}
+  }
+}
+
+fn Session.answer(edit self, line: Str) -> Text {
+  @carry_out(protocol.parse(line)) catch e {
+    match e {
+      Refusal(reason) => {
+        // A stranger may be guessing keys, or speaking some other protocol.
+        if @dyer is none and reason is :unknown_command | :wrong_key {
+          @is_over = true
+          return "! {reason.explain()} Connect again to retry."
+        }
+
+        "! {reason.explain()}"
+      }
+      error.Error(failure) => {
+        Log.line("can't save a change: {failure}")
+        if failure.had_no_effect() { return "! That couldn't be saved, so it didn't happen." }
+        "! That may not have been saved. Look before you try it again."
+      }
+    }
+  }
+}
+
+fn Session.carry_out(edit self, request: protocol.Request) -> Text {
+  match request {
+    :help => Verb.all.map(verb => "{verb.form.pad_end(24)}{verb.purpose}").join("\n")
+    :quit => {
+      @is_over = true
+      "Goodbye."
+    }
+    :join(name, key) => {
+      if @dyer is not none { fail Refusal.already_joined }
+      reply = if key is some(given) { come_back(name, given) } else { enroll(name) }
+      @dyer = name
+      reply
+    }
+  }
+}
+
+fn enroll(name: Name) -> Text {
+  key = codec.hex(Random.bytes(16))
+  database.change(rules.no_caller(), (state, _) => state.enroll(name, key))
+  "Welcome, {name}. Keep this line, to come back with:\njoin {name} {key}"
+}
+
+fn come_back(name: Name, key: Str) -> Text {
+  if not database.state().is_key_of(name, key) { fail Refusal.wrong_key }
+  "Welcome back, {name}."
+}
