@@ -10,6 +10,9 @@ pub type Refusal =
   | name_taken
   | wrong_key
   | yard_full
+  | still_green
+  | no_green_layer
+  | already_hanging
 
 pub fn Refusal.explain(self) -> Text {
   match self {
@@ -21,5 +24,8 @@ pub fn Refusal.explain(self) -> Text {
     :name_taken => "That name is taken. If it's yours: join NAME KEY"
     :wrong_key => "That key doesn't fit that name."
     :yard_full => "The yard has no room for another dyer."
+    :still_green => "Its last layer is still green. Let that air on the line, or rinse it off."
+    :no_green_layer => "It has no green layer. Dip it first."
+    :already_hanging => "It's already on the line."
   }
 }

@@ -1,0 +1,128 @@
+// A banner's cloth: its paste, its permanent blue, and the green layer that's waiting to turn blue.
+// Other modules can't write its fields, so these methods are all that can happen to it.
+must not panic
+
+import arrays
+import server/store
+import ./grid { Area, Row }
+import ./refusal { Refusal }
+
+pub const darkest = 4
+
+// A number of layers. Each takes one measure of dye.
+pub type Shade = Int where 0 <= it <= darkest
+
+pub data Square { blue: Shade = 0, is_green: Bool = false, is_pasted: Bool = false }
+  where not is_green or blue < darkest
+
+// The measures of dye in the square, which is also its shade once it has aired.
+pub fn Square.dye(self) -> Shade {
+  if @is_green { @blue + 1 } else { @blue }
+}
+
+pub type Stage = dry | dripping(airing_time: Duration) | airing(until: Moment)
+
+pub type Cloth {
+  pub readonly squares: [Square; grid.size] = [Square {}; grid.size],
+  pub readonly stage: Stage = :dry,
+}
+  claim if @stage is :dry { @squares.all(square => not square.is_green) }
+
+pub Cloth is store.Row
+
+pub fn Cloth.new() -> Cloth { Cloth {} }
+
+pub fn Cloth.dye(self) -> Int { @squares.sum(square => square.dye()) }
+
+pub fn Cloth.check_dry(self) {
+  if @stage is not :dry { fail Refusal.still_green }
+}
+
+// ## Paste
+
+// Paints paste on an area, or scrapes it off.
+pub fn Cloth.set_paste(edit self, area: Area, is_pasted: Bool) {
+  claim succeeds == (old @stage is :dry)
+  claim if fails { self == old self }
+  claim @stage == old @stage
+  claim if succeeds {
+    every at, was in old @squares {
+      @squares[at] == if area[at] { Square { ..was, is_pasted } } else { was }
+    }
+  }
+
+  @check_dry()
+  @squares = arrays.filled_by(at => {
+    if area[at] { Square { ..@squares[at], is_pasted } } else { @squares[at] }
+  })
+}
+
+// ## Layers
+
+// Whether a dip to this depth would leave a layer on a square.
+pub fn Cloth.takes_dye(self, at: grid.Spot, depth: Row) -> Bool {
+  grid.row_of(at) <= depth and not @squares[at].is_pasted and @squares[at].blue < darkest
+}
+
+// Returns the cloth as it would come out of a dip. Only `Vat.dip` has the dye to make that real.
+pub fn Cloth.soaked(self, depth: Row, airing_time: Duration) -> Cloth {
+  require @stage is :dry
+  claim result.stage == :dripping(airing_time)
+  claim every at, was in @squares {
+    result.squares[at] == Square { ..was, is_green: @takes_dye(at, depth) }
+  }
+
+  squares: [Square; grid.size] =
+    arrays.filled_by(at => Square { ..@squares[at], is_green: @takes_dye(at, depth) })
+  Cloth { squares, stage: :dripping(airing_time) }
+}
+
+// Only the time on the line counts as airing. Returns when the layer will set.
+pub fn Cloth.hang(edit self, now: Moment) -> Moment {
+  claim @squares == old @squares
+  claim match old @stage {
+    :dripping(time) => succeeds and result == now + time and @stage == :airing(now + time)
+    :dry | :airing(_) => fails and @stage == old @stage
+  }
+
+  match @stage {
+    :dry => fail Refusal.no_green_layer
+    :airing(_) => fail Refusal.already_hanging
+    :dripping(time) => {
+      @stage = :airing(now + time)
+      now + time
+    }
+  }
+}
+
+// Turns the green layer blue, if it has hung for long enough. Returns whether it did.
+pub fn Cloth.set_if_aired(edit self, now: Moment) -> Bool {
+  claim result == (old @stage is :airing(until) and until <= now)
+  claim if not result { self == old self }
+  claim if result {
+    @stage is :dry and every at, was in old @squares {
+      @squares[at] == Square { blue: was.dye(), is_pasted: was.is_pasted }
+    }
+  }
+
+  :airing(until) = @stage else return false
+  if now < until { return false }
+  @squares =
+    arrays.map(@squares, square => Square { blue: square.dye(), is_pasted: square.is_pasted })
+  @stage = :dry
+  true
+}
+
+// Washes off the green layer, and returns how much dye that wastes.
+pub fn Cloth.rinse(edit self) -> Int {
+  claim succeeds == (old @stage is not :dry)
+  claim @stage is :dry
+  claim every at, was in old @squares { @squares[at] == Square { ..was, is_green: false } }
+  claim if succeeds { result == (old self).dye() - @dye() }
+
+  if @stage is :dry { fail Refusal.no_green_layer }
+  before = @dye()
+  @squares = arrays.map(@squares, square => Square { ..square, is_green: false })
+  @stage = :dry
+  before - @dye()
+}
