@@ -13,6 +13,10 @@ pub type Refusal =
   | still_green
   | no_green_layer
   | already_hanging
+  | nothing_to_dye
+  | vat_resting
+  | vat_spoiled
+  | vat_short(needed: Int, left: Int)
 
 pub fn Refusal.explain(self) -> Text {
   match self {
@@ -27,5 +31,9 @@ pub fn Refusal.explain(self) -> Text {
     :still_green => "Its last layer is still green. Let that air on the line, or rinse it off."
     :no_green_layer => "It has no green layer. Dip it first."
     :already_hanging => "It's already on the line."
+    :nothing_to_dye => "No square would take any dye at that depth."
+    :vat_resting => "The vat is resting under its lid."
+    :vat_spoiled => "The vat has too much air in it to dye. It needs a rest."
+    :vat_short(needed, left) => "That takes {needed} dye, and the vat has {left}. It needs feeding."
   }
 }
