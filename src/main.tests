@@ -55,6 +55,14 @@ test "nonsense ends a stranger's connection, but a dyer may mistype" {
   })
 }
 
+test "a stranger can't work in the yard" {
+  with_server(() => {
+    expect send("stranger", "new flag").ends_with("! Come in first: join NAME")
+    _ = join("stranger")
+    expect send("stranger", "banners") == "No banners."
+  })
+}
+
 test "a shutdown doesn't wait for an idle player" {
   with_server(() => {
     _ = join("ann")

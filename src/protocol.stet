@@ -1,14 +1,31 @@
 // Reads a player's line as a request.
+import ./grid { Area }
 import ./names { Name }
 import ./refusal { Refusal }
 
-pub type Request = help | quit | join(name: Name, key: Text?)
+pub type Request = help | quit | join(name: Name, key: Text?) | view(View) | action(Action)
+
+pub type View = bench | banner(owner: Name, title: Name) | banners(owner: Name?)
+
+pub type Action =
+  | new(title: Name)
+  | use(title: Name)
+  | discard(title: Name)
+  | paste(Area)
+  | scrape(Area)
 
 // Every command, in the order that `help` lists them.
-pub table Verb | form: Str         | purpose: Str {
-  join         | "join NAME [KEY]" | "come into the yard, or come back with your key"
-  help         | "help"            | "show this list"
-  quit         | "quit"            | "leave the yard"
+pub table Verb | form: Str           | purpose: Str {
+  join         | "join NAME [KEY]"   | "come into the yard, or come back with your key"
+  new          | "new TITLE"         | "put a white banner on your bench"
+  use          | "use TITLE"         | "put another of your banners on the bench"
+  look         | "look [DYER TITLE]" | "see the banner on your bench, or anyone's"
+  banners      | "banners [DYER]"    | "list your banners, or anyone's"
+  paste        | "paste SQUARES"     | "block squares from the dye, as in: paste c4 a1-d3"
+  scrape       | "scrape SQUARES"    | "take paste off, as in: scrape all"
+  discard      | "discard TITLE"     | "throw one of your banners away for good"
+  help         | "help"              | "show this list"
+  quit         | "quit"              | "leave the yard"
 }
 
 // Upper and lower case are the same.
@@ -20,6 +37,15 @@ pub fn parse(line: Str) -> Request fails Refusal {
   match (verb, words[1..]) {
     (:join, [name]) => :join(parse_name(name), none)
     (:join, [name, key]) => :join(parse_name(name), key)
+    (:new, [title]) => :action(:new(parse_name(title)))
+    (:use, [title]) => :action(:use(parse_name(title)))
+    (:look, []) => :view(:bench)
+    (:look, [owner, title]) => :view(:banner(parse_name(owner), parse_name(title)))
+    (:banners, []) => :view(:banners(none))
+    (:banners, [owner]) => :view(:banners(parse_name(owner)))
+    (:paste, [_, ..]) => :action(:paste(parse_area(words[1..])))
+    (:scrape, [_, ..]) => :action(:scrape(parse_area(words[1..])))
+    (:discard, [title]) => :action(:discard(parse_name(title)))
     (:help, []) => :help
     (:quit, []) => :quit
     else => fail Refusal.usage(verb.form)
@@ -27,3 +53,5 @@ pub fn parse(line: Str) -> Request fails Refusal {
 }
 
 fn parse_name(word: Str) -> Name { Name.of(word) else fail Refusal.bad_name }
+
+fn parse_area(words: [Str]) -> Area { grid.parse_area(words) else fail Refusal.bad_squares }

@@ -17,6 +17,11 @@ pub type Refusal =
   | vat_resting
   | vat_spoiled
   | vat_short(needed: Int, left: Int)
+  | bad_squares
+  | empty_bench
+  | no_such_banner
+  | title_taken
+  | too_many_banners(limit: Int)
 
 pub fn Refusal.explain(self) -> Text {
   match self {
@@ -35,5 +40,10 @@ pub fn Refusal.explain(self) -> Text {
     :vat_resting => "The vat is resting under its lid."
     :vat_spoiled => "The vat has too much air in it to dye. It needs a rest."
     :vat_short(needed, left) => "That takes {needed} dye, and the vat has {left}. It needs feeding."
+    :bad_squares => "Name squares from a1 to m9, as in: c4 a1-d3. Or write: all"
+    :empty_bench => "There's no banner on your bench. Try: new TITLE"
+    :no_such_banner => "There's no such banner."
+    :title_taken => "You already have a banner with that title."
+    :too_many_banners(limit) => "You have {limit} banners. Discard one first."
   }
 }

@@ -4,10 +4,12 @@ import error
 import net
 import server/listener
 import server/rules
+import ./actions
 import ./names { Name }
 import ./protocol { Verb }
 import ./refusal { Refusal }
 import ./state { database }
+import ./views
 
 const max_line_size = 1_024
 
@@ -78,8 +80,15 @@ fn Session.carry_out(edit self, request: protocol.Request) -> Text {
       @dyer = name
       reply
     }
+    :view(view) => views.show(database.state(), @joined_name(), view)
+    :action(action) => {
+      dyer = @joined_name()
+      database.change(rules.no_caller(), (state, _) => actions.run(edit state, dyer, action))
+    }
   }
 }
+
+fn Session.joined_name(self) -> Name { @dyer else fail Refusal.not_joined }
 
 fn enroll(name: Name) -> Text {
   key = codec.hex(Random.bytes(16))

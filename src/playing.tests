@@ -1,0 +1,43 @@
+// Plays the game as talk.stet does, but with no network or disk.
+import server/saved_state
+import ./actions
+import ./names { Name }
+import ./protocol
+import ./state { State }
+import ./views
+
+pub data Yard { state: State, now: Moment = Moment.from_seconds(1_800_000_000) }
+
+pub fn Yard.new(dyers: [Name]) -> Yard {
+  var state = State()
+  for dyer in dyers {
+    state.enroll(dyer, "key") catch _ { panic("{dyer} can't join") }
+  }
+
+  Yard { state }
+}
+
+// Returns the reply. Every change is held to the store's rules.
+pub fn Yard.send(edit self, dyer: Name, line: Str) -> Text {
+  var draft = copy @state, tx = saved_state.fake_tx("", @now)
+  reply = match protocol.parse(line) {
+    :view(view) => views.show(draft, dyer, view)
+    :action(action) => actions.run(edit draft, dyer, action)
+    else => panic("only a connection can answer {line}")
+  } catch reason {
+    return "! {reason.explain()}"
+  }
+
+  saved_state.run_rules(@state, draft, edit tx)
+  expect tx.broken_rule is none
+  @state = draft
+  reply
+}
+
+// Sends lines that all have to be accepted.
+pub fn Yard.play(edit self, dyer: Name, lines: [Str]) {
+  for line in lines {
+    reply = @send(dyer, line)
+    if reply.starts_with("! ") { panic("{line} got: {reply}") }
+  }
+}
