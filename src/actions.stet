@@ -3,17 +3,19 @@ import ./names { Name }
 import ./protocol { Action }
 import ./state { State }
 import ./views
+import ./wording { time_left }
 
 // Returns the reply. A dyer's action only ever names that dyer's own banners.
-pub fn run(edit state: State, dyer: Name, action: Action) -> Text {
+pub fn run(edit state: State, dyer: Name, action: Action, now: Moment) -> Text {
+  state.catch_up(now)
   match action {
     :new(title) => {
       state.start_banner(dyer, title)
-      views.banner(state, (dyer, title))
+      views.banner(state, (dyer, title), now)
     }
     :use(title) => {
       state.put_on_bench(dyer, title)
-      views.banner(state, (dyer, title))
+      views.banner(state, (dyer, title), now)
     }
     :discard(title) => {
       state.discard(dyer, title)
@@ -22,12 +24,26 @@ pub fn run(edit state: State, dyer: Name, action: Action) -> Text {
     :paste(area) => {
       key = state.bench_of(dyer)
       state.set_paste(key, area, true)
-      views.banner(state, key)
+      views.banner(state, key, now)
     }
     :scrape(area) => {
       key = state.bench_of(dyer)
       state.set_paste(key, area, false)
-      views.banner(state, key)
+      views.banner(state, key, now)
+    }
+    :dip(depth) => {
+      key = state.bench_of(dyer)
+      taken = state.dip(key, depth)
+      "It comes up green, with {taken} dye.\n{views.banner(state, key, now)}"
+    }
+    :hang => {
+      until = state.hang(state.bench_of(dyer), now)
+      "You hang it on the line. It will be blue in {time_left(until, now)}."
+    }
+    :rinse => {
+      key = state.bench_of(dyer)
+      lost = state.rinse(key)
+      "The green runs out, and {lost} dye goes down the drain.\n{views.banner(state, key, now)}"
     }
   }
 }

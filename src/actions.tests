@@ -5,7 +5,7 @@ test "paste goes on the banner that's on the bench" {
   expect yard.send("ann", "paste a1") == "! There's no banner on your bench. Try: new TITLE"
   yard.play("ann", ["new flag", "new moon", "use flag", "paste a1-c2 m9", "scrape b2"])
   expect yard.send("ann", "look ann flag") == """
-    ann's flag
+    ann's flag: dry
     9  . . . . . . . . . . . . x
     8  . . . . . . . . . . . . .
     7  . . . . . . . . . . . . .
@@ -24,7 +24,7 @@ test "anyone may look at a banner, but only its owner may touch it" {
   var yard = Yard(["ann", "bo"])
   yard.play("ann", ["new flag", "paste a1"])
   before = yard.send("bo", "look ann flag")
-  expect yard.send("bo", "banners ann") == "flag"
+  expect yard.send("bo", "banners ann") == "flag: dry"
   expect yard.send("bo", "{each("use", "discard")} flag") == "! There's no such banner."
 
   yard.play("bo", ["new flag", "paste all", "discard flag"])
@@ -38,4 +38,47 @@ test "a title is used once, and a dyer keeps 40 banners at most" {
   expect yard.send("ann", "new 7") == "! You already have a banner with that title."
   expect yard.send("ann", "new more") == "! You have 40 banners. Discard one first."
   yard.play("ann", ["discard 7", "paste a1", "new more"])
+}
+
+test "layers of paste and blue build up a pattern" {
+  var yard = Yard(["ann"])
+  yard.play("ann", ["new flag", "paste a1-b9"])
+  expect yard.send("ann", "dip 3").starts_with("It comes up green, with 33 dye.")
+  expect yard.send("ann", "hang") == "You hang it on the line. It will be blue in 15s."
+  yard.wait(15s)
+  yard.play("ann", ["scrape b1-b9", "dip 2", "hang"])
+  yard.wait(18s)
+  yard.play("ann", ["dip 1"])
+  expect yard.send("ann", "look ann flag").lines().last_items(5).join("\n") == """
+    4  x . . . . . . . . . . . .
+    3  x .░░░░░░░░░░░░░░░░░░░░░░
+    2  x░░▒▒▒▒▒▒▒▒▒▒▒▒▒▒▒▒▒▒▒▒▒▒
+    1  x░~▒~▒~▒~▒~▒~▒~▒~▒~▒~▒~▒~
+       a b c d e f g h i j k l m
+    """
+  expect yard.state.vat.dye == 600 - 33 - 24 - 12
+}
+
+test "a layer that isn't hung stays green, and one that has set can't be rinsed" {
+  var yard = Yard(["ann"])
+  yard.play("ann", ["new flag", "dip 1"])
+  yard.wait(24h)
+  expect yard.send("ann", each("dip 1", "paste a1")).starts_with("! Its last layer is still green.")
+  expect yard.send("ann", "rinse").starts_with("The green runs out, and 13 dye goes down")
+
+  yard.play("ann", ["dip 1", "hang"])
+  yard.now += 17s  // The timekeeper hasn't got to it yet.
+  expect yard.send("ann", "rinse") == "! It has no green layer. Dip it first."
+}
+
+test "one dyer's dip slows the next dyer's layer" {
+  var yard = Yard(["ann", "bo"])
+  yard.play("ann", ["new flag", "dip 9"])
+  expect yard.send("bo", "vat") == """
+    The vat is clear yellow, with a coppery bloom. A layer dipped now sets in 21s.
+    dye [################    ] 483 of 600
+    air [####                ] 12, and it spoils at 60
+    """
+  yard.play("bo", ["new flag", "dip 1"])
+  expect yard.send("bo", "banners") == "flag: green, and needs to hang for 21s"
 }

@@ -30,3 +30,15 @@ fn draw_square(square: Square) -> Text {
 expect draw_square(Square { blue: 2 }) == "▒▒"
 expect draw_square(Square { blue: 4, is_pasted: true }) == "█x"
 expect draw_square(Square { is_green: true }) == " ~"
+
+const gauge_width = 20
+
+// A bar that's filled in proportion, up to `full`.
+pub fn gauge(level: Size, full: Size) -> Text {
+  require full > 0
+
+  filled = min(level, full) * gauge_width / full
+  "[{"#".repeat(filled).pad_end(gauge_width)}]"
+}
+
+expect gauge(30, 60) == "[##########          ]"

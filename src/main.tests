@@ -1,6 +1,6 @@
 // These tests run the real main on a simulated network, disk and clock.
 import tasks
-import server/scenarios { checkpoint, power_loss, send_sigterm, start, write_bytes }
+import server/scenarios { checkpoint, power_loss, send_sigterm, start, wait, write_bytes }
 
 with scenarios
 
@@ -17,6 +17,13 @@ fn send(connection: Str, line: Str) -> Text {
 fn join(name: Str) -> Text {
   send(name, "join {name}").lines().first_where(line => line.starts_with("join {name} "))
     else panic("{name} got no key")
+}
+
+// Sends lines that all have to be accepted.
+fn play(connection: Str, lines: [Str]) {
+  for line in lines {
+    expect not send(connection, line).lines().any(it => it.starts_with("! "))
+  }
 }
 
 test "a name belongs to whoever has its key, even after a power failure" {
@@ -72,5 +79,48 @@ test "a shutdown doesn't wait for an idle player" {
     elapsed_ms = checkpoint().at - since.at
     expect elapsed_ms < 1000
     expect send("ann", "") == "! The yard is closing. Your work is saved."
+  })
+}
+
+test "a layer on the line turns blue by itself, even across a restart" {
+  with_server(() => {
+    come_back = join("ann")
+    play("ann", ["new flag", "dip 1", "hang"])
+    wait(10s)
+    power_loss()
+    start([])
+    play("later", [come_back])
+    expect send("later", "banners").starts_with("flag: on the line")
+    wait(5s)
+    expect send("later", "banners").ends_with("flag: dry")
+  })
+}
+
+test "when dyers dip at once, no more dye is taken than the vat has" {
+  with_server(() => {
+    for i in 0..6 {
+      _ = join("dyer-{i}")
+      play("dyer-{i}", ["new flag"])
+    }
+
+    replies = simulate(only: [], () => tasks.map_index(6, i => send("dyer-{i}", "dip 9")))
+    expect replies.count(reply => reply.contains("It comes up green, with 117 dye.")) == 5
+    expect send("dyer-0", "vat").contains("] 15 of 600")
+  })
+}
+
+// This runs many times, with a crash, a power loss or a bad disk at each write and sync in turn.
+test "whatever fails, a dip happens whole or not at all, and a confirmed one is kept" {
+  with_server(() => {
+    come_back = join("ann")
+    play("ann", ["new flag"])
+    reply = simulate(() => send("ann", "dip 2"))
+
+    play("later", [come_back])
+    (banners, gauges) = (send("later", "banners"), send("later", "vat"))
+    was_saved = banners.starts_with("flag: green") and gauges.contains("] 574 of 600")
+    was_dropped = banners == "flag: dry" and gauges.contains("] 600 of 600")
+    expect was_saved or (was_dropped and not reply.contains("It comes up green"))
+    expect was_dropped or not reply.contains("it didn't happen")
   })
 }

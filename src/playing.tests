@@ -21,8 +21,8 @@ pub fn Yard.new(dyers: [Name]) -> Yard {
 pub fn Yard.send(edit self, dyer: Name, line: Str) -> Text {
   var draft = copy @state, tx = saved_state.fake_tx("", @now)
   reply = match protocol.parse(line) {
-    :view(view) => views.show(draft, dyer, view)
-    :action(action) => actions.run(edit draft, dyer, action)
+    :view(view) => views.show(draft, dyer, view, @now)
+    :action(action) => actions.run(edit draft, dyer, action, @now)
     else => panic("only a connection can answer {line}")
   } catch reason {
     return "! {reason.explain()}"
@@ -40,4 +40,10 @@ pub fn Yard.play(edit self, dyer: Name, lines: [Str]) {
     reply = @send(dyer, line)
     if reply.starts_with("! ") { panic("{line} got: {reply}") }
   }
+}
+
+// Lets time pass, with the timekeeper at work.
+pub fn Yard.wait(edit self, time: Duration) {
+  @now += time
+  if @state.has_anything_due(@now) { @state.catch_up(@now) }
 }

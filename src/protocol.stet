@@ -1,11 +1,11 @@
 // Reads a player's line as a request.
-import ./grid { Area }
+import ./grid { Area, Row }
 import ./names { Name }
 import ./refusal { Refusal }
 
 pub type Request = help | quit | join(name: Name, key: Text?) | view(View) | action(Action)
 
-pub type View = bench | banner(owner: Name, title: Name) | banners(owner: Name?)
+pub type View = bench | banner(owner: Name, title: Name) | banners(owner: Name?) | vat
 
 pub type Action =
   | new(title: Name)
@@ -13,6 +13,9 @@ pub type Action =
   | discard(title: Name)
   | paste(Area)
   | scrape(Area)
+  | dip(depth: Row)
+  | hang
+  | rinse
 
 // Every command, in the order that `help` lists them.
 pub table Verb | form: Str           | purpose: Str {
@@ -23,6 +26,10 @@ pub table Verb | form: Str           | purpose: Str {
   banners      | "banners [DYER]"    | "list your banners, or anyone's"
   paste        | "paste SQUARES"     | "block squares from the dye, as in: paste c4 a1-d3"
   scrape       | "scrape SQUARES"    | "take paste off, as in: scrape all"
+  dip          | "dip DEPTH"         | "lower the bottom DEPTH rows into the vat, for one layer"
+  hang         | "hang"              | "air the green layer on the line, until it turns blue"
+  rinse        | "rinse"             | "wash off a layer that's still green"
+  vat          | "vat"               | "see how the vat is doing"
   discard      | "discard TITLE"     | "throw one of your banners away for good"
   help         | "help"              | "show this list"
   quit         | "quit"              | "leave the yard"
@@ -45,6 +52,10 @@ pub fn parse(line: Str) -> Request fails Refusal {
     (:banners, [owner]) => :view(:banners(parse_name(owner)))
     (:paste, [_, ..]) => :action(:paste(parse_area(words[1..])))
     (:scrape, [_, ..]) => :action(:scrape(parse_area(words[1..])))
+    (:dip, [depth]) => :action(:dip(parse_depth(depth)))
+    (:hang, []) => :action(:hang)
+    (:rinse, []) => :action(:rinse)
+    (:vat, []) => :view(:vat)
     (:discard, [title]) => :action(:discard(parse_name(title)))
     (:help, []) => :help
     (:quit, []) => :quit
@@ -55,3 +66,7 @@ pub fn parse(line: Str) -> Request fails Refusal {
 fn parse_name(word: Str) -> Name { Name.of(word) else fail Refusal.bad_name }
 
 fn parse_area(words: [Str]) -> Area { grid.parse_area(words) else fail Refusal.bad_squares }
+
+fn parse_depth(word: Str) -> Row {
+  Row.of(word.to_int() else fail Refusal.bad_depth) else fail Refusal.bad_depth
+}

@@ -22,6 +22,7 @@ pub type Refusal =
   | no_such_banner
   | title_taken
   | too_many_banners(limit: Int)
+  | bad_depth
 
 pub fn Refusal.explain(self) -> Text {
   match self {
@@ -45,5 +46,6 @@ pub fn Refusal.explain(self) -> Text {
     :no_such_banner => "There's no such banner."
     :title_taken => "You already have a banner with that title."
     :too_many_banners(limit) => "You have {limit} banners. Discard one first."
+    :bad_depth => "A depth is 1 to 9 rows, counted from the bottom."
   }
 }

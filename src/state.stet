@@ -3,9 +3,10 @@ import sha256
 import server/saved_state
 import server/store
 import ./cloth { Cloth }
-import ./grid { Area }
+import ./grid { Area, Row }
 import ./names { Name }
 import ./refusal { Refusal }
+import ./vat { Measures, Vat }
 
 const max_dyers = 100_000
 const max_banners_each = 40
@@ -20,9 +21,20 @@ pub type BannerKey = (Name, Name)
 
 pub fn full_title(key: BannerKey) -> Text { "{key.0}'s {key.1}" }
 
+data BannerIndexes { sets_at: store.Index<Moment> }
+
+BannerIndexes is store.Indexes<BannerKey, Banner> {
+  fn add_keys(edit self, _key: BannerKey, banner: Banner) {
+    if banner.cloth.stage is :airing(until) { @sets_at.add(until) }
+  }
+}
+
 pub type State {
+  pub readonly vat: Vat = Vat(),
+  dye_lost: Int = 0,  // All that has been rinsed off, or thrown away with a banner.
   dyers: store.Table<Name, Dyer> = store.Table(max_rows: max_dyers),
-  banners: store.Table<BannerKey, Banner> = store.Table(max_rows: max_dyers * max_banners_each),
+  banners: store.Table<BannerKey, Banner, store.InMemory, BannerIndexes> =
+    store.Table(max_rows: max_dyers * max_banners_each),
 }
 
 pub State is store.Tables
@@ -36,9 +48,29 @@ pub State is saved_state.Stored {
   fn rules(before: State, after: State, edit tx: saved_state.Tx) {
     keys_are_fixed = after.dyers.all_changes(
       before.dyers,
-      (_, was, now) => was is none or was?.key_hash == now?.key_hash,
+      (_, was, dyer) => was is none or was?.key_hash == dyer?.key_hash,
     )
     tx.guard_rule("a name never passes to someone else", keys_are_fixed)
+
+    gained_by_cloth = after.banners.total_change(before.banners, banner => banner.cloth.dye())
+    lost = i128(after.dye_lost) - before.dye_lost
+    taken_from_vat = before.vat.dye - after.vat.dye
+    tx.guard_rule("all dye is accounted for", gained_by_cloth + lost == taken_from_vat)
+
+    now = tx.now
+    blue_is_earned = after.banners.all_changes(before.banners, (_, was, banner) => {
+      banner is not some(kept) or has_earned_blue(was?.cloth else Cloth(), kept.cloth, now)
+    })
+
+    tx.guard_rule("blue only changes as an aired layer sets", blue_is_earned)
+  }
+}
+
+fn has_earned_blue(before: Cloth, after: Cloth, now: Moment) -> Bool {
+  has_aired = before.stage is :airing(until) and until <= now
+  every at, was in before.squares {
+    blue = after.squares[at].blue
+    blue == was.blue or (has_aired and was.is_green and blue == was.blue + 1)
   }
 }
 
@@ -60,8 +92,8 @@ pub fn State.banner(self, key: BannerKey) -> Banner {
   @banners.get(key) else fail Refusal.no_such_banner
 }
 
-pub fn State.titles_of(self, dyer: Name) -> List<Name> {
-  @banners.all().under(dyer).map(row => row.key().1)
+pub fn State.banners_of(self, dyer: Name) -> List<(BannerKey, Banner)> {
+  @banners.all().under(dyer).to_list()
 }
 
 pub fn State.bench_of(self, dyer: Name) -> BannerKey {
@@ -84,7 +116,7 @@ pub fn State.start_banner(edit self, dyer: Name, title: Name) {
 }
 
 pub fn State.discard(edit self, dyer: Name, title: Name) {
-  if not @banners.has((dyer, title)) { fail Refusal.no_such_banner }
+  @dye_lost += @banner((dyer, title)).cloth.dye()
   @banners.remove((dyer, title))
   _ = @dyers.update(dyer, row => if row.bench == title { row.bench = none })
 }
@@ -93,4 +125,47 @@ pub fn State.set_paste(edit self, key: BannerKey, area: Area, is_pasted: Bool) {
   var banner = @banner(key)
   banner.cloth.set_paste(area, is_pasted)
   @banners.put(key, banner)
+}
+
+// ## Dyeing
+
+// Returns how much dye the banner took.
+pub fn State.dip(edit self, key: BannerKey, depth: Row) -> Measures {
+  var banner = @banner(key)
+  taken = @vat.dip(edit banner.cloth, depth)
+  @banners.put(key, banner)
+  taken
+}
+
+// Returns when the layer will set.
+pub fn State.hang(edit self, key: BannerKey, now: Moment) -> Moment {
+  var banner = @banner(key)
+  until = banner.cloth.hang(now)
+  @banners.put(key, banner)
+  until
+}
+
+// Returns how much dye went down the drain.
+pub fn State.rinse(edit self, key: BannerKey) -> Int {
+  var banner = @banner(key)
+  lost = banner.cloth.rinse()
+  @dye_lost += lost
+  @banners.put(key, banner)
+  lost
+}
+
+// ## Time
+
+fn State.aired_banners(self, now: Moment) -> List<(BannerKey, Banner)> {
+  @banners.all_by(it => it.sets_at).through(now).to_list()
+}
+
+pub fn State.has_anything_due(self, now: Moment) -> Bool { not @aired_banners(now).is_empty() }
+
+// Does all that has come due.
+pub fn State.catch_up(edit self, now: Moment) {
+  for (key, hanging) in @aired_banners(now) {
+    var banner = copy hanging
+    if banner.cloth.set_if_aired(now) { @banners.put(key, banner) }
+  }
 }

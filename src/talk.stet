@@ -80,10 +80,13 @@ fn Session.carry_out(edit self, request: protocol.Request) -> Text {
       @dyer = name
       reply
     }
-    :view(view) => views.show(database.state(), @joined_name(), view)
+    :view(view) => views.show(database.state(), @joined_name(), view, Clock.now())
     :action(action) => {
       dyer = @joined_name()
-      database.change(rules.no_caller(), (state, _) => actions.run(edit state, dyer, action))
+      database.change(
+        rules.no_caller(),
+        (state, tx) => actions.run(edit state, dyer, action, tx.now),
+      )
     }
   }
 }

@@ -1,20 +1,59 @@
 // The commands that only look.
+import ./cloth { Stage }
 import ./drawing
 import ./names { Name }
 import ./protocol { View }
 import ./state { BannerKey, full_title, State }
+import ./vat { Vat }
+import ./wording { time_left }
 
-pub fn show(state: State, dyer: Name, view: View) -> Text {
+pub fn show(state: State, dyer: Name, view: View, now: Moment) -> Text {
   match view {
-    :bench => "{banner(state, state.bench_of(dyer))}\n{drawing.legend}"
-    :banner(owner, title) => banner(state, (owner, title))
-    :banners(owner) => {
-      titles = state.titles_of(owner else dyer)
-      if titles.is_empty() { "No banners." } else { titles.join("\n") }
-    }
+    :bench => "{banner(state, state.bench_of(dyer), now)}\n{drawing.legend}"
+    :banner(owner, title) => banner(state, (owner, title), now)
+    :banners(owner) => list_banners(state, owner else dyer, now)
+    :vat => describe_vat(state.vat, now)
   }
 }
 
-pub fn banner(state: State, key: BannerKey) -> Text {
-  "{full_title(key)}\n{drawing.draw(state.banner(key).cloth.squares)}"
+pub fn banner(state: State, key: BannerKey, now: Moment) -> Text {
+  cloth = state.banner(key).cloth
+  "{full_title(key)}: {describe_stage(cloth.stage, now)}\n{drawing.draw(cloth.squares)}"
+}
+
+fn list_banners(state: State, owner: Name, now: Moment) -> Text {
+  lines = state.banners_of(owner)
+    .map(((key, banner)) => { "{key.1}: {describe_stage(banner.cloth.stage, now)}" })
+
+  if lines.is_empty() { "No banners." } else { lines.join("\n") }
+}
+
+fn describe_stage(stage: Stage, now: Moment) -> Text {
+  match stage {
+    :dry => "dry"
+    :dripping(time) => "green, and needs to hang for {time}"
+    :airing(until) => "on the line, blue in {time_left(until, now)}"
+  }
+}
+
+fn describe_vat(shared_vat: Vat, now: Moment) -> Text {
+  condition: Text = if shared_vat.resting_until is some(until) {
+    "The vat is resting under its lid. It opens in {time_left(until, now)}."
+  } else if shared_vat.air >= vat.spoiling_air {
+    "The vat has turned blue with air, and won't dye until it has rested."
+  } else {
+    "The vat is {vat_color(shared_vat.air)}. A layer dipped now sets in {shared_vat.airing_time()}."
+  }
+
+  """
+    {condition}
+    dye {drawing.gauge(shared_vat.dye, vat.capacity)} {shared_vat.dye} of {vat.capacity}
+    air {drawing.gauge(shared_vat.air, vat.spoiling_air)} {shared_vat.air}, and it spoils at {vat.spoiling_air}
+    """
+}
+
+table vat_color(air: vat.Air) -> Str {
+  0..=14  => "clear yellow, with a coppery bloom"
+  15..=39 => "olive green"
+  else    => "murky, with streaks of blue"
 }

@@ -1,0 +1,9 @@
+// Phrases that replies share.
+
+// The time that's left is rounded up, so a player who waits that long isn't early.
+pub fn time_left(until: Moment, now: Moment) -> Text {
+  if until <= now { "a moment" } else { "{(until - now).round_up(1s)}" }
+}
+
+expect time_left(Moment.from_ms(14_001), Moment.epoch()) == "15s"
+expect time_left(Moment.epoch(), Moment.from_ms(200)) == "a moment"
