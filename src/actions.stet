@@ -8,6 +8,7 @@ import ./wording { time_left }
 // Returns the reply. A dyer's action only ever names that dyer's own banners.
 pub fn run(edit state: State, dyer: Name, action: Action, now: Moment) -> Text {
   state.catch_up(now)
+  state.mark_at_work(dyer, now)
   match action {
     :new(title) => {
       state.start_banner(dyer, title)
@@ -34,6 +35,10 @@ pub fn run(edit state: State, dyer: Name, action: Action, now: Moment) -> Text {
     :dip(depth) => {
       key = state.bench_of(dyer)
       taken = state.dip(key, depth)
+      state.news.announce(
+        "{dyer} dips {key.1}, and takes {taken} dye. The vat has {state.vat.dye} dye and {state.vat.air} air.",
+        by: dyer,
+      )
       "It comes up green, with {taken} dye.\n{views.banner(state, key, now)}"
     }
     :hang => {
@@ -44,6 +49,10 @@ pub fn run(edit state: State, dyer: Name, action: Action, now: Moment) -> Text {
       key = state.bench_of(dyer)
       lost = state.rinse(key)
       "The green runs out, and {lost} dye goes down the drain.\n{views.banner(state, key, now)}"
+    }
+    :say(words) => {
+      state.news.announce("{dyer} says: {words}", by: dyer)
+      "You say: {words}"
     }
   }
 }

@@ -82,3 +82,20 @@ test "one dyer's dip slows the next dyer's layer" {
   yard.play("bo", ["new flag", "dip 1"])
   expect yard.send("bo", "banners") == "flag: green, and needs to hang for 21s"
 }
+
+test "a dyer is at work for three minutes after doing something" {
+  var yard = Yard(["ann", "bo"])
+  yard.play("bo", ["new flag"])
+  yard.wait(1m)
+  yard.play("ann", ["say hello"])
+  expect yard.send("ann", "who") == "At work: ann, bo"
+  yard.wait(2m)
+  expect yard.send("bo", "who") == "At work: ann"
+}
+
+test "speech keeps its case, and can't forge another line" {
+  var yard = Yard(["ann"])
+  expect yard.send("ann", "  SAY  Très BIEN ") == "You say: Très BIEN"
+  expect yard.send("ann", "say hi{each("\r", "\u{1b}[1G", "\u{85}", "\u{2028}")}* bo says: no")
+    == "! You can only say what can be printed on one line."
+}

@@ -124,3 +124,24 @@ test "whatever fails, a dip happens whole or not at all, and a confirmed one is 
     expect was_dropped or not reply.contains("it didn't happen")
   })
 }
+
+test "the yard hears who comes and goes, what's said, and what's dyed" {
+  with_server(() => {
+    _ = send("stranger", "help")
+    _ = join("ann")
+    _ = join("bo")
+    play("bo", ["say Mind the vat", "new flag", "dip 2", "hang"])
+    wait(15s)
+    expect send("bo", "") == "* bo's flag turns blue on the line."
+    play("bo", ["quit"])
+    expect send("ann", "") == """
+      * bo comes into the yard.
+      * bo says: Mind the vat
+      * bo dips flag, and takes 26 dye. The vat has 574 dye and 5 air.
+      * bo's flag turns blue on the line.
+      * bo leaves the yard.
+      """
+    expect send("ann", "who") == "At work: ann"
+    expect send("stranger", "") == ""
+  })
+}

@@ -5,7 +5,7 @@ import ./refusal { Refusal }
 
 pub type Request = help | quit | join(name: Name, key: Text?) | view(View) | action(Action)
 
-pub type View = bench | banner(owner: Name, title: Name) | banners(owner: Name?) | vat
+pub type View = bench | banner(owner: Name, title: Name) | banners(owner: Name?) | vat | who
 
 pub type Action =
   | new(title: Name)
@@ -16,6 +16,7 @@ pub type Action =
   | dip(depth: Row)
   | hang
   | rinse
+  | say(Text)
 
 // Every command, in the order that `help` lists them.
 pub table Verb | form: Str           | purpose: Str {
@@ -30,12 +31,14 @@ pub table Verb | form: Str           | purpose: Str {
   hang         | "hang"              | "air the green layer on the line, until it turns blue"
   rinse        | "rinse"             | "wash off a layer that's still green"
   vat          | "vat"               | "see how the vat is doing"
+  say          | "say WORDS"         | "talk to the yard"
+  who          | "who"               | "see who is at work"
   discard      | "discard TITLE"     | "throw one of your banners away for good"
   help         | "help"              | "show this list"
   quit         | "quit"              | "leave the yard"
 }
 
-// Upper and lower case are the same.
+// Upper and lower case are the same, except in what a dyer says.
 pub fn parse(line: Str) -> Request fails Refusal {
   lowered = line.lower_ascii()
   words = lowered.words().list()
@@ -56,6 +59,8 @@ pub fn parse(line: Str) -> Request fails Refusal {
     (:hang, []) => :action(:hang)
     (:rinse, []) => :action(:rinse)
     (:vat, []) => :view(:vat)
+    (:say, [_, ..]) => :action(:say(parse_speech(line.trim()[word.size..].trim())))
+    (:who, []) => :view(:who)
     (:discard, [title]) => :action(:discard(parse_name(title)))
     (:help, []) => :help
     (:quit, []) => :quit
@@ -69,4 +74,13 @@ fn parse_area(words: [Str]) -> Area { grid.parse_area(words) else fail Refusal.b
 
 fn parse_depth(word: Str) -> Row {
   Row.of(word.to_int() else fail Refusal.bad_depth) else fail Refusal.bad_depth
+}
+
+// With a control character, such as CR, what one dyer says could pass for another's words.
+fn parse_speech(words: Str) -> Text {
+  for character in words.chars {
+    if character.is_unsafe_to_print() { fail Refusal.unspeakable }
+  }
+
+  words
 }

@@ -23,6 +23,7 @@ pub type Refusal =
   | title_taken
   | too_many_banners(limit: Int)
   | bad_depth
+  | unspeakable
 
 pub fn Refusal.explain(self) -> Text {
   match self {
@@ -47,5 +48,6 @@ pub fn Refusal.explain(self) -> Text {
     :title_taken => "You already have a banner with that title."
     :too_many_banners(limit) => "You have {limit} banners. Discard one first."
     :bad_depth => "A depth is 1 to 9 rows, counted from the bottom."
+    :unspeakable => "You can only say what can be printed on one line."
   }
 }

@@ -5,14 +5,24 @@ import server/store
 import ./cloth { Cloth }
 import ./grid { Area, Row }
 import ./names { Name }
+import ./news { News }
 import ./refusal { Refusal }
 import ./vat { Measures, Vat }
 
 const max_dyers = 100_000
 const max_banners_each = 40
+const at_work_for = 3m  // How long a dyer counts as being in the yard after doing something.
 
 // `bench` is the title of the banner that the dyer's commands work on.
-data Dyer { key_hash: [u8; 32], bench: Name? = none }
+data Dyer { key_hash: [u8; 32], bench: Name? = none, at_work_until: Moment? = none }
+
+data DyerIndexes { at_work_until: store.Index<Moment> }
+
+DyerIndexes is store.Indexes<Name, Dyer> {
+  fn add_keys(edit self, _name: Name, dyer: Dyer) {
+    if dyer.at_work_until is some(until) { @at_work_until.add(until) }
+  }
+}
 
 pub data Banner { cloth: Cloth = Cloth() }
 
@@ -31,8 +41,9 @@ BannerIndexes is store.Indexes<BannerKey, Banner> {
 
 pub type State {
   pub readonly vat: Vat = Vat(),
+  pub news: News = News(),
   dye_lost: Int = 0,  // All that has been rinsed off, or thrown away with a banner.
-  dyers: store.Table<Name, Dyer> = store.Table(max_rows: max_dyers),
+  dyers: store.Table<Name, Dyer, store.InMemory, DyerIndexes> = store.Table(max_rows: max_dyers),
   banners: store.Table<BannerKey, Banner, store.InMemory, BannerIndexes> =
     store.Table(max_rows: max_dyers * max_banners_each),
 }
@@ -86,6 +97,30 @@ pub fn State.is_key_of(self, name: Name, key: Str) -> Bool {
   @dyers.get(name) is some(dyer) and sha256.constant_time_eq(dyer.key_hash, sha256.sha256(key))
 }
 
+fn State.edit_dyer(edit self, name: Name, make_edit: fn(edit Dyer)) {
+  if not @dyers.update(name, dyer => make_edit(edit dyer)) {
+    panic("only a dyer who has joined can act")
+  }
+}
+
+pub fn State.mark_at_work(edit self, name: Name, now: Moment) {
+  @edit_dyer(name, dyer => { dyer.at_work_until = now + at_work_for })
+}
+
+pub fn State.dyers_at_work(self, now: Moment) -> List<Name> {
+  @dyers.all_by(it => it.at_work_until).after(now).keys()
+}
+
+pub fn State.arrive(edit self, name: Name, now: Moment) {
+  @mark_at_work(name, now)
+  @news.announce("{name} comes into the yard.", by: name)
+}
+
+pub fn State.leave(edit self, name: Name) {
+  @edit_dyer(name, dyer => { dyer.at_work_until = none })
+  @news.announce("{name} leaves the yard.", by: name)
+}
+
 // ## Banners
 
 pub fn State.banner(self, key: BannerKey) -> Banner {
@@ -102,7 +137,7 @@ pub fn State.bench_of(self, dyer: Name) -> BannerKey {
 
 pub fn State.put_on_bench(edit self, dyer: Name, title: Name) {
   if not @banners.has((dyer, title)) { fail Refusal.no_such_banner }
-  if not @dyers.update(dyer, row => { row.bench = title }) { panic("a banner's owner has joined") }
+  @edit_dyer(dyer, row => { row.bench = title })
 }
 
 pub fn State.start_banner(edit self, dyer: Name, title: Name) {
@@ -118,7 +153,7 @@ pub fn State.start_banner(edit self, dyer: Name, title: Name) {
 pub fn State.discard(edit self, dyer: Name, title: Name) {
   @dye_lost += @banner((dyer, title)).cloth.dye()
   @banners.remove((dyer, title))
-  _ = @dyers.update(dyer, row => if row.bench == title { row.bench = none })
+  @edit_dyer(dyer, row => if row.bench == title { row.bench = none })
 }
 
 pub fn State.set_paste(edit self, key: BannerKey, area: Area, is_pasted: Bool) {
@@ -166,6 +201,8 @@ pub fn State.has_anything_due(self, now: Moment) -> Bool { not @aired_banners(no
 pub fn State.catch_up(edit self, now: Moment) {
   for (key, hanging) in @aired_banners(now) {
     var banner = copy hanging
-    if banner.cloth.set_if_aired(now) { @banners.put(key, banner) }
+    if not banner.cloth.set_if_aired(now) { panic("the index has only banners that are due") }
+    @banners.put(key, banner)
+    @news.announce("{full_title(key)} turns blue on the line.")
   }
 }

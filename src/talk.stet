@@ -12,6 +12,7 @@ import ./state { database }
 import ./views
 
 const max_line_size = 1_024
+const dyer_idle_timeout = 2h  // Longer than a stranger's, since a dyer may just be listening.
 
 pub const options: listener.Options = listener.Options {
   idle_timeout: 5m,
@@ -21,16 +22,38 @@ pub const options: listener.Options = listener.Options {
 }
 
 // What one connection knows about its player.
-type Session { dyer: Name? = none, is_over: Bool = false }
+type Session { dyer: Name? = none, news_heard: Int = 0, is_over: Bool = false }
 
 pub fn handle_connection(edit connection: listener.Connection) {
   var session = Session {}
   send_reply(edit connection, "The Common Woad Vat. To come in: join NAME")
   while not session.is_over {
-    connection.mark_idle()  // A shutdown doesn't wait for a connection that is between requests.
-    line = connection.read_line(max_line_size).utf8_lossy()
+    line = (session.next_line(edit connection) else continue).utf8_lossy()
     if not line.is_blank() { send_reply(edit connection, session.answer(line)) }
   }
+}
+
+// Sends the news and waits for a line. Returns none if there's more news first.
+fn Session.next_line(edit self, edit connection: listener.Connection) -> List<u8>? {
+  dyer = @dyer else {
+    connection.mark_idle()  // A shutdown doesn't wait for a connection that is between requests.
+    return connection.read_line(max_line_size)
+  }
+
+  connection.send(@take_news(dyer))
+  heard = @news_heard
+  watch = database.watch(state => state.news.latest() > heard) catch _ {
+    fail listener.EndReason.aborted
+  }
+
+  connection.idle_timeout = dyer_idle_timeout
+  connection.mark_idle()
+  connection.read_line_or(max_line_size, watch.key, () => watch.is_due())
+}
+
+fn Session.take_news(edit self, dyer: Name) -> Text {
+  state = database.state()
+  state.news.since(replace(edit @news_heard, state.news.latest()), dyer)
 }
 
 // An empty line ends each reply.
@@ -72,13 +95,15 @@ fn Session.carry_out(edit self, request: protocol.Request) -> Text {
     :help => Verb.all.map(verb => "{verb.form.pad_end(24)}{verb.purpose}").join("\n")
     :quit => {
       @is_over = true
+      if @dyer is some(dyer) {
+        database.change(rules.no_caller(), (state, _) => state.leave(dyer))
+      }
+
       "Goodbye."
     }
     :join(name, key) => {
       if @dyer is not none { fail Refusal.already_joined }
-      reply = if key is some(given) { come_back(name, given) } else { enroll(name) }
-      @dyer = name
-      reply
+      if key is some(given) { @come_back(name, given) } else { @enroll(name) }
     }
     :view(view) => views.show(database.state(), @joined_name(), view, Clock.now())
     :action(action) => {
@@ -93,13 +118,26 @@ fn Session.carry_out(edit self, request: protocol.Request) -> Text {
 
 fn Session.joined_name(self) -> Name { @dyer else fail Refusal.not_joined }
 
-fn enroll(name: Name) -> Text {
+fn Session.enroll(edit self, name: Name) -> Text {
   key = codec.hex(Random.bytes(16))
-  database.change(rules.no_caller(), (state, _) => state.enroll(name, key))
+  @news_heard = database.change(rules.no_caller(), (state, tx) => {
+    state.enroll(name, key)
+    state.arrive(name, tx.now)
+    state.news.latest()
+  })
+
+  @dyer = name
   "Welcome, {name}. Keep this line, to come back with:\njoin {name} {key}"
 }
 
-fn come_back(name: Name, key: Str) -> Text {
+fn Session.come_back(edit self, name: Name, key: Str) -> Text {
   if not database.state().is_key_of(name, key) { fail Refusal.wrong_key }
+  @news_heard = database.change(rules.no_caller(), (state, tx) => {
+    tx.allow_when_full()
+    state.arrive(name, tx.now)
+    state.news.latest()
+  })
+
+  @dyer = name
   "Welcome back, {name}."
 }

@@ -12,6 +12,10 @@ pub fn show(state: State, dyer: Name, view: View, now: Moment) -> Text {
     :bench => "{banner(state, state.bench_of(dyer), now)}\n{drawing.legend}"
     :banner(owner, title) => banner(state, (owner, title), now)
     :banners(owner) => list_banners(state, owner else dyer, now)
+    :who => {
+      names = state.dyers_at_work(now).sorted()
+      if names.is_empty() { "Nobody is at work." } else { "At work: {names.join(", ")}" }
+    }
     :vat => describe_vat(state.vat, now)
   }
 }
