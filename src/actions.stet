@@ -50,6 +50,12 @@ pub fn run(edit state: State, dyer: Name, action: Action, now: Moment) -> Text {
       lost = state.rinse(key)
       "The green runs out, and {lost} dye goes down the drain.\n{views.banner(state, key, now)}"
     }
+    :propose(chore) => {
+      state.propose(dyer, chore, now)
+      _ = state.vote(dyer, :yes, now)
+      "You ask to {chore.name} the vat, and vote yes."
+    }
+    :vote(vote) => "You vote {vote.name} on whether to {state.vote(dyer, vote, now).name} the vat."
     :say(words) => {
       state.news.announce("{dyer} says: {words}", by: dyer)
       "You say: {words}"

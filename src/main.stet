@@ -7,9 +7,16 @@ import system
 import tasks
 import server/listener
 import server/saved_state
-import ./state { database }
+import ./cloth { Cloth }
+import ./state { database, State }
 import ./talk
 import ./timekeeper
+import ./vat { Vat }
+
+// Cloth gets dye only from the vat, and the vat is tended only after a vote.
+claim never uses Cloth.soaked except [Vat.dip]
+claim never uses Vat.feed except [State.settle_motion]
+claim never uses Vat.rest except [State.settle_motion]
 
 data Options is cli.Cli {
   listen: net.Address,  // where players connect

@@ -145,3 +145,31 @@ test "the yard hears who comes and goes, what's said, and what's dyed" {
     expect send("stranger", "") == ""
   })
 }
+
+test "when everyone asks at once for the vat to be fed, it's fed once" {
+  with_server(() => {
+    for i in 0..4 { _ = join("dyer-{i}") }
+    _ = join("watcher")
+    play("watcher", ["new flag", "dip 1"])
+    _ = simulate(only: [], () => tasks.map_index(4, i => send("dyer-{i}", "feed")))
+    wait(30s)
+    news = send("watcher", "vat")
+    expect news.count("asks to feed") == 1 and news.count("The yard agrees") == 1
+    expect news.contains("stirs 13 dye into the vat") and news.contains("] 600 of 600")
+  })
+}
+
+test "a vote closes and a rest ends by themselves, even across a restart" {
+  with_server(() => {
+    come_back = join("ann")
+    _ = join("bo")
+    play("bo", ["new flag", "dip 1", "rest"])
+    power_loss()
+    start([])
+    play("later", [come_back])
+    wait(20s)
+    expect send("later", "") == "* The yard agrees, and the lid goes on the vat for 12s."
+    wait(12s)
+    expect send("later", "") == "* The lid comes off. The vat is clear again."
+  })
+}

@@ -1,5 +1,6 @@
 // Reads a player's line as a request.
 import ./grid { Area, Row }
+import ./motion { Chore, Vote }
 import ./names { Name }
 import ./refusal { Refusal }
 
@@ -16,6 +17,8 @@ pub type Action =
   | dip(depth: Row)
   | hang
   | rinse
+  | propose(Chore)
+  | vote(Vote)
   | say(Text)
 
 // Every command, in the order that `help` lists them.
@@ -31,6 +34,10 @@ pub table Verb | form: Str           | purpose: Str {
   hang         | "hang"              | "air the green layer on the line, until it turns blue"
   rinse        | "rinse"             | "wash off a layer that's still green"
   vat          | "vat"               | "see how the vat is doing"
+  feed         | "feed"              | "ask the yard to fill the vat with dye"
+  rest         | "rest"              | "ask the yard to close the vat until its air clears"
+  yes          | "yes"               | "vote for what was asked"
+  no           | "no"                | "vote against it"
   say          | "say WORDS"         | "talk to the yard"
   who          | "who"               | "see who is at work"
   discard      | "discard TITLE"     | "throw one of your banners away for good"
@@ -59,6 +66,10 @@ pub fn parse(line: Str) -> Request fails Refusal {
     (:hang, []) => :action(:hang)
     (:rinse, []) => :action(:rinse)
     (:vat, []) => :view(:vat)
+    (:feed, []) => :action(:propose(:feed))
+    (:rest, []) => :action(:propose(:rest))
+    (:yes, []) => :action(:vote(:yes))
+    (:no, []) => :action(:vote(:no))
     (:say, [_, ..]) => :action(:say(parse_speech(line.trim()[word.size..].trim())))
     (:who, []) => :view(:who)
     (:discard, [title]) => :action(:discard(parse_name(title)))

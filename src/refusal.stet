@@ -1,4 +1,5 @@
 // Why a command was refused, and how that's put to the player. A refused command changes nothing.
+import ./motion { Chore }
 import ./names
 
 pub type Refusal =
@@ -24,6 +25,10 @@ pub type Refusal =
   | too_many_banners(limit: Int)
   | bad_depth
   | unspeakable
+  | vat_full
+  | vat_clear
+  | other_motion(Chore)
+  | no_motion
 
 pub fn Refusal.explain(self) -> Text {
   match self {
@@ -49,5 +54,9 @@ pub fn Refusal.explain(self) -> Text {
     :too_many_banners(limit) => "You have {limit} banners. Discard one first."
     :bad_depth => "A depth is 1 to 9 rows, counted from the bottom."
     :unspeakable => "You can only say what can be printed on one line."
+    :vat_full => "The vat is already full."
+    :vat_clear => "The vat has no air in it."
+    :other_motion(chore) => "The yard is voting on whether to {chore.name} the vat. Say: yes or no"
+    :no_motion => "There's nothing to vote on."
   }
 }

@@ -4,10 +4,12 @@ import server/saved_state
 import server/store
 import ./cloth { Cloth }
 import ./grid { Area, Row }
+import ./motion { Chore, Motion, Vote }
 import ./names { Name }
 import ./news { News }
 import ./refusal { Refusal }
 import ./vat { Measures, Vat }
+import ./wording { time_left }
 
 const max_dyers = 100_000
 const max_banners_each = 40
@@ -41,7 +43,9 @@ BannerIndexes is store.Indexes<BannerKey, Banner> {
 
 pub type State {
   pub readonly vat: Vat = Vat(),
+  pub readonly motion: Motion? = none,
   pub news: News = News(),
+  dye_fed: Int = 0,   // All that feeding has added.
   dye_lost: Int = 0,  // All that has been rinsed off, or thrown away with a banner.
   dyers: store.Table<Name, Dyer, store.InMemory, DyerIndexes> = store.Table(max_rows: max_dyers),
   banners: store.Table<BannerKey, Banner, store.InMemory, BannerIndexes> =
@@ -65,7 +69,8 @@ pub State is saved_state.Stored {
 
     gained_by_cloth = after.banners.total_change(before.banners, banner => banner.cloth.dye())
     lost = i128(after.dye_lost) - before.dye_lost
-    taken_from_vat = before.vat.dye - after.vat.dye
+    fed = i128(after.dye_fed) - before.dye_fed
+    taken_from_vat = fed + before.vat.dye - after.vat.dye
     tx.guard_rule("all dye is accounted for", gained_by_cloth + lost == taken_from_vat)
 
     now = tx.now
@@ -189,13 +194,70 @@ pub fn State.rinse(edit self, key: BannerKey) -> Int {
   lost
 }
 
+// ## Tending the vat
+
+// Opens a vote on a chore, unless one is open on it already.
+pub fn State.propose(edit self, dyer: Name, chore: Chore, now: Moment) {
+  if @motion is some(open) {
+    if open.chore != chore { fail Refusal.other_motion(open.chore) }
+    return
+  }
+
+  @vat.check_open()
+  match chore {
+    :feed => if @vat.dye == vat.capacity { fail Refusal.vat_full }
+    :rest => if @vat.air == 0 { fail Refusal.vat_clear }
+  }
+
+  @motion = Motion(chore, now)
+  @news.announce(
+    "{dyer} asks to {chore.name} the vat. Within {motion.voting_time}, say: yes or no",
+    by: dyer,
+  )
+}
+
+// Returns what the dyer voted on.
+pub fn State.vote(edit self, dyer: Name, vote: Vote, now: Moment) -> Chore {
+  edit open = @motion else fail Refusal.no_motion
+  open.cast(dyer, vote)
+  chore = open.chore
+  @news.announce("{dyer} votes {vote.name}.", by: dyer)
+  @settle_motion(now)
+  chore
+}
+
+fn State.settle_motion(edit self, now: Moment) {
+  claim before Vat.feed(_) { last Motion.verdict returned :carried(:feed) }
+  claim before Vat.rest(_, _) { last Motion.verdict returned :carried(:rest) }
+
+  open = @motion else return
+  outcome: Text = match open.verdict(@dyers_at_work(now), now) {
+    :undecided => return
+    :lost => "The yard doesn't agree to {open.chore.name} the vat."
+    :carried(:feed) => {
+      added = @vat.feed()
+      @dye_fed += added
+      "The yard agrees, and stirs {added} dye into the vat. It has {@vat.air} air."
+    }
+    :carried(:rest) =>
+      "The yard agrees, and the lid goes on the vat for {time_left(@vat.rest(now), now)}."
+  }
+
+  @motion = none
+  @news.announce(outcome)
+}
+
 // ## Time
 
 fn State.aired_banners(self, now: Moment) -> List<(BannerKey, Banner)> {
   @banners.all_by(it => it.sets_at).through(now).to_list()
 }
 
-pub fn State.has_anything_due(self, now: Moment) -> Bool { not @aired_banners(now).is_empty() }
+pub fn State.has_anything_due(self, now: Moment) -> Bool {
+  not @aired_banners(now).is_empty()
+    or (@vat.resting_until is some(until) and until <= now)
+    or (@motion is some(open) and open.verdict(@dyers_at_work(now), now) is not :undecided)
+}
 
 // Does all that has come due.
 pub fn State.catch_up(edit self, now: Moment) {
@@ -205,4 +267,7 @@ pub fn State.catch_up(edit self, now: Moment) {
     @banners.put(key, banner)
     @news.announce("{full_title(key)} turns blue on the line.")
   }
+
+  if @vat.open_if_rested(now) { @news.announce("The lid comes off. The vat is clear again.") }
+  @settle_motion(now)
 }

@@ -1,6 +1,7 @@
 // The commands that only look.
 import ./cloth { Stage }
 import ./drawing
+import ./motion { Motion }
 import ./names { Name }
 import ./protocol { View }
 import ./state { BannerKey, full_title, State }
@@ -16,7 +17,10 @@ pub fn show(state: State, dyer: Name, view: View, now: Moment) -> Text {
       names = state.dyers_at_work(now).sorted()
       if names.is_empty() { "Nobody is at work." } else { "At work: {names.join(", ")}" }
     }
-    :vat => describe_vat(state.vat, now)
+    :vat => {
+      gauges = describe_vat(state.vat, now)
+      if state.motion is some(open) { "{gauges}\n{describe_motion(open, now)}" } else { gauges }
+    }
   }
 }
 
@@ -60,4 +64,9 @@ table vat_color(air: vat.Air) -> Str {
   0..=14  => "clear yellow, with a coppery bloom"
   15..=39 => "olive green"
   else    => "murky, with streaks of blue"
+}
+
+fn describe_motion(open: Motion, now: Moment) -> Text {
+  tally = "{open.count(:yes)} yes, {open.count(:no)} no"
+  "Vote to {open.chore.name} the vat: {tally}, closing in {time_left(open.closes, now)}."
 }

@@ -1,0 +1,64 @@
+import ./playing { Yard }
+
+// Everyone is at work, and Ann has just dipped.
+fn yard_of(dyers: [Name]) -> Yard {
+  var yard = Yard(dyers)
+  for dyer in dyers { yard.play(dyer, ["new flag"]) }
+  yard.play("ann", ["dip 9"])
+  yard
+}
+
+test "a dyer who is alone decides at once" {
+  var yard = yard_of(["ann"])
+  yard.play("ann", ["feed"])
+  expect yard.state.vat.dye == 600 and yard.state.vat.air == 32
+  yard.play("ann", ["rest", "rinse"])
+  expect yard.send("ann", each("dip 1", "feed", "rest")) == "! The vat is resting under its lid."
+  yard.wait(26s)
+  expect yard.state.vat.air == 0
+  yard.play("ann", ["dip 1"])
+}
+
+test "a majority decides without waiting for the rest, and voting twice counts once" {
+  var yard = yard_of(["ann", "bo", "cy"])
+  yard.play("ann", ["feed", "yes", "feed"])
+  expect yard.send("cy", "vat").ends_with("Vote to feed the vat: 1 yes, 0 no, closing in 20s.")
+  expect yard.send("cy", "rest")
+    == "! The yard is voting on whether to feed the vat. Say: yes or no"
+  expect yard.state.vat.dye == 483
+  yard.play("bo", ["yes"])
+  expect yard.state.vat.dye == 600
+  expect yard.send("cy", "no") == "! There's nothing to vote on."
+}
+
+test "a tie does nothing" {
+  var yard = yard_of(["ann", "bo"])
+  yard.play("ann", ["feed"])
+  yard.play("bo", ["no"])
+  expect yard.state.motion is none and yard.state.vat.dye == 483
+}
+
+test "those who keep silent don't count once the time is up" {
+  var yard = yard_of(["ann", "bo", "cy"])
+  yard.play("ann", ["feed"])
+  yard.wait(19s)
+  expect yard.state.vat.dye == 483
+  yard.now += 1s  // The timekeeper hasn't got to it yet.
+  expect yard.send("bo", "no") == "! There's nothing to vote on."
+  yard.wait(0s)
+  expect yard.state.vat.dye == 600
+}
+
+test "a vote stops waiting for a dyer who leaves" {
+  var yard = yard_of(["ann", "bo"])
+  yard.play("ann", ["feed"])
+  yard.state.leave("bo")
+  yard.wait(0s)
+  expect yard.state.vat.dye == 600
+}
+
+test "a vat that needs nothing isn't voted on" {
+  var yard = Yard(["ann"])
+  expect yard.send("ann", "feed") == "! The vat is already full."
+  expect yard.send("ann", "rest") == "! The vat has no air in it."
+}
