@@ -1,5 +1,6 @@
 // The commands that change the yard. Each edits a draft, which is discarded if it's refused.
 import ./names { Name }
+import ./pictures
 import ./protocol { Action }
 import ./state { State }
 import ./views
@@ -49,6 +50,19 @@ pub fn run(edit state: State, dyer: Name, action: Action, now: Moment) -> Text {
       key = state.bench_of(dyer)
       lost = state.rinse(key)
       "The green runs out, and {lost} dye goes down the drain.\n{views.banner(state, key, now)}"
+    }
+    :target(picture) => {
+      key = state.bench_of(dyer)
+      state.set_target(key, picture)
+      views.banner(state, key, now)
+    }
+    :sketch(shade, area) => {
+      key = state.bench_of(dyer)
+      state.set_target(
+        key,
+        pictures.painted(state.banner(key).target else pictures.blank, area, shade),
+      )
+      views.banner(state, key, now)
     }
     :propose(chore) => {
       state.propose(dyer, chore, now)

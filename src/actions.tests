@@ -5,7 +5,7 @@ test "paste goes on the banner that's on the bench" {
   expect yard.send("ann", "paste a1") == "! There's no banner on your bench. Try: new TITLE"
   yard.play("ann", ["new flag", "new moon", "use flag", "paste a1-c2 m9", "scrape b2"])
   expect yard.send("ann", "look ann flag") == """
-    ann's flag: dry
+    ann's flag
     9  . . . . . . . . . . . . x
     8  . . . . . . . . . . . . .
     7  . . . . . . . . . . . . .
@@ -16,6 +16,7 @@ test "paste goes on the banner that's on the bench" {
     2  x . x . . . . . . . . . .
     1  x x x . . . . . . . . . .
        a b c d e f g h i j k l m
+    It's dry.
     """
   expect yard.state.banner(("ann", "moon")).cloth.squares.all(square => not square.is_pasted)
 }
@@ -49,12 +50,13 @@ test "layers of paste and blue build up a pattern" {
   yard.play("ann", ["scrape b1-b9", "dip 2", "hang"])
   yard.wait(18s)
   yard.play("ann", ["dip 1"])
-  expect yard.send("ann", "look ann flag").lines().last_items(5).join("\n") == """
+  expect yard.send("ann", "look ann flag").lines().last_items(6).join("\n") == """
     4  x . . . . . . . . . . . .
     3  x .░░░░░░░░░░░░░░░░░░░░░░
     2  x░░▒▒▒▒▒▒▒▒▒▒▒▒▒▒▒▒▒▒▒▒▒▒
     1  x░~▒~▒~▒~▒~▒~▒~▒~▒~▒~▒~▒~
        a b c d e f g h i j k l m
+    It's green, and needs to hang for 20s.
     """
   expect yard.state.vat.dye == 600 - 33 - 24 - 12
 }
@@ -98,4 +100,23 @@ test "speech keeps its case, and can't forge another line" {
   expect yard.send("ann", "  SAY  Très BIEN ") == "You say: Très BIEN"
   expect yard.send("ann", "say hi{each("\r", "\u{1b}[1G", "\u{85}", "\u{2028}")}* bo says: no")
     == "! You can only say what can be printed on one line."
+}
+
+test "a target is shown beside its banner, and can be sketched on" {
+  var yard = Yard(["ann"])
+  yard.play("ann", ["new flag", "sketch 4 a9", "target tide", "sketch 0 f1-h4"])
+  expect yard.send("ann", "sketch 3 m9") == """
+    ann's flag                          target
+    9  . . . . . . . . . . . . .        9  . . . . . . . . . . . .▓▓
+    8  . . . . . . . . . . . . .        8  . . . . . . . . . . . . .
+    7  . . . . . . . . . . . . .        7 ░░░░░░░░░░░░░░░░░░░░░░░░░░
+    6  . . . . . . . . . . . . .        6 ░░░░░░░░░░░░░░░░░░░░░░░░░░
+    5  . . . . . . . . . . . . .        5 ▒▒▒▒▒▒▒▒▒▒▒▒▒▒▒▒▒▒▒▒▒▒▒▒▒▒
+    4  . . . . . . . . . . . . .        4 ▒▒▒▒▒▒▒▒▒▒ . . .▒▒▒▒▒▒▒▒▒▒
+    3  . . . . . . . . . . . . .        3 ▓▓▓▓▓▓▓▓▓▓ . . .▓▓▓▓▓▓▓▓▓▓
+    2  . . . . . . . . . . . . .        2 ▓▓▓▓▓▓▓▓▓▓ . . .▓▓▓▓▓▓▓▓▓▓
+    1  . . . . . . . . . . . . .        1 ██████████ . . .██████████
+       a b c d e f g h i j k l m           a b c d e f g h i j k l m
+    It's dry.
+    """
 }

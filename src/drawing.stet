@@ -1,23 +1,47 @@
 // Draws cloth as text, two characters to a square.
+import arrays
 import ./cloth { Square }
 import ./grid
+import ./pictures { Picture }
 
 const shade_marks: [Str; cloth.darkest + 1] = [" ", "░", "▒", "▓", "█"]
 
 pub const legend = "Shades 0 to 4 are . ░ ▒ ▓ █   x is paste   ~ is a green layer"
 
-pub fn draw(squares: [Square; grid.size]) -> Text {
+const panel_width = 2 + 2 * grid.width
+const gap = "        "
+
+pub data Panel { caption: Text, squares: [Square; grid.size] }
+
+pub fn Panel.of_picture(caption: Str, picture: Picture) -> Panel {
+  Panel { caption, squares: arrays.map(picture, blue => Square { blue }) }
+}
+
+// Draws the panels two abreast, which fits in 80 columns.
+pub fn draw(panels: [Panel]) -> Text {
   var lines = List<Text>()
-  for row in reverse 1..=grid.height {
-    var line = "{row} "
-    for column in 0..grid.width { line.add(draw_square(squares[grid.spot(column, row)])) }
-    lines.push(line)
+  for pair in panels.chunks(2) {
+    lines.push(pair.map(panel => panel.caption.pad_end(panel_width + gap.size)).join("").trim_end())
+    for row in reverse 1..=grid.height {
+      lines.push(pair.map(panel => draw_row(panel, row)).join(gap))
+    }
+
+    lines.push(pair.map(_ => column_letters()).join(gap))
   }
 
+  lines.join("\n")
+}
+
+fn draw_row(panel: Panel, row: grid.Row) -> Text {
+  var line = "{row} "
+  for column in 0..grid.width { line.add(draw_square(panel.squares[grid.spot(column, row)])) }
+  line
+}
+
+fn column_letters() -> Text {
   var letters = "  "
   for column in 0..grid.width { letters.add(" {grid.letter(column)}") }
-  lines.push(letters)
-  lines.join("\n")
+  letters
 }
 
 fn draw_square(square: Square) -> Text {

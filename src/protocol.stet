@@ -1,12 +1,20 @@
 // Reads a player's line as a request.
+import ./cloth { Shade }
 import ./grid { Area, Row }
 import ./motion { Chore, Vote }
 import ./names { Name }
+import ./pictures { Pattern, Picture }
 import ./refusal { Refusal }
 
 pub type Request = help | quit | join(name: Name, key: Text?) | view(View) | action(Action)
 
-pub type View = bench | banner(owner: Name, title: Name) | banners(owner: Name?) | vat | who
+pub type View =
+  | bench
+  | banner(owner: Name, title: Name)
+  | banners(owner: Name?)
+  | vat
+  | who
+  | patterns
 
 pub type Action =
   | new(title: Name)
@@ -17,32 +25,37 @@ pub type Action =
   | dip(depth: Row)
   | hang
   | rinse
+  | target(Picture)
+  | sketch(Shade, Area)
   | propose(Chore)
   | vote(Vote)
   | say(Text)
 
 // Every command, in the order that `help` lists them.
-pub table Verb | form: Str           | purpose: Str {
-  join         | "join NAME [KEY]"   | "come into the yard, or come back with your key"
-  new          | "new TITLE"         | "put a white banner on your bench"
-  use          | "use TITLE"         | "put another of your banners on the bench"
-  look         | "look [DYER TITLE]" | "see the banner on your bench, or anyone's"
-  banners      | "banners [DYER]"    | "list your banners, or anyone's"
-  paste        | "paste SQUARES"     | "block squares from the dye, as in: paste c4 a1-d3"
-  scrape       | "scrape SQUARES"    | "take paste off, as in: scrape all"
-  dip          | "dip DEPTH"         | "lower the bottom DEPTH rows into the vat, for one layer"
-  hang         | "hang"              | "air the green layer on the line, until it turns blue"
-  rinse        | "rinse"             | "wash off a layer that's still green"
-  vat          | "vat"               | "see how the vat is doing"
-  feed         | "feed"              | "ask the yard to fill the vat with dye"
-  rest         | "rest"              | "ask the yard to close the vat until its air clears"
-  yes          | "yes"               | "vote for what was asked"
-  no           | "no"                | "vote against it"
-  say          | "say WORDS"         | "talk to the yard"
-  who          | "who"               | "see who is at work"
-  discard      | "discard TITLE"     | "throw one of your banners away for good"
-  help         | "help"              | "show this list"
-  quit         | "quit"              | "leave the yard"
+pub table Verb | form: Str              | purpose: Str {
+  join         | "join NAME [KEY]"      | "come into the yard, or come back with your key"
+  new          | "new TITLE"            | "put a white banner on your bench"
+  use          | "use TITLE"            | "put another of your banners on the bench"
+  look         | "look [DYER TITLE]"    | "see the banner on your bench, or anyone's"
+  banners      | "banners [DYER]"       | "list your banners, or anyone's"
+  paste        | "paste SQUARES"        | "block squares from the dye, as in: paste c4 a1-d3"
+  scrape       | "scrape SQUARES"       | "take paste off, as in: scrape all"
+  dip          | "dip DEPTH"            | "lower the bottom DEPTH rows into the vat, for one layer"
+  hang         | "hang"                 | "air the green layer on the line, until it turns blue"
+  rinse        | "rinse"                | "wash off a layer that's still green"
+  patterns     | "patterns"             | "open the pattern book"
+  target       | "target PATTERN"       | "aim for a pattern, or for 9 rows of 13 shades"
+  sketch       | "sketch SHADE SQUARES" | "draw on the target, in a shade from 0 to 4"
+  vat          | "vat"                  | "see how the vat is doing"
+  feed         | "feed"                 | "ask the yard to fill the vat with dye"
+  rest         | "rest"                 | "ask the yard to close the vat until its air clears"
+  yes          | "yes"                  | "vote for what was asked"
+  no           | "no"                   | "vote against it"
+  say          | "say WORDS"            | "talk to the yard"
+  who          | "who"                  | "see who is at work"
+  discard      | "discard TITLE"        | "throw one of your banners away for good"
+  help         | "help"                 | "show this list"
+  quit         | "quit"                 | "leave the yard"
 }
 
 // Upper and lower case are the same, except in what a dyer says.
@@ -65,6 +78,9 @@ pub fn parse(line: Str) -> Request fails Refusal {
     (:dip, [depth]) => :action(:dip(parse_depth(depth)))
     (:hang, []) => :action(:hang)
     (:rinse, []) => :action(:rinse)
+    (:patterns, []) => :view(:patterns)
+    (:target, [_, ..]) => :action(:target(parse_picture(words[1..])))
+    (:sketch, [shade, _, ..]) => :action(:sketch(parse_shade(shade), parse_area(words[2..])))
     (:vat, []) => :view(:vat)
     (:feed, []) => :action(:propose(:feed))
     (:rest, []) => :action(:propose(:rest))
@@ -85,6 +101,15 @@ fn parse_area(words: [Str]) -> Area { grid.parse_area(words) else fail Refusal.b
 
 fn parse_depth(word: Str) -> Row {
   Row.of(word.to_int() else fail Refusal.bad_depth) else fail Refusal.bad_depth
+}
+
+fn parse_shade(word: Str) -> Shade {
+  Shade.of(word.to_int() else fail Refusal.bad_shade) else fail Refusal.bad_shade
+}
+
+fn parse_picture(words: [Str]) -> Picture {
+  if words is [name] and Pattern.from_name(name) is some(pattern) { return pattern.picture() }
+  pictures.parse(words) else fail Refusal.bad_picture
 }
 
 // With a control character, such as CR, what one dyer says could pass for another's words.

@@ -29,6 +29,8 @@ pub type Refusal =
   | vat_clear
   | other_motion(Chore)
   | no_motion
+  | bad_shade
+  | bad_picture
 
 pub fn Refusal.explain(self) -> Text {
   match self {
@@ -58,5 +60,7 @@ pub fn Refusal.explain(self) -> Text {
     :vat_clear => "The vat has no air in it."
     :other_motion(chore) => "The yard is voting on whether to {chore.name} the vat. Say: yes or no"
     :no_motion => "There's nothing to vote on."
+    :bad_shade => "A shade is 0 (white) to 4 (darkest)."
+    :bad_picture => "Name one of the patterns, or give 9 rows of 13 shades (0 to 4), top row first."
   }
 }

@@ -7,6 +7,7 @@ import ./grid { Area, Row }
 import ./motion { Chore, Motion, Vote }
 import ./names { Name }
 import ./news { News }
+import ./pictures { Picture }
 import ./refusal { Refusal }
 import ./vat { Measures, Vat }
 import ./wording { time_left }
@@ -26,7 +27,7 @@ DyerIndexes is store.Indexes<Name, Dyer> {
   }
 }
 
-pub data Banner { cloth: Cloth = Cloth() }
+pub data Banner { cloth: Cloth = Cloth(), target: Picture? = none }
 
 // The owner, and the title.
 pub type BannerKey = (Name, Name)
@@ -165,6 +166,10 @@ pub fn State.set_paste(edit self, key: BannerKey, area: Area, is_pasted: Bool) {
   var banner = @banner(key)
   banner.cloth.set_paste(area, is_pasted)
   @banners.put(key, banner)
+}
+
+pub fn State.set_target(edit self, key: BannerKey, target: Picture) {
+  @banners.put(key, Banner { ..@banner(key), target })
 }
 
 // ## Dyeing

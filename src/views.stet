@@ -1,10 +1,11 @@
 // The commands that only look.
 import ./cloth { Stage }
-import ./drawing
+import ./drawing { Panel }
 import ./motion { Motion }
 import ./names { Name }
+import ./pictures { Pattern }
 import ./protocol { View }
-import ./state { BannerKey, full_title, State }
+import ./state { Banner, BannerKey, full_title, State }
 import ./vat { Vat }
 import ./wording { time_left }
 
@@ -13,6 +14,7 @@ pub fn show(state: State, dyer: Name, view: View, now: Moment) -> Text {
     :bench => "{banner(state, state.bench_of(dyer), now)}\n{drawing.legend}"
     :banner(owner, title) => banner(state, (owner, title), now)
     :banners(owner) => list_banners(state, owner else dyer, now)
+    :patterns => drawing.draw(Pattern.all.map(it => Panel.of_picture(it.name, it.picture())))
     :who => {
       names = state.dyers_at_work(now).sorted()
       if names.is_empty() { "Nobody is at work." } else { "At work: {names.join(", ")}" }
@@ -25,8 +27,10 @@ pub fn show(state: State, dyer: Name, view: View, now: Moment) -> Text {
 }
 
 pub fn banner(state: State, key: BannerKey, now: Moment) -> Text {
-  cloth = state.banner(key).cloth
-  "{full_title(key)}: {describe_stage(cloth.stage, now)}\n{drawing.draw(cloth.squares)}"
+  Banner { cloth, target } = state.banner(key)
+  var panels: List<Panel> = [Panel { caption: full_title(key), squares: cloth.squares }]
+  if target is some(picture) { panels.push(Panel.of_picture("target", picture)) }
+  "{drawing.draw(panels)}\nIt's {describe_stage(cloth.stage, now)}."
 }
 
 fn list_banners(state: State, owner: Name, now: Moment) -> Text {
