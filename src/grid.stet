@@ -37,13 +37,7 @@ pub fn parse_area(words: [Str]) -> Area? {
     }
 
     (first, second) = word.cut('-')
-    (column_a, row_a) = try parse_square(first)
-    (column_b, row_b) = try parse_square(second else first)
-    for row in min(row_a, row_b)..=max(row_a, row_b) {
-      for column in min(column_a, column_b)..=max(column_a, column_b) {
-        area[spot(column, row)] = true
-      }
-    }
+    fill(edit area, try parse_square(first), try parse_square(second else first), true)
   }
 
   area
@@ -52,4 +46,33 @@ pub fn parse_area(words: [Str]) -> Area? {
 fn parse_square(word: Str) -> (Column, Row)? {
   [column, row] = word.bytes else return none
   (try Column.of(Int(column) - 'a'), try Row.of(Int(row) - '0'))
+}
+
+// Writes an area as `parse_area` reads it, in rectangles.
+pub fn write_area(area: Area) -> Text {
+  var words = List<Text>(), left = area
+  for row in 1..=height {
+    for column in 0..width {
+      if not left[spot(column, row)] { continue }
+
+      var right: Column = column, top: Row = row
+      while right + 1 < width and left[spot(right + 1, row)] { right += 1 }
+      while top < height and left[spot(column, top + 1)..=spot(right, top + 1)].all(it => it) {
+        top += 1
+      }
+
+      fill(edit left, (column, row), (right, top), false)
+      (first, last) = ("{letter(column)}{row}", "{letter(right)}{top}")
+      words.push(if first == last { first } else { "{first}-{last}" })
+    }
+  }
+
+  words.join(" ")
+}
+
+// Sets the rectangle that has these opposite corners.
+fn fill(edit area: Area, a: (Column, Row), b: (Column, Row), is_included: Bool) {
+  for row in min(a.1, b.1)..=max(a.1, b.1) {
+    for column in min(a.0, b.0)..=max(a.0, b.0) { area[spot(column, row)] = is_included }
+  }
 }

@@ -17,3 +17,11 @@ test "a square that isn't on the banner is refused" {
   expect parse_area(["a1", each("n1", "a0", "a10", "a", "1a", "a1-", "-a1", "a1-b2-c3", "é")])
     is none
 }
+
+test "an area is written in rectangles" {
+  expect parse_area(["a1-b2", "c1-c2", "a3", "m9"]).map(area => write_area(area)) == "a1-c2 a3 m9"
+}
+
+test "a written area reads back the same" (area: Area) {
+  expect parse_area(write_area(area).words().list()) == area
+}

@@ -1,4 +1,5 @@
 // Why a command was refused, and how that's put to the player. A refused command changes nothing.
+import ./grid { Area }
 import ./motion { Chore }
 import ./names
 
@@ -31,6 +32,8 @@ pub type Refusal =
   | no_motion
   | bad_shade
   | bad_picture
+  | too_blue(Area)
+  | too_green(Area)
 
 pub fn Refusal.explain(self) -> Text {
   match self {
@@ -62,5 +65,9 @@ pub fn Refusal.explain(self) -> Text {
     :no_motion => "There's nothing to vote on."
     :bad_shade => "A shade is 0 (white) to 4 (darkest)."
     :bad_picture => "Name one of the patterns, or give 9 rows of 13 shades (0 to 4), top row first."
+    :too_blue(area) =>
+      "Blue never gets lighter, and these are darker than the target: {grid.write_area(area)}"
+    :too_green(area) =>
+      "Rinse it before it sets, or these will be darker than the target: {grid.write_area(area)}"
   }
 }
