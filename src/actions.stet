@@ -1,7 +1,9 @@
 // The commands that change the yard. Each edits a draft, which is discarded if it's refused.
 import ./names { Name }
+import ./notebook { Step }
 import ./pictures
 import ./protocol { Action }
+import ./refusal { Refusal }
 import ./state { State }
 import ./views
 import ./wording { time_left }
@@ -64,6 +66,12 @@ pub fn run(edit state: State, dyer: Name, action: Action, now: Moment) -> Text {
       )
       views.banner(state, key, now)
     }
+    :next => {
+      banner = state.banner(state.bench_of(dyer))
+      if banner.cloth.stage is :airing(_) { fail Refusal.already_hanging }
+      step = banner.steps_left().first() else fail Refusal.plan_done
+      "The notebook says: {protocol.write_step(step)}\n{run(edit state, dyer, action_for(step), now)}"
+    }
     :propose(chore) => {
       state.propose(dyer, chore, now)
       _ = state.vote(dyer, :yes, now)
@@ -74,5 +82,14 @@ pub fn run(edit state: State, dyer: Name, action: Action, now: Moment) -> Text {
       state.news.announce("{dyer} says: {words}", by: dyer)
       "You say: {words}"
     }
+  }
+}
+
+fn action_for(step: Step) -> Action {
+  match step {
+    :scrape(area) => :scrape(area)
+    :paste(area) => :paste(area)
+    :dip(depth) => :dip(depth)
+    :hang => :hang
   }
 }

@@ -94,3 +94,21 @@ fn after_round(marks: [Mark; grid.size], round: Round) -> [Mark; grid.size] {
 fn would_darken(mark: Mark, at: Spot, depth: Row) -> Bool {
   grid.row_of(at) <= depth and not mark.is_pasted and mark.shade < darkest
 }
+
+// ## Steps
+
+pub type Step = scrape(Area) | paste(Area) | dip(Row) | hang
+
+// The plan as the commands that are left to give.
+pub fn steps(banner: Cloth, target: Picture) -> List<Step> {
+  var found = List<Step>()
+  if banner.stage is :dripping(_) { found.push(:hang) }
+  for round in plan(banner, target) {
+    if round.scrape.has(true) { found.push(:scrape(round.scrape)) }
+    if round.paste.has(true) { found.push(:paste(round.paste)) }
+    found.push(:dip(round.depth))
+    found.push(:hang)
+  }
+
+  found
+}

@@ -1,4 +1,6 @@
 import ./pictures { Pattern }
+import ./playing { Yard }
+import ./protocol
 
 const noon = Moment.from_seconds(1_800_000_000)
 
@@ -29,4 +31,76 @@ test "a layer that's too dark is refused, whether it's green or blue" {
 
 test "a green layer counts toward the target" {
   expect plan(Cloth().soaked(1, 20s), pictures.painted(pictures.blank, area("a1-m1"), 1)) == []
+}
+
+test "a plan is written as commands" {
+  var yard = Yard(["ann"])
+  yard.play("ann", ["new flag"])
+  expect yard.send("ann", each("plan", "next")) == "! It has no target. Try: patterns"
+  yard.play("ann", ["paste a1", "dip 1", "sketch 1 a1-m2", "sketch 2 g2"])
+  expect yard.send("ann", "plan") == """
+    The notebook proposes 2 dips. Wait for the blue after each hang.
+      hang
+      scrape a1
+      paste b1-m1
+      dip 2
+      hang
+      paste a1-a2 b2-f2 h2-m2
+      dip 2
+      hang
+    """
+}
+
+// Sends one of Ann's lines, with the vat in good order, and waits for any airing.
+fn work(edit yard: Yard, line: Str) {
+  _ = yard.send("ann", "feed")
+  _ = yard.send("ann", "rest")
+  yard.wait(2m)
+  yard.play("ann", [line])
+  yard.wait(2m)
+}
+
+// Some of these lines are refused, which leaves the banner as it was.
+fn yard_after(history: [Step]) -> Yard {
+  var yard = Yard(["ann"])
+  yard.play("ann", ["new flag"])
+  for step in history {
+    _ = yard.send("ann", protocol.write_step(step))
+    yard.wait(2m)
+  }
+
+  yard
+}
+
+test "typing a plan, or giving next for each step, reaches any target that's dark enough" (
+  history: [Step],
+  wish: Picture,
+) {
+  var yard = yard_after(history)
+  start = yard.state.banner(("ann", "flag")).cloth
+  target: Picture = arrays.filled_by(at => max(wish[at], start.squares[at].dye()))
+  rows = target.chunks(grid.width).map(row => row.map(shade => "{shade}").join(""))
+  yard.play("ann", ["target {rows.reversed().join(" ")}"])
+
+  var lazy = copy yard
+  for line in yard.send("ann", "plan").lines()[1..] {
+    work(edit yard, line)
+    work(edit lazy, "next")
+  }
+
+  result = yard.state.banner(("ann", "flag")).cloth
+  expect arrays.map(result.squares, square => square.blue) == target
+  expect lazy.state.banner(("ann", "flag")).cloth == result
+  expect lazy.send("ann", "next") == "! It matches its target already."
+}
+
+test "the notebook names the squares that are too dark, and next does nothing" {
+  var yard = Yard(["ann"])
+  yard.play("ann", ["new flag", "dip 1", "sketch 1 c1-m1"])
+  command = each("plan", "next")
+  expect yard.send("ann", command)
+    == "! Rinse it before it sets, or these will be darker than the target: a1-b1"
+  work(edit yard, "hang")
+  expect yard.send("ann", command)
+    == "! Blue never gets lighter, and these are darker than the target: a1-b1"
 }

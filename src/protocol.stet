@@ -3,6 +3,7 @@ import ./cloth { Shade }
 import ./grid { Area, Row }
 import ./motion { Chore, Vote }
 import ./names { Name }
+import ./notebook { Step }
 import ./pictures { Pattern, Picture }
 import ./refusal { Refusal }
 
@@ -15,6 +16,7 @@ pub type View =
   | vat
   | who
   | patterns
+  | plan
 
 pub type Action =
   | new(title: Name)
@@ -27,6 +29,7 @@ pub type Action =
   | rinse
   | target(Picture)
   | sketch(Shade, Area)
+  | next
   | propose(Chore)
   | vote(Vote)
   | say(Text)
@@ -46,6 +49,8 @@ pub table Verb | form: Str              | purpose: Str {
   patterns     | "patterns"             | "open the pattern book"
   target       | "target PATTERN"       | "aim for a pattern, or for 9 rows of 13 shades"
   sketch       | "sketch SHADE SQUARES" | "draw on the target, in a shade from 0 to 4"
+  plan         | "plan"                 | "ask the notebook how to reach the target"
+  next         | "next"                 | "do the first step of that plan"
   vat          | "vat"                  | "see how the vat is doing"
   feed         | "feed"                 | "ask the yard to fill the vat with dye"
   rest         | "rest"                 | "ask the yard to close the vat until its air clears"
@@ -81,6 +86,8 @@ pub fn parse(line: Str) -> Request fails Refusal {
     (:patterns, []) => :view(:patterns)
     (:target, [_, ..]) => :action(:target(parse_picture(words[1..])))
     (:sketch, [shade, _, ..]) => :action(:sketch(parse_shade(shade), parse_area(words[2..])))
+    (:plan, []) => :view(:plan)
+    (:next, []) => :action(:next)
     (:vat, []) => :view(:vat)
     (:feed, []) => :action(:propose(:feed))
     (:rest, []) => :action(:propose(:rest))
@@ -119,4 +126,14 @@ fn parse_speech(words: Str) -> Text {
   }
 
   words
+}
+
+// Writes a step as the command that does it.
+pub fn write_step(step: Step) -> Text {
+  match step {
+    :scrape(area) => "scrape {grid.write_area(area)}"
+    :paste(area) => "paste {grid.write_area(area)}"
+    :dip(depth) => "dip {depth}"
+    :hang => "hang"
+  }
 }

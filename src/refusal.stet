@@ -34,6 +34,8 @@ pub type Refusal =
   | bad_picture
   | too_blue(Area)
   | too_green(Area)
+  | no_target
+  | plan_done
 
 pub fn Refusal.explain(self) -> Text {
   match self {
@@ -47,7 +49,7 @@ pub fn Refusal.explain(self) -> Text {
     :yard_full => "The yard has no room for another dyer."
     :still_green => "Its last layer is still green. Let that air on the line, or rinse it off."
     :no_green_layer => "It has no green layer. Dip it first."
-    :already_hanging => "It's already on the line."
+    :already_hanging => "It's on the line. Wait for it to turn blue."
     :nothing_to_dye => "No square would take any dye at that depth."
     :vat_resting => "The vat is resting under its lid."
     :vat_spoiled => "The vat has too much air in it to dye. It needs a rest."
@@ -69,5 +71,7 @@ pub fn Refusal.explain(self) -> Text {
       "Blue never gets lighter, and these are darker than the target: {grid.write_area(area)}"
     :too_green(area) =>
       "Rinse it before it sets, or these will be darker than the target: {grid.write_area(area)}"
+    :no_target => "It has no target. Try: patterns"
+    :plan_done => "It matches its target already."
   }
 }

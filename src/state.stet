@@ -7,6 +7,7 @@ import ./grid { Area, Row }
 import ./motion { Chore, Motion, Vote }
 import ./names { Name }
 import ./news { News }
+import ./notebook
 import ./pictures { Picture }
 import ./refusal { Refusal }
 import ./vat { Measures, Vat }
@@ -28,6 +29,10 @@ DyerIndexes is store.Indexes<Name, Dyer> {
 }
 
 pub data Banner { cloth: Cloth = Cloth(), target: Picture? = none }
+
+pub fn Banner.steps_left(self) -> List<notebook.Step> {
+  notebook.steps(@cloth, @target else fail Refusal.no_target)
+}
 
 // The owner, and the title.
 pub type BannerKey = (Name, Name)

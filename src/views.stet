@@ -15,6 +15,7 @@ pub fn show(state: State, dyer: Name, view: View, now: Moment) -> Text {
     :banner(owner, title) => banner(state, (owner, title), now)
     :banners(owner) => list_banners(state, owner else dyer, now)
     :patterns => drawing.draw(Pattern.all.map(it => Panel.of_picture(it.name, it.picture())))
+    :plan => describe_plan(state.banner(state.bench_of(dyer)))
     :who => {
       names = state.dyers_at_work(now).sorted()
       if names.is_empty() { "Nobody is at work." } else { "At work: {names.join(", ")}" }
@@ -38,6 +39,21 @@ fn list_banners(state: State, owner: Name, now: Moment) -> Text {
     .map(((key, banner)) => { "{key.1}: {describe_stage(banner.cloth.stage, now)}" })
 
   if lines.is_empty() { "No banners." } else { lines.join("\n") }
+}
+
+fn describe_plan(banner: Banner) -> Text {
+  steps = banner.steps_left()
+  if steps.is_empty() {
+    return if banner.cloth.stage is :dry {
+      "It matches its target."
+    } else {
+      "It only needs to air."
+    }
+  }
+
+  dips = steps.count(step => step is :dip(_))
+  lines = steps.map(step => "  {protocol.write_step(step)}").join("\n")
+  "The notebook proposes {dips.with_noun("dip", "dips")}. Wait for the blue after each hang.\n{lines}"
 }
 
 fn describe_stage(stage: Stage, now: Moment) -> Text {
