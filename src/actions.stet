@@ -72,6 +72,13 @@ pub fn run(edit state: State, dyer: Name, action: Action, now: Moment) -> Text {
       step = banner.steps_left().first() else fail Refusal.plan_done
       "The notebook says: {protocol.write_step(step)}\n{run(edit state, dyer, action_for(step), now)}"
     }
+    :finish => {
+      key = state.bench_of(dyer)
+      state.finish(key, now)
+      praise = if state.banner(key).matches_target() { ", true to its target" } else { "" }
+      state.news.announce("{dyer} hangs {key.1} in the gallery{praise}.", by: dyer)
+      "You wash it out and hang it up{praise}.\n{views.banner(state, key, now)}"
+    }
     :propose(chore) => {
       state.propose(dyer, chore, now)
       _ = state.vote(dyer, :yes, now)

@@ -91,7 +91,7 @@ test "typing a plan, or giving next for each step, reaches any target that's dar
   result = yard.state.banner(("ann", "flag")).cloth
   expect arrays.map(result.squares, square => square.blue) == target
   expect lazy.state.banner(("ann", "flag")).cloth == result
-  expect lazy.send("ann", "next") == "! It matches its target already."
+  expect lazy.send("ann", "next") == "! It matches its target. Try: finish"
 }
 
 test "the notebook names the squares that are too dark, and next does nothing" {

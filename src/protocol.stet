@@ -17,6 +17,7 @@ pub type View =
   | who
   | patterns
   | plan
+  | gallery
 
 pub type Action =
   | new(title: Name)
@@ -30,6 +31,7 @@ pub type Action =
   | target(Picture)
   | sketch(Shade, Area)
   | next
+  | finish
   | propose(Chore)
   | vote(Vote)
   | say(Text)
@@ -51,6 +53,8 @@ pub table Verb | form: Str              | purpose: Str {
   sketch       | "sketch SHADE SQUARES" | "draw on the target, in a shade from 0 to 4"
   plan         | "plan"                 | "ask the notebook how to reach the target"
   next         | "next"                 | "do the first step of that plan"
+  finish       | "finish"               | "wash off the paste, and hang the banner in the gallery"
+  gallery      | "gallery"              | "see the latest finished banners"
   vat          | "vat"                  | "see how the vat is doing"
   feed         | "feed"                 | "ask the yard to fill the vat with dye"
   rest         | "rest"                 | "ask the yard to close the vat until its air clears"
@@ -88,6 +92,8 @@ pub fn parse(line: Str) -> Request fails Refusal {
     (:sketch, [shade, _, ..]) => :action(:sketch(parse_shade(shade), parse_area(words[2..])))
     (:plan, []) => :view(:plan)
     (:next, []) => :action(:next)
+    (:finish, []) => :action(:finish)
+    (:gallery, []) => :view(:gallery)
     (:vat, []) => :view(:vat)
     (:feed, []) => :action(:propose(:feed))
     (:rest, []) => :action(:propose(:rest))

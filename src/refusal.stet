@@ -36,6 +36,8 @@ pub type Refusal =
   | too_green(Area)
   | no_target
   | plan_done
+  | undyed
+  | finished
 
 pub fn Refusal.explain(self) -> Text {
   match self {
@@ -72,6 +74,8 @@ pub fn Refusal.explain(self) -> Text {
     :too_green(area) =>
       "Rinse it before it sets, or these will be darker than the target: {grid.write_area(area)}"
     :no_target => "It has no target. Try: patterns"
-    :plan_done => "It matches its target already."
+    :plan_done => "It matches its target. Try: finish"
+    :undyed => "It's still white. Dye it first."
+    :finished => "That banner is finished, and hangs in the gallery."
   }
 }

@@ -1,4 +1,5 @@
 // The saved yard, and the rules that every change to it has to follow.
+import arrays
 import sha256
 import server/saved_state
 import server/store
@@ -28,10 +29,14 @@ DyerIndexes is store.Indexes<Name, Dyer> {
   }
 }
 
-pub data Banner { cloth: Cloth = Cloth(), target: Picture? = none }
+pub data Banner { cloth: Cloth = Cloth(), target: Picture? = none, finished_at: Moment? = none }
 
 pub fn Banner.steps_left(self) -> List<notebook.Step> {
   notebook.steps(@cloth, @target else fail Refusal.no_target)
+}
+
+pub fn Banner.matches_target(self) -> Bool {
+  @target == arrays.map(@cloth.squares, square => square.blue)
 }
 
 // The owner, and the title.
@@ -39,11 +44,12 @@ pub type BannerKey = (Name, Name)
 
 pub fn full_title(key: BannerKey) -> Text { "{key.0}'s {key.1}" }
 
-data BannerIndexes { sets_at: store.Index<Moment> }
+data BannerIndexes { sets_at: store.Index<Moment>, finished_at: store.Index<Moment> }
 
 BannerIndexes is store.Indexes<BannerKey, Banner> {
   fn add_keys(edit self, _key: BannerKey, banner: Banner) {
     if banner.cloth.stage is :airing(until) { @sets_at.add(until) }
+    if banner.finished_at is some(moment) { @finished_at.add(moment) }
   }
 }
 
@@ -147,7 +153,7 @@ pub fn State.bench_of(self, dyer: Name) -> BannerKey {
 }
 
 pub fn State.put_on_bench(edit self, dyer: Name, title: Name) {
-  if not @banners.has((dyer, title)) { fail Refusal.no_such_banner }
+  if @banner((dyer, title)).finished_at is not none { fail Refusal.finished }
   @edit_dyer(dyer, row => { row.bench = title })
 }
 
@@ -175,6 +181,22 @@ pub fn State.set_paste(edit self, key: BannerKey, area: Area, is_pasted: Bool) {
 
 pub fn State.set_target(edit self, key: BannerKey, target: Picture) {
   @banners.put(key, Banner { ..@banner(key), target })
+}
+
+// ## The gallery
+
+// Washes off the paste, and moves the banner from its owner's bench to the gallery.
+pub fn State.finish(edit self, key: BannerKey, now: Moment) {
+  @set_paste(key, grid.everywhere, false)
+  banner = @banner(key)
+  if banner.cloth.dye() == 0 { fail Refusal.undyed }
+  @banners.put(key, Banner { ..banner, finished_at: now })
+  @edit_dyer(key.0, dyer => { dyer.bench = none })
+}
+
+// The newest comes first.
+pub fn State.latest_finished(self, count: Size) -> List<(BannerKey, Banner)> {
+  @banners.all_by(it => it.finished_at).reversed().limit(count).to_list()
 }
 
 // ## Dyeing

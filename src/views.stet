@@ -1,5 +1,4 @@
 // The commands that only look.
-import ./cloth { Stage }
 import ./drawing { Panel }
 import ./motion { Motion }
 import ./names { Name }
@@ -9,6 +8,8 @@ import ./state { Banner, BannerKey, full_title, State }
 import ./vat { Vat }
 import ./wording { time_left }
 
+const gallery_size = 6
+
 pub fn show(state: State, dyer: Name, view: View, now: Moment) -> Text {
   match view {
     :bench => "{banner(state, state.bench_of(dyer), now)}\n{drawing.legend}"
@@ -16,6 +17,7 @@ pub fn show(state: State, dyer: Name, view: View, now: Moment) -> Text {
     :banners(owner) => list_banners(state, owner else dyer, now)
     :patterns => drawing.draw(Pattern.all.map(it => Panel.of_picture(it.name, it.picture())))
     :plan => describe_plan(state.banner(state.bench_of(dyer)))
+    :gallery => gallery(state)
     :who => {
       names = state.dyers_at_work(now).sorted()
       if names.is_empty() { "Nobody is at work." } else { "At work: {names.join(", ")}" }
@@ -28,15 +30,22 @@ pub fn show(state: State, dyer: Name, view: View, now: Moment) -> Text {
 }
 
 pub fn banner(state: State, key: BannerKey, now: Moment) -> Text {
-  Banner { cloth, target } = state.banner(key)
-  var panels: List<Panel> = [Panel { caption: full_title(key), squares: cloth.squares }]
-  if target is some(picture) { panels.push(Panel.of_picture("target", picture)) }
-  "{drawing.draw(panels)}\nIt's {describe_stage(cloth.stage, now)}."
+  shown = state.banner(key)
+  var panels: List<Panel> = [Panel { caption: full_title(key), squares: shown.cloth.squares }]
+  if shown.target is some(picture) { panels.push(Panel.of_picture("target", picture)) }
+  "{drawing.draw(panels)}\nIt's {status(shown, now)}."
+}
+
+fn gallery(state: State) -> Text {
+  panels = state.latest_finished(gallery_size).map(((key, banner)) => {
+    Panel { caption: full_title(key), squares: banner.cloth.squares }
+  })
+
+  if panels.is_empty() { "The gallery is empty." } else { drawing.draw(panels) }
 }
 
 fn list_banners(state: State, owner: Name, now: Moment) -> Text {
-  lines = state.banners_of(owner)
-    .map(((key, banner)) => { "{key.1}: {describe_stage(banner.cloth.stage, now)}" })
+  lines = state.banners_of(owner).map(((key, banner)) => { "{key.1}: {status(banner, now)}" })
 
   if lines.is_empty() { "No banners." } else { lines.join("\n") }
 }
@@ -45,7 +54,7 @@ fn describe_plan(banner: Banner) -> Text {
   steps = banner.steps_left()
   if steps.is_empty() {
     return if banner.cloth.stage is :dry {
-      "It matches its target."
+      "It matches its target. Try: finish"
     } else {
       "It only needs to air."
     }
@@ -56,8 +65,9 @@ fn describe_plan(banner: Banner) -> Text {
   "The notebook proposes {dips.with_noun("dip", "dips")}. Wait for the blue after each hang.\n{lines}"
 }
 
-fn describe_stage(stage: Stage, now: Moment) -> Text {
-  match stage {
+fn status(banner: Banner, now: Moment) -> Text {
+  if banner.finished_at is not none { return "in the gallery" }
+  match banner.cloth.stage {
     :dry => "dry"
     :dripping(time) => "green, and needs to hang for {time}"
     :airing(until) => "on the line, blue in {time_left(until, now)}"
