@@ -1,4 +1,5 @@
 // The commands that change the yard. Each edits a draft, which is discarded if it's refused.
+import ./drawing
 import ./names { Name }
 import ./notebook { Step }
 import ./pictures
@@ -12,14 +13,15 @@ import ./wording { time_left }
 pub fn run(edit state: State, dyer: Name, action: Action, now: Moment) -> Text {
   state.catch_up(now)
   state.mark_at_work(dyer, now)
+  ink = state.ink_of(dyer)
   match action {
     :new(title) => {
       state.start_banner(dyer, title)
-      views.banner(state, (dyer, title), now)
+      views.banner(state, (dyer, title), ink, now)
     }
     :use(title) => {
       state.put_on_bench(dyer, title)
-      views.banner(state, (dyer, title), now)
+      views.banner(state, (dyer, title), ink, now)
     }
     :discard(title) => {
       state.discard(dyer, title)
@@ -28,12 +30,12 @@ pub fn run(edit state: State, dyer: Name, action: Action, now: Moment) -> Text {
     :paste(area) => {
       key = state.bench_of(dyer)
       state.set_paste(key, area, true)
-      views.banner(state, key, now)
+      views.banner(state, key, ink, now)
     }
     :scrape(area) => {
       key = state.bench_of(dyer)
       state.set_paste(key, area, false)
-      views.banner(state, key, now)
+      views.banner(state, key, ink, now)
     }
     :dip(depth) => {
       key = state.bench_of(dyer)
@@ -42,7 +44,7 @@ pub fn run(edit state: State, dyer: Name, action: Action, now: Moment) -> Text {
         "{dyer} dips {key.1}, and takes {taken} dye. The vat has {state.vat.dye} dye and {state.vat.air} air.",
         by: dyer,
       )
-      "It comes up green, with {taken} dye.\n{views.banner(state, key, now)}"
+      "It comes up green, with {taken} dye.\n{views.banner(state, key, ink, now)}"
     }
     :hang => {
       until = state.hang(state.bench_of(dyer), now)
@@ -51,12 +53,12 @@ pub fn run(edit state: State, dyer: Name, action: Action, now: Moment) -> Text {
     :rinse => {
       key = state.bench_of(dyer)
       lost = state.rinse(key)
-      "The green runs out, and {lost} dye goes down the drain.\n{views.banner(state, key, now)}"
+      "The green runs out, and {lost} dye goes down the drain.\n{views.banner(state, key, ink, now)}"
     }
     :target(picture) => {
       key = state.bench_of(dyer)
       state.set_target(key, picture)
-      views.banner(state, key, now)
+      views.banner(state, key, ink, now)
     }
     :sketch(shade, area) => {
       key = state.bench_of(dyer)
@@ -64,7 +66,7 @@ pub fn run(edit state: State, dyer: Name, action: Action, now: Moment) -> Text {
         key,
         pictures.painted(state.banner(key).target else pictures.blank, area, shade),
       )
-      views.banner(state, key, now)
+      views.banner(state, key, ink, now)
     }
     :next => {
       banner = state.banner(state.bench_of(dyer))
@@ -77,7 +79,7 @@ pub fn run(edit state: State, dyer: Name, action: Action, now: Moment) -> Text {
       state.finish(key, now)
       praise = if state.banner(key).matches_target() { ", true to its target" } else { "" }
       state.news.announce("{dyer} hangs {key.1} in the gallery{praise}.", by: dyer)
-      "You wash it out and hang it up{praise}.\n{views.banner(state, key, now)}"
+      "You wash it out and hang it up{praise}.\n{views.banner(state, key, ink, now)}"
     }
     :propose(chore) => {
       state.propose(dyer, chore, now)
@@ -88,6 +90,10 @@ pub fn run(edit state: State, dyer: Name, action: Action, now: Moment) -> Text {
     :say(words) => {
       state.news.announce("{dyer} says: {words}", by: dyer)
       "You say: {words}"
+    }
+    :set_ink(chosen) => {
+      state.set_ink(dyer, chosen)
+      drawing.legend(chosen)
     }
   }
 }

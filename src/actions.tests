@@ -148,3 +148,12 @@ test "the gallery shows the latest six, newest first" {
   expect captions.flat_map(line => line.words().filter(word => word != "ann's"))
     == ["7", "6", "5", "4", "3", "2"]
 }
+
+test "color is each dyer's own choice" {
+  var yard = Yard(["ann", "bo"])
+  yard.play("ann", ["new flag", "color on"])
+  expect yard.send("ann", "look ann flag").count("\u{1b}[48;5;230m  \u{1b}[0m") == 117
+  expect not yard.send("bo", "look ann flag").contains("\u{1b}")
+  expect yard.send("ann", "color off")
+    == "Shades:  . 0  ░░ 1  ▒▒ 2  ▓▓ 3  ██ 4    x paste    ~ green layer"
+}

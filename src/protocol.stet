@@ -1,5 +1,6 @@
 // Reads a player's line as a request.
 import ./cloth { Shade }
+import ./drawing { Ink }
 import ./grid { Area, Row }
 import ./motion { Chore, Vote }
 import ./names { Name }
@@ -35,6 +36,7 @@ pub type Action =
   | propose(Chore)
   | vote(Vote)
   | say(Text)
+  | set_ink(Ink)
 
 // Every command, in the order that `help` lists them.
 pub table Verb | form: Str              | purpose: Str {
@@ -62,6 +64,7 @@ pub table Verb | form: Str              | purpose: Str {
   no           | "no"                   | "vote against it"
   say          | "say WORDS"            | "talk to the yard"
   who          | "who"                  | "see who is at work"
+  color        | "color on|off"         | "see real blues, if your terminal has 256 colors"
   discard      | "discard TITLE"        | "throw one of your banners away for good"
   help         | "help"                 | "show this list"
   quit         | "quit"                 | "leave the yard"
@@ -101,6 +104,8 @@ pub fn parse(line: Str) -> Request fails Refusal {
     (:no, []) => :action(:vote(:no))
     (:say, [_, ..]) => :action(:say(parse_speech(line.trim()[word.size..].trim())))
     (:who, []) => :view(:who)
+    (:color, ["on"]) => :action(:set_ink(:color))
+    (:color, ["off"]) => :action(:set_ink(:plain))
     (:discard, [title]) => :action(:discard(parse_name(title)))
     (:help, []) => :help
     (:quit, []) => :quit

@@ -4,6 +4,7 @@ import sha256
 import server/saved_state
 import server/store
 import ./cloth { Cloth }
+import ./drawing { Ink }
 import ./grid { Area, Row }
 import ./motion { Chore, Motion, Vote }
 import ./names { Name }
@@ -19,7 +20,12 @@ const max_banners_each = 40
 const at_work_for = 3m  // How long a dyer counts as being in the yard after doing something.
 
 // `bench` is the title of the banner that the dyer's commands work on.
-data Dyer { key_hash: [u8; 32], bench: Name? = none, at_work_until: Moment? = none }
+data Dyer {
+  key_hash: [u8; 32],
+  bench: Name? = none,
+  at_work_until: Moment? = none,
+  ink: Ink = :plain,
+}
 
 data DyerIndexes { at_work_until: store.Index<Moment> }
 
@@ -118,6 +124,14 @@ fn State.edit_dyer(edit self, name: Name, make_edit: fn(edit Dyer)) {
   if not @dyers.update(name, dyer => make_edit(edit dyer)) {
     panic("only a dyer who has joined can act")
   }
+}
+
+pub fn State.ink_of(self, name: Name) -> Ink {
+  @dyers.get(name)?.ink else panic("only a dyer who has joined can look")
+}
+
+pub fn State.set_ink(edit self, name: Name, ink: Ink) {
+  @edit_dyer(name, dyer => { dyer.ink = ink })
 }
 
 pub fn State.mark_at_work(edit self, name: Name, now: Moment) {

@@ -1,5 +1,5 @@
 // The commands that only look.
-import ./drawing { Panel }
+import ./drawing { Ink, Panel }
 import ./motion { Motion }
 import ./names { Name }
 import ./pictures { Pattern }
@@ -11,13 +11,14 @@ import ./wording { time_left }
 const gallery_size = 6
 
 pub fn show(state: State, dyer: Name, view: View, now: Moment) -> Text {
+  ink = state.ink_of(dyer)
   match view {
-    :bench => "{banner(state, state.bench_of(dyer), now)}\n{drawing.legend}"
-    :banner(owner, title) => banner(state, (owner, title), now)
+    :bench => "{banner(state, state.bench_of(dyer), ink, now)}\n{drawing.legend(ink)}"
+    :banner(owner, title) => banner(state, (owner, title), ink, now)
     :banners(owner) => list_banners(state, owner else dyer, now)
-    :patterns => drawing.draw(Pattern.all.map(it => Panel.of_picture(it.name, it.picture())))
+    :patterns => drawing.draw(Pattern.all.map(it => Panel.of_picture(it.name, it.picture())), ink)
     :plan => describe_plan(state.banner(state.bench_of(dyer)))
-    :gallery => gallery(state)
+    :gallery => gallery(state, ink)
     :who => {
       names = state.dyers_at_work(now).sorted()
       if names.is_empty() { "Nobody is at work." } else { "At work: {names.join(", ")}" }
@@ -29,24 +30,23 @@ pub fn show(state: State, dyer: Name, view: View, now: Moment) -> Text {
   }
 }
 
-pub fn banner(state: State, key: BannerKey, now: Moment) -> Text {
+pub fn banner(state: State, key: BannerKey, ink: Ink, now: Moment) -> Text {
   shown = state.banner(key)
   var panels: List<Panel> = [Panel { caption: full_title(key), squares: shown.cloth.squares }]
   if shown.target is some(picture) { panels.push(Panel.of_picture("target", picture)) }
-  "{drawing.draw(panels)}\nIt's {status(shown, now)}."
+  "{drawing.draw(panels, ink)}\nIt's {status(shown, now)}."
 }
 
-fn gallery(state: State) -> Text {
+fn gallery(state: State, ink: Ink) -> Text {
   panels = state.latest_finished(gallery_size).map(((key, banner)) => {
     Panel { caption: full_title(key), squares: banner.cloth.squares }
   })
 
-  if panels.is_empty() { "The gallery is empty." } else { drawing.draw(panels) }
+  if panels.is_empty() { "The gallery is empty." } else { drawing.draw(panels, ink) }
 }
 
 fn list_banners(state: State, owner: Name, now: Moment) -> Text {
-  lines = state.banners_of(owner).map(((key, banner)) => { "{key.1}: {status(banner, now)}" })
-
+  lines = state.banners_of(owner).map(((key, banner)) => "{key.1}: {status(banner, now)}")
   if lines.is_empty() { "No banners." } else { lines.join("\n") }
 }
 
