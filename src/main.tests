@@ -173,3 +173,15 @@ test "a vote closes and a rest ends by themselves, even across a restart" {
     expect send("later", "") == "* The lid comes off. The vat is clear again."
   })
 }
+
+test "a dyer who floods the yard is slowed down, and the others aren't" {
+  with_server(() => {
+    _ = join("ann")
+    replies = send("ann", "say hi\n".repeat(120))
+    expect replies.count("You say: hi") == 100 and replies.count("! That's too fast.") == 20
+    _ = join("bo")
+    play("bo", ["say hush"])
+    wait(1s)
+    play("ann", ["say sorry"])
+  })
+}

@@ -38,6 +38,7 @@ pub type Refusal =
   | plan_done
   | undyed
   | finished
+  | too_fast
 
 pub fn Refusal.explain(self) -> Text {
   match self {
@@ -77,5 +78,6 @@ pub fn Refusal.explain(self) -> Text {
     :plan_done => "It matches its target. Try: finish"
     :undyed => "It's still white. Dye it first."
     :finished => "That banner is finished, and hangs in the gallery."
+    :too_fast => "That's too fast. Wait a little."
   }
 }

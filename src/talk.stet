@@ -3,6 +3,7 @@ import codec
 import error
 import net
 import server/listener
+import server/rate
 import server/rules
 import ./actions
 import ./names { Name }
@@ -14,6 +15,10 @@ import ./views
 const max_line_size = 1_024
 const dyer_idle_timeout = 2h  // Longer than a stranger's, since a dyer may just be listening.
 
+// These keep one player from drowning out the news, or using up every name.
+const changes = rate.Rate { name: "changes", n: 2, per: 1s, burst: 100 }
+const new_names = rate.Rate { name: "new names", n: 1, per: 1m, burst: 250 }
+
 pub const options: listener.Options = listener.Options {
   idle_timeout: 5m,
   request_read_timeout: 5m,
@@ -21,11 +26,11 @@ pub const options: listener.Options = listener.Options {
   files_per_connection: 0,
 }
 
-// What one connection knows about its player.
-type Session { dyer: Name? = none, news_heard: Int = 0, is_over: Bool = false }
+// What one connection knows about its player. `source` stands for the player's address.
+type Session { source: u64, dyer: Name? = none, news_heard: Int = 0, is_over: Bool = false }
 
 pub fn handle_connection(edit connection: listener.Connection) {
-  var session = Session {}
+  var session = Session { source: connection.source() }
   send_reply(edit connection, "The Common Woad Vat. To come in: join NAME")
   while not session.is_over {
     line = (session.next_line(edit connection) else continue).utf8_lossy()
@@ -108,6 +113,7 @@ fn Session.carry_out(edit self, request: protocol.Request) -> Text {
     :view(view) => views.show(database.state(), @joined_name(), view, Clock.now())
     :action(action) => {
       dyer = @joined_name()
+      pace(changes, dyer)
       database.change(
         rules.no_caller(),
         (state, tx) => actions.run(edit state, dyer, action, tx.now),
@@ -116,9 +122,14 @@ fn Session.carry_out(edit self, request: protocol.Request) -> Text {
   }
 }
 
+fn pace(limit: rate.Rate, key: Str) {
+  if not rate.spend(limit, key, 1) { fail Refusal.too_fast }
+}
+
 fn Session.joined_name(self) -> Name { @dyer else fail Refusal.not_joined }
 
 fn Session.enroll(edit self, name: Name) -> Text {
+  pace(new_names, "{@source}")
   key = codec.hex(Random.bytes(16))
   @news_heard = database.change(rules.no_caller(), (state, tx) => {
     state.enroll(name, key)
@@ -132,6 +143,7 @@ fn Session.enroll(edit self, name: Name) -> Text {
 
 fn Session.come_back(edit self, name: Name, key: Str) -> Text {
   if not database.state().is_key_of(name, key) { fail Refusal.wrong_key }
+  pace(changes, name)
   @news_heard = database.change(rules.no_caller(), (state, tx) => {
     tx.allow_when_full()
     state.arrive(name, tx.now)
