@@ -50,13 +50,13 @@ pub fn Refusal.explain(self) -> Text {
     :name_taken => "That name is taken. If it's yours: join NAME KEY"
     :wrong_key => "That key doesn't fit that name."
     :yard_full => "The yard has no room for another dyer."
-    :still_green => "Its last layer is still green. Let that air on the line, or rinse it off."
+    :still_green => "Its last layer is still green. Hang it and wait, or rinse it off."
     :no_green_layer => "It has no green layer. Dip it first."
     :already_hanging => "It's on the line. Wait for it to turn blue."
     :nothing_to_dye => "No square would take any dye at that depth."
     :vat_resting => "The vat is resting under its lid."
-    :vat_spoiled => "The vat has too much air in it to dye. It needs a rest."
-    :vat_short(needed, left) => "That takes {needed} dye, and the vat has {left}. It needs feeding."
+    :vat_spoiled => "The vat has too much air in it to dye. Try: rest"
+    :vat_short(needed, left) => "That takes {needed} dye, and the vat has {left}. Try: feed"
     :bad_squares => "Name squares from a1 to m9, as in: c4 a1-d3. Or write: all"
     :empty_bench => "There's no banner on your bench. Try: new TITLE"
     :no_such_banner => "There's no such banner."

@@ -138,7 +138,11 @@ fn Session.enroll(edit self, name: Name) -> Text {
   })
 
   @dyer = name
-  "Welcome, {name}. Keep this line, to come back with:\njoin {name} {key}"
+  """
+    Welcome, {name}. For a first banner, try: new flag, target boat, plan, next. Or try: help
+    Keep this line, to come back with:
+    join {name} {key}
+    """
 }
 
 fn Session.come_back(edit self, name: Name, key: Str) -> Text {
