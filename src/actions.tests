@@ -157,3 +157,38 @@ test "color is each dyer's own choice" {
   expect yard.send("ann", "color off")
     == "Shades:  . 0  ░░ 1  ▒▒ 2  ▓▓ 3  ██ 4    x paste    ~ green layer"
 }
+
+type Dyer = ann | bo | cy
+type Pause = Int where 0 <= it <= 30
+data Turn { dyer: Dyer, pause: Pause, command: Int }
+
+const commands: List<Text> = [
+  "new a", "new b", "use a", "use b", "discard a", "paste a1-f9", "scrape c1-m4", "dip 2", "dip 9",
+  "hang", "rinse", "target moon", "next", "finish", "feed", "rest", "yes", "no", "look", "plan",
+  "vat",
+]
+
+// `Yard.send` also holds each change to the store's rules about dye and airing.
+test "in any game, a dyer's command touches nobody else's banners" (turns: [Turn]) {
+  var yard = Yard(["ann", "bo", "cy"])
+  for dyer in Dyer.all { yard.play(dyer.name, ["new a", "target heart"]) }
+  for turn in turns {
+    yard.wait(turn.pause * 1s)
+    before = copy yard.state
+    _ = yard.send(turn.dyer.name, commands[turn.command.floor_mod(commands.size)])
+    for other in Dyer.all.filter(dyer => dyer != turn.dyer) {
+      expect yard.state.banners_of(other.name) == before.banners_of(other.name)
+    }
+  }
+}
+
+test "whatever follows a command, the reply has no empty line to cut it short" (
+  verb: protocol.Verb,
+  rest: Text,
+) {
+  if verb is :join | :help | :quit { return }  // A connection answers these itself.
+  var yard = Yard(["ann"])
+  yard.play("ann", ["new flag", "target fish"])
+  reply = yard.send("ann", "{verb.name} {rest}")
+  expect reply != "" and not "{reply}\n".contains("\n\n")
+}
