@@ -27,29 +27,7 @@ pub fn run(edit state: State, dyer: Name, action: Action, now: Moment) -> Text {
       state.discard(dyer, title)
       "You throw away {title}."
     }
-    :paste(area) => {
-      key = state.bench_of(dyer)
-      state.set_paste(key, area, true)
-      views.banner(state, key, ink, now)
-    }
-    :scrape(area) => {
-      key = state.bench_of(dyer)
-      state.set_paste(key, area, false)
-      views.banner(state, key, ink, now)
-    }
-    :dip(depth) => {
-      key = state.bench_of(dyer)
-      taken = state.dip(key, depth)
-      state.news.announce(
-        "{dyer} dips {key.1}, and takes {taken} dye. The vat has {state.vat.dye} dye and {state.vat.air} air.",
-        by: dyer,
-      )
-      "It comes up green, with {taken} dye.\n{views.banner(state, key, ink, now)}"
-    }
-    :hang => {
-      until = state.hang(state.bench_of(dyer), now)
-      "You hang it on the line. It will be blue in {time_left(until, now)}."
-    }
+    :step(step) => take_step(edit state, dyer, step, now)
     :rinse => {
       key = state.bench_of(dyer)
       lost = state.rinse(key)
@@ -72,7 +50,7 @@ pub fn run(edit state: State, dyer: Name, action: Action, now: Moment) -> Text {
       banner = state.banner(state.bench_of(dyer))
       if banner.cloth.stage is :airing(_) { fail Refusal.already_hanging }
       step = banner.steps_left().first() else fail Refusal.plan_done
-      "The notebook says: {protocol.write_step(step)}\n{run(edit state, dyer, action_for(step), now)}"
+      "The notebook says: {protocol.write_step(step)}\n{take_step(edit state, dyer, step, now)}"
     }
     :finish => {
       key = state.bench_of(dyer)
@@ -98,11 +76,23 @@ pub fn run(edit state: State, dyer: Name, action: Action, now: Moment) -> Text {
   }
 }
 
-fn action_for(step: Step) -> Action {
+fn take_step(edit state: State, dyer: Name, step: Step, now: Moment) -> Text {
+  (key, ink) = (state.bench_of(dyer), state.ink_of(dyer))
   match step {
-    :scrape(area) => :scrape(area)
-    :paste(area) => :paste(area)
-    :dip(depth) => :dip(depth)
-    :hang => :hang
+    :paste(area) => {
+      state.set_paste(key, area, true)
+      views.banner(state, key, ink, now)
+    }
+    :scrape(area) => {
+      state.set_paste(key, area, false)
+      views.banner(state, key, ink, now)
+    }
+    :dip(depth) => {
+      taken = state.dip(key, depth)
+      left = "The vat has {state.vat.dye} dye and {state.vat.air} air."
+      state.news.announce("{dyer} dips {key.1}, and takes {taken} dye. {left}", by: dyer)
+      "It comes up green, with {taken} dye.\n{views.banner(state, key, ink, now)}"
+    }
+    :hang => "You hang it on the line. It will be blue in {time_left(state.hang(key, now), now)}."
   }
 }

@@ -24,10 +24,7 @@ pub type Action =
   | new(title: Name)
   | use(title: Name)
   | discard(title: Name)
-  | paste(Area)
-  | scrape(Area)
-  | dip(depth: Row)
-  | hang
+  | step(Step)
   | rinse
   | target(Picture)
   | sketch(Shade, Area)
@@ -85,10 +82,10 @@ pub fn parse(line: Str) -> Request fails Refusal {
     (:look, [owner, title]) => :view(:banner(parse_name(owner), parse_name(title)))
     (:banners, []) => :view(:banners(none))
     (:banners, [owner]) => :view(:banners(parse_name(owner)))
-    (:paste, [_, ..]) => :action(:paste(parse_area(words[1..])))
-    (:scrape, [_, ..]) => :action(:scrape(parse_area(words[1..])))
-    (:dip, [depth]) => :action(:dip(parse_depth(depth)))
-    (:hang, []) => :action(:hang)
+    (:paste, [_, ..]) => :action(:step(:paste(parse_area(words[1..]))))
+    (:scrape, [_, ..]) => :action(:step(:scrape(parse_area(words[1..]))))
+    (:dip, [depth]) => :action(:step(:dip(parse_depth(depth))))
+    (:hang, []) => :action(:step(:hang))
     (:rinse, []) => :action(:rinse)
     (:patterns, []) => :view(:patterns)
     (:target, [_, ..]) => :action(:target(parse_picture(words[1..])))
