@@ -1,4 +1,4 @@
-import ./pictures { Pattern }
+import ./patterns { Pattern }
 import ./playing { Yard }
 import ./protocol
 

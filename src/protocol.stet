@@ -5,7 +5,8 @@ import ./grid { Area, Row }
 import ./motion { Chore, Vote }
 import ./names { Name }
 import ./notebook { Step }
-import ./pictures { Pattern, Picture }
+import ./patterns { Pattern }
+import ./pictures { Picture }
 import ./refusal { Refusal }
 
 pub type Request = help | quit | join(name: Name, key: Text?) | view(View) | action(Action)

@@ -2,7 +2,7 @@
 import ./drawing { Ink, Panel }
 import ./motion { Motion }
 import ./names { Name }
-import ./pictures { Pattern }
+import ./patterns { Pattern }
 import ./protocol { View }
 import ./state { Banner, BannerKey, full_title, State }
 import ./vat { Vat }
