@@ -11,6 +11,8 @@ import ./wording { time_left }
 
 // Returns the reply. A dyer's action only ever names that dyer's own banners.
 pub fn run(edit state: State, dyer: Name, action: Action, now: Moment) -> Text {
+  claim if succeeds { state.accounts_for_dye(old state) }
+
   state.catch_up(now)
   state.mark_at_work(dyer, now)
   ink = state.ink_of(dyer)
@@ -77,6 +79,8 @@ pub fn run(edit state: State, dyer: Name, action: Action, now: Moment) -> Text {
 }
 
 fn take_step(edit state: State, dyer: Name, step: Step, now: Moment) -> Text {
+  claim if succeeds { state.accounts_for_dye(old state) }
+
   (key, ink) = (state.bench_of(dyer), state.ink_of(dyer))
   match step {
     :paste(area) => {

@@ -30,7 +30,11 @@ pub type Cloth {
 
 pub Cloth is store.Row
 
-pub fn Cloth.new() -> Cloth { Cloth {} }
+pub fn Cloth.new() -> Cloth {
+  claim result.dye() == 0 and result.stage is :dry
+
+  Cloth {}
+}
 
 pub fn Cloth.dye(self) -> Int { @squares.sum(square => square.dye()) }
 

@@ -35,7 +35,7 @@ DyerIndexes is store.Indexes<Name, Dyer> {
   }
 }
 
-pub data Banner { cloth: Cloth = Cloth(), target: Picture? = none, finished_at: Moment? = none }
+pub data Banner { cloth: Cloth, target: Picture? = none, finished_at: Moment? = none }
 
 pub fn Banner.steps_left(self) -> List<notebook.Step> {
   notebook.steps(@cloth, @target else fail Refusal.no_target)
@@ -83,13 +83,15 @@ pub State is saved_state.Stored {
       before.dyers,
       (_, was, dyer) => was is none or was?.key_hash == dyer?.key_hash,
     )
-    tx.guard_rule("a name never passes to someone else", keys_are_fixed)
+    kept_keys = tx.keeps_rule("a name never passes to someone else", keys_are_fixed)
+    proved require kept_keys
 
-    gained_by_cloth = after.banners.total_change(before.banners, banner => banner.cloth.dye())
+    gained_by_cloth = after.banners.total_change(before.banners, dye_in)
     lost = i128(after.dye_lost) - before.dye_lost
     fed = i128(after.dye_fed) - before.dye_fed
     taken_from_vat = fed + before.vat.dye - after.vat.dye
-    tx.guard_rule("all dye is accounted for", gained_by_cloth + lost == taken_from_vat)
+    kept_dye = tx.keeps_rule("all dye is accounted for", gained_by_cloth + lost == taken_from_vat)
+    proved require kept_dye
 
     now = tx.now
     blue_is_earned = after.banners.all_changes(before.banners, (_, was, banner) => {
@@ -98,6 +100,15 @@ pub State is saved_state.Stored {
 
     tx.guard_rule("blue only changes as an aired layer sets", blue_is_earned)
   }
+}
+
+fn dye_in(banner: Banner) -> Int { banner.cloth.dye() }
+
+// No dye has appeared from nowhere since `before`, and none has vanished.
+pub spec fn State.accounts_for_dye(self, before: State) -> Bool {
+  taken_from_vat = before.vat.dye + (@dye_fed - before.dye_fed) - @vat.dye
+  lost = @dye_lost - before.dye_lost
+  @banners.sum_change(before.banners, dye_in) == taken_from_vat - lost
 }
 
 fn has_earned_blue(before: Cloth, after: Cloth, now: Moment) -> Bool {
@@ -172,22 +183,28 @@ pub fn State.put_on_bench(edit self, dyer: Name, title: Name) {
 }
 
 pub fn State.start_banner(edit self, dyer: Name, title: Name) {
+  claim if succeeds { @accounts_for_dye(old self) }
+
   if @banners.has((dyer, title)) { fail Refusal.title_taken }
   if @banners.count_under(dyer) >= max_banners_each {
     fail Refusal.too_many_banners(max_banners_each)
   }
 
-  @banners.insert((dyer, title), Banner {})
+  @banners.insert((dyer, title), Banner { cloth: Cloth() })
   @put_on_bench(dyer, title)
 }
 
 pub fn State.discard(edit self, dyer: Name, title: Name) {
+  claim if succeeds { @accounts_for_dye(old self) }
+
   @dye_lost += @banner((dyer, title)).cloth.dye()
   @banners.remove((dyer, title))
   @edit_dyer(dyer, row => if row.bench == title { row.bench = none })
 }
 
 pub fn State.set_paste(edit self, key: BannerKey, area: Area, is_pasted: Bool) {
+  claim if succeeds { @accounts_for_dye(old self) }
+
   var banner = @banner(key)
   banner.cloth.set_paste(area, is_pasted)
   @banners.put(key, banner)
@@ -201,6 +218,8 @@ pub fn State.set_target(edit self, key: BannerKey, target: Picture) {
 
 // Washes off the paste, and moves the banner from its owner's bench to the gallery.
 pub fn State.finish(edit self, key: BannerKey, now: Moment) {
+  claim if succeeds { @accounts_for_dye(old self) }
+
   @set_paste(key, grid.everywhere, false)
   banner = @banner(key)
   if banner.cloth.dye() == 0 { fail Refusal.undyed }
@@ -217,6 +236,8 @@ pub fn State.latest_finished(self, count: Size) -> List<(BannerKey, Banner)> {
 
 // Returns how much dye the banner took.
 pub fn State.dip(edit self, key: BannerKey, depth: Row) -> Measures {
+  claim if succeeds { @accounts_for_dye(old self) }
+
   var banner = @banner(key)
   taken = @vat.dip(edit banner.cloth, depth)
   @banners.put(key, banner)
@@ -225,6 +246,8 @@ pub fn State.dip(edit self, key: BannerKey, depth: Row) -> Measures {
 
 // Returns when the layer will set.
 pub fn State.hang(edit self, key: BannerKey, now: Moment) -> Moment {
+  claim if succeeds { @accounts_for_dye(old self) }
+
   var banner = @banner(key)
   until = banner.cloth.hang(now)
   @banners.put(key, banner)
@@ -233,6 +256,8 @@ pub fn State.hang(edit self, key: BannerKey, now: Moment) -> Moment {
 
 // Returns how much dye went down the drain.
 pub fn State.rinse(edit self, key: BannerKey) -> Int {
+  claim if succeeds { @accounts_for_dye(old self) }
+
   var banner = @banner(key)
   lost = banner.cloth.rinse()
   @dye_lost += lost
@@ -295,8 +320,8 @@ fn State.settle_motion(edit self, now: Moment) {
 
 // ## Time
 
-fn State.aired_banners(self, now: Moment) -> List<(BannerKey, Banner)> {
-  @banners.all_by(it => it.sets_at).through(now).to_list()
+fn State.aired_banners(self, now: Moment) -> List<BannerKey> {
+  @banners.all_by(it => it.sets_at).through(now).keys()
 }
 
 pub fn State.has_anything_due(self, now: Moment) -> Bool {
@@ -307,8 +332,10 @@ pub fn State.has_anything_due(self, now: Moment) -> Bool {
 
 // Does all that has come due.
 pub fn State.catch_up(edit self, now: Moment) {
-  for (key, hanging) in @aired_banners(now) {
-    var banner = copy hanging
+  claim @accounts_for_dye(old self)
+
+  for key in @aired_banners(now) {
+    var banner = @banners.get(key) else panic("the index has only banners that exist")
     if not banner.cloth.set_if_aired(now) { panic("the index has only banners that are due") }
     @banners.put(key, banner)
     @news.announce("{full_title(key)} turns blue on the line.")
