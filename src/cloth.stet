@@ -10,7 +10,7 @@ import ./refusal { Refusal }
 pub const darkest = 4
 
 // A number of layers. Each takes one measure of dye.
-pub type Shade = Int where 0 <= it <= darkest
+pub type Shade = u8 where it <= darkest
 
 pub data Square { blue: Shade = 0, is_green: Bool = false, is_pasted: Bool = false }
   where not is_green or blue < darkest
@@ -36,7 +36,7 @@ pub fn Cloth.new() -> Cloth {
   Cloth {}
 }
 
-pub fn Cloth.dye(self) -> Int { @squares.sum(square => square.dye()) }
+pub fn Cloth.dye(self) -> Int { @squares.sum(square => Int(square.dye())) }
 
 pub fn Cloth.check_dry(self) {
   if @stage is not :dry { fail Refusal.still_green }

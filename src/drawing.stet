@@ -14,7 +14,7 @@ const paste_brown = 130
 pub type Ink = plain | color
 
 pub fn legend(ink: Ink) -> Text {
-  shades = List.filled_by(cloth.darkest + 1, blue => "{draw_square(Square { blue }, ink)} {blue}")
+  shades = List.filled_by(cloth.darkest + 1, n => "{draw_square(Square { blue: u8(n) }, ink)} {n}")
   paste = draw_square(Square { is_pasted: true }, ink)
   green = draw_square(Square { is_green: true }, ink)
   "Shades: {shades.join("  ")}   {paste} paste   {green} green layer"
