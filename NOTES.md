@@ -2,7 +2,7 @@
 
 ## Open questions about the spec
 - **What happens to a layer that isn't aired enough?** The spec only says that it isn't permanent. Here it stays green, it can be rinsed off, and the banner can't be pasted or dipped until it has set or been rinsed.
-- **What does it take for the yard to agree?** Here, it's more ayes than noes among the dyers at work. One person with several names has several votes.
+- **What does it take for the yard to agree?** Here, it's more yeses than noes, so a tie does nothing, and in a yard of two either can block the other. One person with several names has several votes.
 
 ## Rules that must always hold
 1. The dye that my cloth gains in a dip is exactly the dye that the vat loses.
@@ -11,3 +11,19 @@
 4. The notebook never proposes a plan that needs a blue square to become lighter. Following a plan gives exactly my target.
 5. The vat is fed or rested only when more dyers vote for it than against, and each has one vote.
 6. Nobody else can touch my banners, and work that the server has confirmed survives a crash.
+
+## Other rules
+- The vat holds 600 dye, and a layer on one square takes 1. A dip that needs more than is left, or that would dye nothing, is refused.
+- A dip adds 3 air plus its depth, and feeding adds 20. Air stops at 100, and only a rest lowers it.
+- A layer needs 15 s on the line, and a rest takes 10 s. Each takes a second more for every 2 air that the vat had.
+- Airing, rests and votes go by the machine's clock, and carry on while the server is down.
+- Dye that's rinsed off, or discarded with a banner, doesn't go back to the vat.
+- The notebook counts a green layer as if it had set. If that would be too dark, it gives no plan and says to rinse.
+- There's one vote at a time, and none during a rest, on feeding a full vat or on resting a clear one. Whoever asks votes yes, and dipping goes on meanwhile.
+- A vote ends early once the dyers at work who haven't voted couldn't change it. A dyer is at work for 3 minutes after joining, speaking or changing something, or until `quit`.
+- A finished banner can be looked at or discarded, but not worked on. The gallery shows the latest six.
+- A name or a title is 1 to 16 letters, digits or hyphens, and case is ignored. A lost key can't be recovered.
+- The yard takes 100,000 dyers, with 40 banners each, finished or not.
+- A dyer may make 100 changes in a burst, and then 2 a second. An address may take 250 new names, and then one a minute.
+- Before `join`, a wrong key or a line that isn't a command closes the connection. A line over 1,024 bytes always does, and so does silence for 5 minutes, or for 2 hours after joining.
+- A dyer hears news only while connected, and is told if they fall over 1,000 items behind. The latest 1,000 are saved, including what's said.
