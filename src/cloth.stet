@@ -2,7 +2,6 @@
 // Other modules can't write its fields, so these methods are all that can happen to it.
 must not panic
 
-import arrays
 import server/store
 import ./grid { Area, Row }
 import ./refusal { Refusal }
@@ -56,7 +55,7 @@ pub fn Cloth.set_paste(edit self, area: Area, is_pasted: Bool) {
   }
 
   @check_dry()
-  @squares = arrays.filled_by(at => {
+  @squares = grid.map(at => {
     if area[at] { Square { ..@squares[at], is_pasted } } else { @squares[at] }
   })
 }
@@ -77,7 +76,7 @@ pub fn Cloth.soaked(self, depth: Row, airing_time: Duration) -> Cloth {
   }
 
   squares: [Square; grid.size] =
-    arrays.filled_by(at => Square { ..@squares[at], is_green: @takes_dye(at, depth) })
+    grid.map(at => Square { ..@squares[at], is_green: @takes_dye(at, depth) })
   Cloth { squares, stage: :dripping(airing_time) }
 }
 
@@ -111,8 +110,7 @@ pub fn Cloth.set_if_aired(edit self, now: Moment) -> Bool {
 
   :airing(until) = @stage else return false
   if now < until { return false }
-  @squares =
-    arrays.map(@squares, square => Square { blue: square.dye(), is_pasted: square.is_pasted })
+  @squares = grid.map(at => Square { blue: @squares[at].dye(), is_pasted: @squares[at].is_pasted })
   @stage = :dry
   true
 }
@@ -126,7 +124,7 @@ pub fn Cloth.rinse(edit self) -> Int {
 
   if @stage is :dry { fail Refusal.no_green_layer }
   before = @dye()
-  @squares = arrays.map(@squares, square => Square { ..square, is_green: false })
+  @squares = grid.map(at => Square { ..@squares[at], is_green: false })
   @stage = :dry
   before - @dye()
 }

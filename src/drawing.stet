@@ -1,5 +1,4 @@
 // Draws cloth as text, two characters to a square.
-import arrays
 import ./cloth { Square }
 import ./grid
 import ./pictures { Picture }
@@ -26,7 +25,7 @@ const gap = "        "
 pub data Panel { caption: Text, squares: [Square; grid.size] }
 
 pub fn Panel.of_picture(caption: Str, picture: Picture) -> Panel {
-  Panel { caption, squares: arrays.map(picture, blue => Square { blue }) }
+  Panel { caption, squares: grid.map(at => Square { blue: picture[at] }) }
 }
 
 // Draws the panels two abreast, which fits in 80 columns.

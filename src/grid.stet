@@ -25,6 +25,15 @@ pub fn spot(column: Column, row: Row) -> Spot {
 
 pub fn row_of(at: Spot) -> Row { at / width + 1 }
 
+// Works out a value for each square.
+pub fn map<T: Plain + Copy + Equal>(value_at: pure fn(Spot) -> T) -> [T; size] {
+  claim every at in 0..size { result[at] == value_at(at) }
+
+  var values = [value_at(0); size]
+  for at in 1..size { values[at] = value_at(at) }
+  values
+}
+
 pub fn letter(column: Column) -> Char { Char(u8('a' + column)) }
 
 // Each word is a square such as c4, a rectangle such as a1-d3, or `all`.

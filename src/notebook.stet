@@ -1,7 +1,6 @@
 // The dyer's notebook, which works out how to bring a banner to its target.
 must not panic
 
-import arrays
 import ./cloth { Cloth, darkest, Shade, Square }
 import ./grid { Area, Row, Spot }
 import ./pictures { Picture }
@@ -43,7 +42,11 @@ pub fn plan(banner: Cloth, target: Picture) -> List<Round> fails Refusal {
   check_not_too_dark(banner, target)
 
   var rounds = List<Round>()
-  var marks = arrays.map(banner.squares, it => Mark { shade: it.dye(), is_pasted: it.is_pasted })
+  var marks = grid.map(at => Mark {
+    shade: banner.squares[at].dye(),
+    is_pasted: banner.squares[at].is_pasted,
+  })
+
   loop {
     invariant every at, square in banner.squares {
       marks[at] == followed(square, at, rounds)
@@ -62,27 +65,27 @@ pub fn plan(banner: Cloth, target: Picture) -> List<Round> fails Refusal {
 fn check_not_too_dark(banner: Cloth, target: Picture) {
   claim succeeds == every at, square in banner.squares { square.dye() <= target[at] }
 
-  too_blue: Area = arrays.filled_by(at => banner.squares[at].blue > target[at])
+  too_blue: Area = grid.map(at => banner.squares[at].blue > target[at])
   if too_blue.has(true) { fail Refusal.too_blue(too_blue) }
 
-  too_green: Area = arrays.filled_by(at => banner.squares[at].dye() > target[at])
+  too_green: Area = grid.map(at => banner.squares[at].dye() > target[at])
   if too_green.has(true) { fail Refusal.too_green(too_green) }
 }
 
 // Gives a layer to every square that's still too light. It dips no deeper than the highest of them,
 // and pastes only what would otherwise get too dark.
 fn next_round(marks: [Mark; grid.size], target: Picture) -> Round? {
-  is_light: Area = arrays.filled_by(at => marks[at].shade < target[at])
+  is_light: Area = grid.map(at => marks[at].shade < target[at])
   depth = grid.row_of(try is_light.find_last_where(it => it))
   Round {
-    scrape: arrays.filled_by(at => is_light[at] and marks[at].is_pasted),
-    paste: arrays.filled_by(at => not is_light[at] and would_darken(marks[at], at, depth)),
+    scrape: grid.map(at => is_light[at] and marks[at].is_pasted),
+    paste: grid.map(at => not is_light[at] and would_darken(marks[at], at, depth)),
     depth,
   }
 }
 
 fn after_round(marks: [Mark; grid.size], round: Round) -> [Mark; grid.size] {
-  arrays.filled_by(at => {
+  grid.map(at => {
     var mark = marks[at]
     if round.scrape[at] { mark.is_pasted = false }
     if round.paste[at] { mark.is_pasted = true }

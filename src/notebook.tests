@@ -78,7 +78,7 @@ test "typing a plan, or giving next for each step, reaches any target that's dar
 ) {
   var yard = yard_after(history)
   start = yard.state.banner(("ann", "flag")).cloth
-  target: Picture = arrays.filled_by(at => max(wish[at], start.squares[at].dye()))
+  target: Picture = grid.map(at => max(wish[at], start.squares[at].dye()))
   rows = target.chunks(grid.width).map(row => row.map(shade => "{shade}").join(""))
   yard.play("ann", ["target {rows.reversed().join(" ")}"])
 
@@ -89,7 +89,7 @@ test "typing a plan, or giving next for each step, reaches any target that's dar
   }
 
   result = yard.state.banner(("ann", "flag")).cloth
-  expect arrays.map(result.squares, square => square.blue) == target
+  expect grid.map(at => result.squares[at].blue) == target
   expect lazy.state.banner(("ann", "flag")).cloth == result
   expect lazy.send("ann", "next") == "! It matches its target. Try: finish"
 }

@@ -1,5 +1,4 @@
 // Target pictures.
-import arrays
 import ./cloth { Shade }
 import ./grid
 
@@ -23,7 +22,7 @@ pub fn parse(rows: [Str]) -> Picture? {
 }
 
 pub fn painted(picture: Picture, area: grid.Area, shade: Shade) -> Picture {
-  arrays.filled_by(at => if area[at] { shade } else { picture[at] })
+  grid.map(at => if area[at] { shade } else { picture[at] })
 }
 
 test "a picture has nine rows of thirteen shades" {

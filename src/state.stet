@@ -1,5 +1,4 @@
 // The saved yard, and the rules that every change to it has to follow.
-import arrays
 import sha256
 import server/saved_state
 import server/store
@@ -41,9 +40,7 @@ pub fn Banner.steps_left(self) -> List<notebook.Step> {
   notebook.steps(@cloth, @target else fail Refusal.no_target)
 }
 
-pub fn Banner.matches_target(self) -> Bool {
-  @target == arrays.map(@cloth.squares, square => square.blue)
-}
+pub fn Banner.matches_target(self) -> Bool { @target == grid.map(at => @cloth.squares[at].blue) }
 
 // The owner, and the title.
 pub type BannerKey = (Name, Name)
