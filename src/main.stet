@@ -7,6 +7,7 @@ import system
 import tasks
 import server/listener
 import server/saved_state
+import ./actions
 import ./cloth { Cloth }
 import ./state { database, State }
 import ./talk
@@ -17,6 +18,10 @@ import ./vat { Vat }
 claim never uses Cloth.soaked except [Vat.dip]
 claim never uses Vat.feed except [State.settle_motion]
 claim never uses Vat.rest except [State.settle_motion]
+
+// Dyers come in and act only through the functions whose claims check who they are.
+claim never uses State.enroll except [talk.Session.enroll]
+claim never uses actions.run except [talk.handle_connection]
 
 data Options is cli.Cli {
   listen: net.Address,  // where players connect

@@ -41,6 +41,52 @@ test "a name belongs to whoever has its key, even after a power failure" {
   })
 }
 
+fn key_in(come_back: Str) -> Text { come_back.words().last() else panic("an empty line") }
+
+test "every key is new, even for the same name in another yard" {
+  var keys = Set<Text>()
+  for _ in 0..2 {
+    with_server(() => for name in ["ann", "bo", "cy"] { keys.add(key_in(join(name))) })
+  }
+
+  expect keys.size == 6 and keys.all(key => key.size == 32)
+}
+
+test "a name opens to its own whole key, and to no other" {
+  with_server(() => {
+    (anns, bos) = (key_in(join("ann")), key_in(join("bo")))
+    play("ann", ["new flag"])
+    var tries: List<Text> = ["ann {bos}", "bo {anns}", "nobody {anns}", "ann ann", "ann {anns}0"]
+    tries.push("ann {anns[..31]}")
+    for at in 0..32 {
+      tries.push("ann {anns[..at]}{if anns[at] == '0' { 1 } else { 0 }}{anns[at + 1..]}")
+    }
+
+    for number, words in tries {
+      reply = write_bytes("thief-{number}", "join {words}\ndiscard flag\n", 1s)
+      expect reply.bytes()
+        .ends_with("! That key doesn't fit that name. Connect again to retry.\n\n")
+      expect reply.is_closed()
+    }
+
+    expect send("later", "join ANN {anns.upper_ascii()}").ends_with("Welcome back, ann.")
+    expect send("later", "banners") == "flag: dry"
+  })
+}
+
+test "asking for a name that's taken gives no way to act under it" {
+  with_server(() => {
+    _ = join("ann")
+    play("ann", ["new flag"])
+    _ = send("stranger", "join ann")
+    expect send("stranger", "discard flag") == "! Come in first: join NAME"
+
+    _ = join("bo")
+    _ = send("bo", "join ann")
+    expect send("bo", "discard flag") == "! There's no such banner."
+  })
+}
+
 test "when several ask for one name at once, only one gets it" {
   with_server(() => {
     replies = simulate(only: [], () => tasks.map_index(3, i => send("client-{i}", "join ann")))

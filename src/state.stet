@@ -119,12 +119,19 @@ fn has_earned_blue(before: Cloth, after: Cloth, now: Moment) -> Bool {
 // ## Dyers
 
 pub fn State.enroll(edit self, name: Name, key: Str) {
+  claim succeeds == ((old @dyers).row(name) is none and (old @dyers).size() < max_dyers)
+  claim if succeeds {
+    @dyers.row(name) is some(dyer) and dyer.key_hash == sha256.sha256(key)
+  }
+
   if @dyers.has(name) { fail Refusal.name_taken }
   if @dyers.size() >= max_dyers { fail Refusal.yard_full }
   @dyers.insert(name, Dyer { key_hash: sha256.sha256(key) })
 }
 
 pub fn State.is_key_of(self, name: Name, key: Str) -> Bool {
+  claim result == (@dyers.row(name) is some(dyer) and dyer.key_hash == sha256.sha256(key))
+
   @dyers.get(name) is some(dyer) and sha256.constant_time_eq(dyer.key_hash, sha256.sha256(key))
 }
 

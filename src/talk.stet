@@ -9,7 +9,7 @@ import ./actions
 import ./names { Name }
 import ./protocol { Verb }
 import ./refusal { Refusal }
-import ./state { database }
+import ./state { database, State }
 import ./views
 
 const max_line_size = 1_024
@@ -29,10 +29,21 @@ pub const options: listener.Options = listener.Options {
 // What one connection knows about its player. `source` stands for the player's address.
 type Session { source: u64, dyer: Name? = none, news_heard: Int = 0, is_over: Bool = false }
 
+// This connection has been given the name, or has shown the key to it.
+spec fn has_earned(name: Name) -> Bool {
+  Session.enroll(name: name) returned _ or State.is_key_of(name: name) returned true
+}
+
 pub fn handle_connection(edit connection: listener.Connection) {
+  // Nobody acts or leaves under a name that isn't theirs.
+  claim before actions.run(_, dyer, _, _) { has_earned(dyer) }
+  claim before State.leave(_, dyer) { has_earned(dyer) }
+
   var session = Session { source: connection.source() }
   send_reply(edit connection, "The Common Woad Vat. To come in: join NAME")
   while not session.is_over {
+    invariant if session.dyer is some(dyer) { has_earned(dyer) }
+
     line = (session.next_line(edit connection) else continue).utf8_lossy()
     if not line.is_blank() { send_reply(edit connection, session.answer(line)) }
   }
@@ -129,6 +140,15 @@ fn pace(limit: rate.Rate, key: Str) {
 fn Session.joined_name(self) -> Name { @dyer else fail Refusal.not_joined }
 
 fn Session.enroll(edit self, name: Name) -> Text {
+  // Each key is 16 bytes that were drawn at random for this name alone.
+  claim before State.enroll(_, enrolled, key) {
+    enrolled == name
+      and any Random.bytes(size) returned drawn { size == 16 and key == codec.hex(drawn) }
+  }
+
+  claim if succeeds { State.enroll returned _ }
+  claim @dyer == if succeeds { some(name) } else { old @dyer }
+
   pace(new_names, "{@source}")
   key = codec.hex(Random.bytes(16))
   @news_heard = database.change(rules.no_caller(), (state, tx) => {
@@ -146,6 +166,10 @@ fn Session.enroll(edit self, name: Name) -> Text {
 }
 
 fn Session.come_back(edit self, name: Name, key: Str) -> Text {
+  // The key that's checked is the one that was given.
+  claim if succeeds { State.is_key_of(name: name, key: key) returned true }
+  claim @dyer == if succeeds { some(name) } else { old @dyer }
+
   if not database.state().is_key_of(name, key) { fail Refusal.wrong_key }
   pace(changes, name)
   @news_heard = database.change(rules.no_caller(), (state, tx) => {
