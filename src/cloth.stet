@@ -98,15 +98,18 @@ pub fn Cloth.hang(edit self, now: Moment) -> Moment {
   }
 }
 
+// This is `before` with its green layer turned blue.
+pub spec fn Cloth.is_set_from(self, before: Cloth) -> Bool {
+  @stage is :dry and every at, was in before.squares {
+    @squares[at] == Square { blue: was.dye(), is_pasted: was.is_pasted }
+  }
+}
+
 // Turns the green layer blue, if it has hung for long enough. Returns whether it did.
 pub fn Cloth.set_if_aired(edit self, now: Moment) -> Bool {
   claim result == (old @stage is :airing(until) and until <= now)
   claim if not result { self == old self }
-  claim if result {
-    @stage is :dry and every at, was in old @squares {
-      @squares[at] == Square { blue: was.dye(), is_pasted: was.is_pasted }
-    }
-  }
+  claim if result { @is_set_from(old self) }
 
   :airing(until) = @stage else return false
   if now < until { return false }

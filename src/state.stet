@@ -95,7 +95,8 @@ pub State is saved_state.Stored {
       banner is not some(kept) or has_earned_blue(was?.cloth else Cloth(), kept.cloth, now)
     })
 
-    tx.guard_rule("blue only changes as an aired layer sets", blue_is_earned)
+    kept_blue = tx.keeps_rule("blue only changes as an aired layer sets", blue_is_earned)
+    proved require kept_blue
   }
 }
 
@@ -325,6 +326,13 @@ fn State.settle_motion(edit self, now: Moment) {
 // ## Time
 
 fn State.aired_banners(self, now: Moment) -> List<BannerKey> {
+  claim every key: BannerKey {
+    result.has(key)
+      == (@banners.row(key) is some(banner)
+        and banner.cloth.stage is :airing(until)
+        and until <= now)
+  }
+
   @banners.all_by(it => it.sets_at).through(now).keys()
 }
 
@@ -334,17 +342,50 @@ pub fn State.has_anything_due(self, now: Moment) -> Bool {
     or (@motion is some(open) and open.verdict(@dyers_at_work(now), now) is not :undecided)
 }
 
+// Time does just one thing to a banner: it sets a layer whose airing is over.
+pub spec fn has_only_waited(before: Banner?, after: Banner?, now: Moment) -> Bool {
+  if before is some(was) and was.cloth.stage is :airing(until) and until <= now {
+    after is some(banner)
+      and banner.target == was.target
+      and banner.finished_at == was.finished_at
+      and banner.cloth.is_set_from(was.cloth)
+  } else {
+    after == before
+  }
+}
+
 // Does all that has come due.
 pub fn State.catch_up(edit self, now: Moment) {
   claim @accounts_for_dye(old self)
+  claim every key: BannerKey {
+    has_only_waited((old @banners).row(key), @banners.row(key), now)
+  }
 
-  for key in @aired_banners(now) {
+  @set_aired_layers(now)
+  if @vat.open_if_rested(now) { @news.announce("The lid comes off. The vat is clear again.") }
+  @settle_motion(now)
+}
+
+fn State.set_aired_layers(edit self, now: Moment) {
+  claim @banners.sum_change(old @banners, dye_in) == 0
+  claim every key: BannerKey {
+    has_only_waited((old @banners).row(key), @banners.row(key), now)
+  }
+
+  due = @aired_banners(now)
+  for done, key in due {
+    invariant @banners.sum_change(old @banners, dye_in) == 0
+    invariant every other: BannerKey {
+      if due[..done].has(other) {
+        has_only_waited((old @banners).row(other), @banners.row(other), now)
+      } else {
+        @banners.row(other) == (old @banners).row(other)
+      }
+    }
+
     var banner = @banners.get(key) else panic("the index has only banners that exist")
     if not banner.cloth.set_if_aired(now) { panic("the index has only banners that are due") }
     @banners.put(key, banner)
     @news.announce("{full_title(key)} turns blue on the line.")
   }
-
-  if @vat.open_if_rested(now) { @news.announce("The lid comes off. The vat is clear again.") }
-  @settle_motion(now)
 }
