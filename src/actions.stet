@@ -15,6 +15,13 @@ pub fn run(edit state: State, dyer: Name, action: Action, now: Moment) -> Text {
 
   state.catch_up(now)
   state.mark_at_work(dyer, now)
+  perform(edit state, dyer, action, now)
+}
+
+fn perform(edit state: State, dyer: Name, action: Action, now: Moment) -> Text {
+  claim if succeeds { state.accounts_for_dye(old state) }
+  claim if succeeds { state.respects_airing(old state, now) }
+
   ink = state.ink_of(dyer)
   match action {
     :new(title) => {
@@ -80,6 +87,7 @@ pub fn run(edit state: State, dyer: Name, action: Action, now: Moment) -> Text {
 
 fn take_step(edit state: State, dyer: Name, step: Step, now: Moment) -> Text {
   claim if succeeds { state.accounts_for_dye(old state) }
+  claim if succeeds { state.respects_airing(old state, now) }
 
   (key, ink) = (state.bench_of(dyer), state.ink_of(dyer))
   match step {

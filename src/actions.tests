@@ -73,6 +73,18 @@ test "a layer that isn't hung stays green, and one that has set can't be rinsed"
   expect yard.send("ann", "rinse") == "! It has no green layer. Dip it first."
 }
 
+test "a layer sets when its time on the line is up, and not a millisecond sooner" {
+  var yard = Yard(["ann"])
+  yard.play("ann", ["new flag", "target tide", "dip 9", "rinse", "dip 1"])
+  yard.wait(7_300ms)  // Dripping isn't airing.
+  yard.play("ann", [each("hang", "next")])
+  yard.wait(21s - 1ms)
+  expect yard.send("ann", "finish").starts_with("! Its last layer is still green.")
+  expect yard.send("ann", "banners") == "flag: on the line, blue in 1s"
+  yard.wait(1ms)
+  expect yard.send("ann", "banners") == "flag: dry"
+}
+
 test "one dyer's dip slows the next dyer's layer" {
   var yard = Yard(["ann", "bo"])
   yard.play("ann", ["new flag", "dip 9"])

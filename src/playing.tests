@@ -17,9 +17,9 @@ pub fn Yard.new(dyers: [Name]) -> Yard {
   Yard { state }
 }
 
-// Returns the reply. Every change is held to the store's rules.
+// Returns the reply.
 pub fn Yard.send(edit self, dyer: Name, line: Str) -> Text {
-  var draft = copy @state, tx = saved_state.fake_tx("", @now)
+  var draft = copy @state
   reply = match protocol.parse(line) {
     :view(view) => views.show(draft, dyer, view, @now)
     :action(action) => actions.run(edit draft, dyer, action, @now)
@@ -28,10 +28,16 @@ pub fn Yard.send(edit self, dyer: Name, line: Str) -> Text {
     return "! {reason.explain()}"
   }
 
+  @save(draft)
+  reply
+}
+
+// Every change is held to the store's rules.
+fn Yard.save(edit self, take draft: State) {
+  var tx = saved_state.fake_tx("", @now)
   saved_state.run_rules(@state, draft, edit tx)
   expect tx.broken_rule is none
   @state = draft
-  reply
 }
 
 // Sends lines that all have to be accepted.
@@ -45,5 +51,8 @@ pub fn Yard.play(edit self, dyer: Name, lines: [Str]) {
 // Lets time pass, with the timekeeper at work.
 pub fn Yard.wait(edit self, time: Duration) {
   @now += time
-  if @state.has_anything_due(@now) { @state.catch_up(@now) }
+  if not @state.has_anything_due(@now) { return }
+  var draft = copy @state
+  draft.catch_up(@now)
+  @save(draft)
 }

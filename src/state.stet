@@ -97,6 +97,15 @@ pub State is saved_state.Stored {
 
     kept_blue = tx.keeps_rule("blue only changes as an aired layer sets", blue_is_earned)
     proved require kept_blue
+
+    // The rule above trusts the saved deadline, so this one says where a deadline comes from.
+    needed = airing_needed(before.vat, now)
+    airing_is_whole = after.banners.all_changes(before.banners, (_, was, banner) => {
+      banner is not some(kept) or has_whole_airing(was?.cloth else Cloth(), kept.cloth, needed, now)
+    })
+
+    kept_airing = tx.keeps_rule("a layer gets its whole airing time", airing_is_whole)
+    proved require kept_airing
   }
 }
 
@@ -114,6 +123,36 @@ fn has_earned_blue(before: Cloth, after: Cloth, now: Moment) -> Bool {
   every at, was in before.squares {
     blue = after.squares[at].blue
     blue == was.blue or (has_aired and was.is_green and blue == was.blue + 1)
+  }
+}
+
+// The least that a layer dipped now may need. This doesn't call `Vat.airing_time`, or a slip there
+// would change the rule too.
+fn airing_needed(dye_vat: Vat, now: Moment) -> Duration {
+  has_rested = dye_vat.resting_until is some(until) and until <= now
+  if has_rested { 15s } else { 15s + (dye_vat.air / 2) * 1s }
+}
+
+// A new layer needs its full time, which starts when it's hung. Nothing shortens that later, or
+// slips more green under a deadline that's already running.
+fn has_whole_airing(before: Cloth, after: Cloth, needed: Duration, now: Moment) -> Bool {
+  if after == before { return true }
+  match (before.stage, after.stage) {
+    (_, :dry) => true
+    (:dry | :airing(_), :dripping(time)) => time >= needed
+    (:dripping(time), :airing(until)) => until >= now + time and after.squares == before.squares
+    else => false
+  }
+}
+
+// No banner's blue has changed since `before`, and no layer has been cheated of its airing.
+pub spec fn State.respects_airing(self, before: State, now: Moment) -> Bool {
+  every key: BannerKey {
+    if @banners.row(key) is some(banner) {
+      was = before.banners.row(key)?.cloth else Cloth()
+      has_whole_airing(was, banner.cloth, before.vat.airing_time(), now)
+        and every at, square in was.squares { banner.cloth.squares[at].blue == square.blue }
+    }
   }
 }
 
@@ -357,6 +396,7 @@ pub spec fn has_only_waited(before: Banner?, after: Banner?, now: Moment) -> Boo
 // Does all that has come due.
 pub fn State.catch_up(edit self, now: Moment) {
   claim @accounts_for_dye(old self)
+  claim @vat.airing_time() >= airing_needed(old @vat, now)
   claim every key: BannerKey {
     has_only_waited((old @banners).row(key), @banners.row(key), now)
   }

@@ -2,9 +2,10 @@
 
 const noon = Moment.from_seconds(1_800_000_000)
 const flag: BannerKey = ("ann", "flag")
+const sail: BannerKey = ("ann", "sail")
 
 // Returns the rule that an edit breaks. It's made at noon, when Ann's flag has one blue layer and
-// another that's been on the line for a second.
+// another that's been on the line for a second. Her sail is dripping.
 fn broken_rule(make_edit: fn(edit State) fails Refusal) -> Text? {
   var before = State()
   before.enroll("ann", "key")
@@ -14,6 +15,9 @@ fn broken_rule(make_edit: fn(edit State) fails Refusal) -> Text? {
     _ = before.dip(flag, 1)
     _ = before.hang(flag, hung_at)
   }
+
+  before.start_banner("ann", "sail")
+  _ = before.dip(sail, 1)
 
   var after = copy before, tx = saved_state.fake_tx("", noon)
   make_edit(edit after)
@@ -35,6 +39,34 @@ test "dye can't appear or vanish" {
 test "a layer can't set early" {
   expect broken_rule(state => state.catch_up(noon + 1h))
     == "blue only changes as an aired layer sets"
+}
+
+test "a layer's time on the line can't be backdated" {
+  expect broken_rule(state => _ = state.hang(sail, noon)) is none
+  expect broken_rule(state => _ = state.hang(sail, noon - each(1ms, 900ms, 24h)))
+    == "a layer gets its whole airing time"
+}
+
+// Ann starts a banner and dips it in a vat, but its layer is given this airing time.
+fn State.dip_for(edit self, time: Duration) {
+  @start_banner("ann", "kite")
+  _ = @dip(("ann", "kite"), 1)
+  @banners.put(("ann", "kite"), Banner { cloth: Cloth().soaked(1, time) })
+}
+
+test "a new layer can't be given less time than the vat's air calls for" {
+  expect broken_rule(state => state.dip_for(21s)) is none  // Three dips have left 12 air.
+  expect broken_rule(state => state.dip_for(21s - 1ms)) == "a layer gets its whole airing time"
+}
+
+test "a second layer can't go on the line under the first one's deadline" {
+  rule = broken_rule(state => {
+    _ = state.rinse(flag)
+    _ = state.dip(flag, 9)
+    _ = state.hang(flag, noon - 5s)  // Its 21 s end when the first layer's 17 s would have.
+  })
+
+  expect rule == "a layer gets its whole airing time"
 }
 
 test "blue can't be taken off" {

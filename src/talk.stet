@@ -107,6 +107,10 @@ fn Session.answer(edit self, line: Str) -> Text {
 }
 
 fn Session.carry_out(edit self, request: protocol.Request) -> Text {
+  claim before actions.run(_, dyer, _, _) { old @dyer == dyer }
+  claim before State.leave(_, dyer) { old @dyer == dyer }
+  claim @dyer == old @dyer or (@dyer is some(dyer) and has_earned(dyer))
+
   match request {
     :help => Verb.all.map(verb => "{verb.form.pad_end(24)}{verb.purpose}").join("\n")
     :quit => {
