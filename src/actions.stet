@@ -5,13 +5,40 @@ import ./notebook { Step }
 import ./pictures
 import ./protocol { Action }
 import ./refusal { Refusal }
-import ./state { State }
+import ./state { BannerKey, has_only_waited, State }
 import ./views
 import ./wording { time_left }
 
-// Returns the reply. A dyer's action only ever names that dyer's own banners.
+// The one banner that an action may change, if there is one.
+spec fn worked_on(state: State, dyer: Name, action: Action) -> BannerKey? {
+  match action {
+    :new(title) | :discard(title) => (dyer, title)
+    :step(_) | :rinse | :target(_) | :sketch(_, _) | :next | :finish => state.bench(dyer)
+    :use(_) | :propose(_) | :vote(_) | :say(_) | :set_ink(_) => none
+  }
+}
+
+// Returns the reply.
 pub fn run(edit state: State, dyer: Name, action: Action, now: Moment) -> Text {
   claim if succeeds { state.accounts_for_dye(old state) }
+
+  // Other dyers are left alone, and nothing but time happens to their banners.
+  claim if succeeds { state.spares_other_dyers(old state, dyer) }
+  claim if succeeds {
+    every key: BannerKey {
+      if key.0 != dyer {
+        has_only_waited((old state).saved(key), state.saved(key), now)
+      }
+    }
+  }
+
+  // The same goes for the dyer's own banners, apart from the one that the command is about.
+  claim if succeeds {
+    every key: BannerKey {
+      worked_on(old state, dyer, action) == key
+        or has_only_waited((old state).saved(key), state.saved(key), now)
+    }
+  }
 
   state.catch_up(now)
   state.mark_at_work(dyer, now)
@@ -21,6 +48,10 @@ pub fn run(edit state: State, dyer: Name, action: Action, now: Moment) -> Text {
 fn perform(edit state: State, dyer: Name, action: Action, now: Moment) -> Text {
   claim if succeeds { state.accounts_for_dye(old state) }
   claim if succeeds { state.respects_airing(old state, now) }
+  claim if succeeds { state.spares_other_dyers(old state, dyer) }
+  claim if succeeds {
+    state.spares_other_banners(old state, worked_on(old state, dyer, action))
+  }
 
   ink = state.ink_of(dyer)
   match action {
@@ -88,6 +119,9 @@ fn perform(edit state: State, dyer: Name, action: Action, now: Moment) -> Text {
 fn take_step(edit state: State, dyer: Name, step: Step, now: Moment) -> Text {
   claim if succeeds { state.accounts_for_dye(old state) }
   claim if succeeds { state.respects_airing(old state, now) }
+  claim if succeeds {
+    state.spares_other_banners(old state, (old state).bench(dyer))
+  }
 
   (key, ink) = (state.bench_of(dyer), state.ink_of(dyer))
   match step {

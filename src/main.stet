@@ -23,6 +23,16 @@ claim never uses Vat.rest except [State.settle_motion]
 claim never uses State.enroll except [talk.Session.enroll]
 claim never uses actions.run except [talk.handle_connection]
 
+// Banners are worked on only through `actions.run`, whose claims say whose they have to be.
+claim never uses State.start_banner except [actions.run]
+claim never uses State.discard except [actions.run]
+claim never uses State.set_paste except [actions.run]
+claim never uses State.set_target except [actions.run]
+claim never uses State.finish except [actions.run]
+claim never uses State.dip except [actions.run]
+claim never uses State.hang except [actions.run]
+claim never uses State.rinse except [actions.run]
+
 data Options is cli.Cli {
   listen: net.Address,  // where players connect
   data: cli.File?,      // the folder that holds the yard (data by default)

@@ -156,6 +156,29 @@ pub spec fn State.respects_airing(self, before: State, now: Moment) -> Bool {
   }
 }
 
+// ## Who is affected
+
+// How claims in other modules read a banner.
+pub spec fn State.saved(self, key: BannerKey) -> Banner? { @banners.row(key) }
+
+// The key of the banner on a dyer's bench.
+pub spec fn State.bench(self, dyer: Name) -> BannerKey? {
+  title = @dyers.row(dyer)?.bench else return none
+  (dyer, title)
+}
+
+// Everyone but this dyer has the same key, bench and settings as `before`, and is as much at work.
+pub spec fn State.spares_other_dyers(self, before: State, dyer: Name) -> Bool {
+  every other: Name {
+    other == dyer or @dyers.row(other) == before.dyers.row(other)
+  }
+}
+
+// Every banner but this one is as it was `before`.
+pub spec fn State.spares_other_banners(self, before: State, touched: BannerKey?) -> Bool {
+  every key: BannerKey { touched == key or @saved(key) == before.saved(key) }
+}
+
 // ## Dyers
 
 pub fn State.enroll(edit self, name: Name, key: Str) {
@@ -163,6 +186,8 @@ pub fn State.enroll(edit self, name: Name, key: Str) {
   claim if succeeds {
     @dyers.row(name) is some(dyer) and dyer.key_hash == sha256.sha256(key)
   }
+
+  claim @spares_other_banners(old self, none) and @spares_other_dyers(old self, name)
 
   if @dyers.has(name) { fail Refusal.name_taken }
   if @dyers.size() >= max_dyers { fail Refusal.yard_full }
@@ -198,11 +223,15 @@ pub fn State.dyers_at_work(self, now: Moment) -> List<Name> {
 }
 
 pub fn State.arrive(edit self, name: Name, now: Moment) {
+  claim @spares_other_banners(old self, none) and @spares_other_dyers(old self, name)
+
   @mark_at_work(name, now)
   @news.announce("{name} comes into the yard.", by: name)
 }
 
 pub fn State.leave(edit self, name: Name) {
+  claim @spares_other_banners(old self, none) and @spares_other_dyers(old self, name)
+
   @edit_dyer(name, dyer => { dyer.at_work_until = none })
   @news.announce("{name} leaves the yard.", by: name)
 }
