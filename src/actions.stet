@@ -1,5 +1,7 @@
 // The commands that change the yard. Each edits a draft, which is discarded if it's refused.
+import ./cloth { Cloth }
 import ./drawing
+import ./grid
 import ./names { Name }
 import ./notebook { Step }
 import ./pictures
@@ -18,9 +20,27 @@ spec fn worked_on(state: State, dyer: Name, action: Action) -> BannerKey? {
   }
 }
 
+// Whether this square may be under the surface. `next` dips as deep as the notebook says.
+spec fn may_submerge(action: Action, at: Int) -> Bool {
+  action is :next or (action is :step(:dip(depth)) and at < depth * grid.width)
+}
+
+// On every saved banner, a square gains dye only if it's bare and the action submerges it.
+spec fn dyes_only_bare_squares(before: State, after: State, action: Action) -> Bool {
+  every key: BannerKey {
+    if after.saved(key) is some(banner) {
+      every at, was in (before.saved(key)?.cloth else Cloth()).squares {
+        banner.cloth.squares[at].dye() <= was.dye()
+          or (not was.is_pasted and may_submerge(action, at))
+      }
+    }
+  }
+}
+
 // Returns the reply.
 pub fn run(edit state: State, dyer: Name, action: Action, now: Moment) -> Text {
   claim if succeeds { state.accounts_for_dye(old state) }
+  claim if succeeds { dyes_only_bare_squares(old state, state, action) }
 
   // Other dyers are left alone, and nothing but time happens to their banners.
   claim if succeeds { state.spares_other_dyers(old state, dyer) }
@@ -48,6 +68,7 @@ pub fn run(edit state: State, dyer: Name, action: Action, now: Moment) -> Text {
 fn perform(edit state: State, dyer: Name, action: Action, now: Moment) -> Text {
   claim if succeeds { state.accounts_for_dye(old state) }
   claim if succeeds { state.respects_airing(old state, now) }
+  claim if succeeds { dyes_only_bare_squares(old state, state, action) }
   claim if succeeds { state.spares_other_dyers(old state, dyer) }
   claim if succeeds {
     state.spares_other_banners(old state, worked_on(old state, dyer, action))
@@ -121,6 +142,15 @@ fn take_step(edit state: State, dyer: Name, step: Step, now: Moment) -> Text {
   claim if succeeds { state.respects_airing(old state, now) }
   claim if succeeds {
     state.spares_other_banners(old state, (old state).bench(dyer))
+  }
+
+  claim if succeeds { dyes_only_bare_squares(old state, state, :step(step)) }
+
+  // The dyer's own banner gains what the vat loses.
+  claim if succeeds {
+    (old state).bench_banner(dyer) is some(was)
+      and state.bench_banner(dyer) is some(banner)
+      and banner.cloth.dye() - was.cloth.dye() == (old state).vat.dye - state.vat.dye
   }
 
   (key, ink) = (state.bench_of(dyer), state.ink_of(dyer))

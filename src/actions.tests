@@ -61,6 +61,22 @@ test "layers of paste and blue build up a pattern" {
   expect yard.state.vat.dye == 600 - 33 - 24 - 12
 }
 
+test "a dip saves one layer on the bare squares under the surface, and none elsewhere" (
+  pasted: grid.Area,
+  depth: grid.Row,
+) {
+  var yard = Yard(["ann"])
+  yard.play("ann", ["new flag"])
+  _ = yard.send("ann", protocol.write_step(:paste(pasted)))  // An empty area is refused.
+  _ = yard.send("ann", "dip {depth}")                        // So is a dip that would dye nothing.
+  squares = yard.state.banner(("ann", "flag")).cloth.squares
+  for at, square in squares {
+    expect square.dye() == if pasted[at] or at >= 13 * depth { 0 } else { 1 }
+  }
+
+  expect yard.state.vat.dye == 600 - squares.count(square => square.is_green)
+}
+
 test "a layer that isn't hung stays green, and one that has set can't be rinsed" {
   var yard = Yard(["ann"])
   yard.play("ann", ["new flag", "dip 1"])

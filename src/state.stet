@@ -167,6 +167,11 @@ pub spec fn State.bench(self, dyer: Name) -> BannerKey? {
   (dyer, title)
 }
 
+pub spec fn State.bench_banner(self, dyer: Name) -> Banner? {
+  key = @bench(dyer) else return none
+  @saved(key)
+}
+
 // Everyone but this dyer has the same key, bench and settings as `before`, and is as much at work.
 pub spec fn State.spares_other_dyers(self, before: State, dyer: Name) -> Bool {
   every other: Name {
