@@ -10,7 +10,7 @@ import ./refusal { Refusal }
 pub data Round { scrape: Area, paste: Area, depth: Row }
 
 // A square between rounds, when every layer so far has set.
-data Mark { shade: Shade, is_pasted: Bool }
+pub data Mark { shade: Shade, is_pasted: Bool }
 
 // What becomes of one square if a dyer follows these rounds.
 spec fn followed(square: Square, at: Int, rounds: [Round]) -> Mark {
@@ -34,6 +34,15 @@ pub fn plan(banner: Cloth, target: Picture) -> List<Round> fails Refusal {
     every at, square in banner.squares { followed(square, at, result).shade == target[at] }
   }
 
+  // Each round gives a layer to just the squares that are still too light.
+  claim if succeeds {
+    every done in 0..=result.size {
+      every at, square in banner.squares {
+        followed(square, at, result[..done]).shade == min(square.dye() + done, target[at])
+      }
+    }
+  }
+
   // It has the fewest dips possible, since some square needs a layer from every one.
   claim if succeeds and not result.is_empty() {
     any at, square in banner.squares { target[at] - square.dye() == result.size }
@@ -51,6 +60,12 @@ pub fn plan(banner: Cloth, target: Picture) -> List<Round> fails Refusal {
     invariant every at, square in banner.squares {
       marks[at] == followed(square, at, rounds)
         and marks[at].shade == min(square.dye() + rounds.size, target[at])
+    }
+
+    invariant every done in 0..=rounds.size {
+      every at, square in banner.squares {
+        followed(square, at, rounds[..done]).shade == min(square.dye() + done, target[at])
+      }
     }
 
     invariant rounds.is_empty()
@@ -102,14 +117,102 @@ fn would_darken(mark: Mark, at: Spot, depth: Row) -> Bool {
 
 pub type Step = scrape(Area) | paste(Area) | dip(Row) | hang
 
+pub spec fn mark_of(square: Square) -> Mark {
+  Mark { shade: square.dye(), is_pasted: square.is_pasted }
+}
+
+// What a step does to one square.
+pub spec fn after_step(mark: Mark, at: Int, step: Step) -> Mark {
+  match step {
+    :scrape(area) => Mark { ..mark, is_pasted: mark.is_pasted and area.get(at) != true }
+    :paste(area) => Mark { ..mark, is_pasted: mark.is_pasted or area.get(at) == true }
+    :dip(depth) if at < depth * grid.width and not mark.is_pasted and mark.shade < darkest => Mark {
+      ..mark,
+      shade: mark.shade + 1,
+    }
+    :dip(_) | :hang => mark
+  }
+}
+
+pub spec fn after_steps(square: Square, at: Int, taken: [Step]) -> Mark {
+  last = taken.last() else return mark_of(square)
+  after_step(after_steps(square, at, taken[..taken.size - 1]), at, last)
+}
+
+pub spec fn drips_after(banner: Cloth, taken: [Step]) -> Bool {
+  last = taken.last() else return banner.stage is :dripping(_)
+  last is :dip(_)
+}
+
+// At each step, a dripping layer is hung and nothing else is, and a dip has something to dye.
+pub spec fn is_workable(banner: Cloth, taken: [Step]) -> Bool {
+  last = taken.last() else return true
+  earlier = taken[..taken.size - 1]
+  is_workable(banner, earlier)
+    and (last is :hang) == drips_after(banner, earlier)
+    and (last is not :dip(_) or any at, square in banner.squares {
+      after_steps(square, at, taken).shade > after_steps(square, at, earlier).shade
+    })
+}
+
 // The plan as the commands that are left to give.
-pub fn steps(banner: Cloth, target: Picture) -> List<Step> {
+pub fn steps(banner: Cloth, target: Picture) -> List<Step> fails Refusal {
+  // There's a plan exactly when no square has too much dye, so no blue has to become lighter.
+  claim succeeds == every at, square in banner.squares { square.dye() <= target[at] }
+
+  // Its steps can be taken in turn, give the target, and leave no layer dripping.
+  claim if succeeds {
+    is_workable(banner, result) and not drips_after(banner, result)
+  }
+
+  claim if succeeds {
+    every at, square in banner.squares { after_steps(square, at, result).shade == target[at] }
+  }
+
+  // Some square needs a layer from every dip.
+  claim if succeeds {
+    any at, square in banner.squares {
+      target[at] - square.dye() == result.count(step => step is :dip(_))
+    }
+  }
+
   var found = List<Step>()
   if banner.stage is :dripping(_) { found.push(:hang) }
-  for round in plan(banner, target) {
+  rounds = plan(banner, target)
+  for done, round in rounds {
+    invariant is_workable(banner, found) and not drips_after(banner, found)
+    invariant found.count(step => step is :dip(_)) == done
+    invariant every at, square in banner.squares {
+      after_steps(square, at, found) == followed(square, at, rounds[..done])
+    }
+
+    spec earlier = found
     if round.scrape.has(true) { found.push(:scrape(round.scrape)) }
+    prove is_workable(banner, found) and not drips_after(banner, found)
+    prove every at, square in banner.squares {
+      after_steps(square, at, found)
+        == after_step(after_steps(square, at, earlier), at, :scrape(round.scrape))
+    }
+
+    spec scraped = found
     if round.paste.has(true) { found.push(:paste(round.paste)) }
+    prove is_workable(banner, found) and not drips_after(banner, found)
+    prove every at, square in banner.squares {
+      after_steps(square, at, found)
+        == after_step(after_steps(square, at, scraped), at, :paste(round.paste))
+    }
+
+    spec pasted = found
     found.push(:dip(round.depth))
+    prove every at, square in banner.squares {
+      after_steps(square, at, found) == followed(square, at, rounds[..done + 1])
+    }
+
+    prove any at, square in banner.squares {
+      after_steps(square, at, found).shade > after_steps(square, at, pasted).shade
+    }
+
+    prove is_workable(banner, found)
     found.push(:hang)
   }
 
