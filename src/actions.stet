@@ -3,7 +3,7 @@ import ./cloth { Cloth }
 import ./drawing
 import ./grid
 import ./names { Name }
-import ./notebook { Step }
+import ./notebook { after_step, mark_of, Step }
 import ./pictures
 import ./protocol { Action }
 import ./refusal { Refusal }
@@ -37,10 +37,38 @@ spec fn dyes_only_bare_squares(before: State, after: State, action: Action) -> B
   }
 }
 
+// The saved banner on the dyer's bench has changed just as the notebook expects of this step.
+pub spec fn has_taken(before: State, after: State, dyer: Name, step: Step) -> Bool {
+  before.bench_banner(dyer) is some(was)
+    and after.bench(dyer) == before.bench(dyer)
+    and after.bench_banner(dyer) is some(banner)
+    and banner.target == was.target
+    and (banner.cloth.stage is :dripping(_)) == (step is :dip(_))
+    and every at, square in was.cloth.squares {
+      mark_of(banner.cloth.squares[at]) == after_step(mark_of(square), at, step)
+    }
+}
+
+// The banner on the bench is at the right stage for this step. For a dip, the vat is in good order,
+// with enough dye for a whole banner, and some square would take it.
+pub spec fn is_ready_for(state: State, dyer: Name, step: Step) -> Bool {
+  banner = state.bench_banner(dyer) else return false
+  match step {
+    :scrape(_) | :paste(_) => banner.cloth.stage is :dry
+    :hang => banner.cloth.stage is :dripping(_)
+    :dip(_) => banner.cloth.stage is :dry
+      and state.vat.is_in_good_order()
+      and any at, square in banner.cloth.squares {
+        after_step(mark_of(square), at, step).shade > square.dye()
+      }
+  }
+}
+
 // Returns the reply.
 pub fn run(edit state: State, dyer: Name, action: Action, now: Moment) -> Text {
   claim if succeeds { state.accounts_for_dye(old state) }
   claim if succeeds { dyes_only_bare_squares(old state, state, action) }
+  claim if succeeds and action is :step(step) { has_taken(old state, state, dyer, step) }
 
   // Other dyers are left alone, and nothing but time happens to their banners.
   claim if succeeds { state.spares_other_dyers(old state, dyer) }
@@ -69,6 +97,8 @@ fn perform(edit state: State, dyer: Name, action: Action, now: Moment) -> Text {
   claim if succeeds { state.accounts_for_dye(old state) }
   claim if succeeds { state.respects_airing(old state, now) }
   claim if succeeds { dyes_only_bare_squares(old state, state, action) }
+  claim if succeeds and action is :step(step) { has_taken(old state, state, dyer, step) }
+  claim if action is :step(step) and is_ready_for(old state, dyer, step) { succeeds }
   claim if succeeds { state.spares_other_dyers(old state, dyer) }
   claim if succeeds {
     state.spares_other_banners(old state, worked_on(old state, dyer, action))
@@ -145,6 +175,10 @@ fn take_step(edit state: State, dyer: Name, step: Step, now: Moment) -> Text {
   }
 
   claim if succeeds { dyes_only_bare_squares(old state, state, :step(step)) }
+
+  // A step does what the notebook expects, and isn't refused without cause.
+  claim if succeeds { has_taken(old state, state, dyer, step) }
+  claim if is_ready_for(old state, dyer, step) { succeeds }
 
   // The dyer's own banner gains what the vat loses.
   claim if succeeds {

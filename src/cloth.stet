@@ -75,6 +75,8 @@ pub fn Cloth.soaked(self, depth: Row, airing_time: Duration) -> Cloth {
     result.squares[at] == Square { ..was, is_green: @takes_dye(at, depth) }
   }
 
+  claim result.dye() - @dye() == result.squares.count(square => square.is_green)
+
   squares: [Square; grid.size] =
     grid.map(at => Square { ..@squares[at], is_green: @takes_dye(at, depth) })
   Cloth { squares, stage: :dripping(airing_time) }

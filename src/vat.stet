@@ -33,6 +33,11 @@ fn Vat.stir(edit self, air: Air) { @air = min(@air + air, saturated_air) }
 
 // ## Dipping
 
+// It's open, it isn't spoiled, and it has enough dye for a whole banner.
+pub spec fn Vat.is_in_good_order(self) -> Bool {
+  @resting_until is none and @air < spoiling_air and @dye >= grid.size
+}
+
 // The more air there is in the vat, the longer its layers take to set.
 pub fn Vat.airing_time(self) -> Duration {
   claim result >= 15s
@@ -74,6 +79,12 @@ pub fn Vat.dip(edit self, edit banner: Cloth, depth: Row) -> Measures {
       and 0
         < (old banner).soaked(depth, (old self).airing_time()).dye() - (old banner).dye()
         <= old @dye)
+  claim if (old self).is_in_good_order()
+      and (old banner).stage is :dry
+      and any at in 0..grid.size { (old banner).takes_dye(at, depth) } {
+    succeeds
+  }
+
   claim if fails { self == old self and banner == old banner }
 
   banner.check_dry()
