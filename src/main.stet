@@ -9,6 +9,7 @@ import server/listener
 import server/saved_state
 import ./actions
 import ./cloth { Cloth }
+import ./following
 import ./state { database, State }
 import ./talk
 import ./timekeeper

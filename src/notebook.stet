@@ -162,11 +162,22 @@ pub fn steps(banner: Cloth, target: Picture) -> List<Step> fails Refusal {
 
   // Its steps can be taken in turn, give the target, and leave no layer dripping.
   claim if succeeds {
-    is_workable(banner, result) and not drips_after(banner, result)
+    every done in 0..=result.size { is_workable(banner, result[..done]) }
   }
+
+  claim if succeeds { not drips_after(banner, result) }
 
   claim if succeeds {
     every at, square in banner.squares { after_steps(square, at, result).shade == target[at] }
+  }
+
+  // No step on the way makes a square too dark.
+  claim if succeeds {
+    every done in 0..=result.size {
+      every at, square in banner.squares {
+        after_steps(square, at, result[..done]).shade <= target[at]
+      }
+    }
   }
 
   // Some square needs a layer from every dip.
@@ -216,5 +227,33 @@ pub fn steps(banner: Cloth, target: Picture) -> List<Step> fails Refusal {
     found.push(:hang)
   }
 
+  prove every done in 0..=found.size { is_workable(banner, found[..done]) } by {
+    start_is_workable(banner, found, done)
+  }
+
+  prove every done in 0..=found.size {
+    every at, square in banner.squares {
+      after_steps(square, at, found[..done]).shade <= after_steps(square, at, found).shade
+    }
+  } by {
+    steps_never_lighten(banner, found, done)
+  }
+
   found
+}
+
+proof fn start_is_workable(banner: Cloth, taken: [Step], done: Int) {
+  require is_workable(banner, taken), 0 <= done <= taken.size
+  claim is_workable(banner, taken[..done])
+
+  if done < taken.size { start_is_workable(banner, taken[..taken.size - 1], done) }
+}
+
+proof fn steps_never_lighten(banner: Cloth, taken: [Step], done: Int) {
+  require 0 <= done <= taken.size
+  claim every at, square in banner.squares {
+    after_steps(square, at, taken[..done]).shade <= after_steps(square, at, taken).shade
+  }
+
+  if done < taken.size { steps_never_lighten(banner, taken[..taken.size - 1], done) }
 }

@@ -1,0 +1,71 @@
+// Proves that a dyer who types a plan's steps ends up with its target, whatever the rest of the
+// yard does meanwhile. Nothing calls this code.
+import ./actions
+import ./names { Name }
+import ./notebook { after_steps, drips_after, mark_of, Step }
+import ./protocol { Action }
+import ./state { Banner, State }
+
+// Something that happens in the yard. In place of an action of their own, the dyer who has the plan
+// types its next step.
+pub type Event = tick(now: Moment) | command(by: Name, action: Action, now: Moment)
+
+// As in the store, a refused command changes nothing. Returns whether it was accepted.
+fn attempt(edit state: State, dyer: Name, action: Action, now: Moment) -> Bool {
+  var draft = copy state
+  _ = actions.run(edit draft, dyer, action, now) catch _ { return false }
+  state = draft
+  true
+}
+
+// The banner on the bench is what the notebook expects `start` to be after these steps.
+spec fn is_on_course(state: State, dyer: Name, start: Banner, taken: [Step]) -> Bool {
+  state.bench_banner(dyer) is some(banner)
+    and banner.target == start.target
+    and (banner.cloth.stage is :dripping(_)) == drips_after(start.cloth, taken)
+    and every at, square in start.cloth.squares {
+      mark_of(banner.cloth.squares[at]) == after_steps(square, at, taken)
+    }
+}
+
+pub fn a_typed_plan_gives_its_target(
+  edit state: State,
+  dyer: Name,
+  events: [Event],
+) -> ProofOnly<Bool> fails nothing {
+  claim result
+
+  start = state.banner(state.bench_of(dyer)) catch _ { return proof_only(true) }
+  plan = start.steps_left() catch _ { return proof_only(true) }
+  var done: Size = 0
+  for event in events {
+    invariant done <= plan.size and is_on_course(state, dyer, start, plan[..done])
+
+    match event {
+      :tick(now) => state.catch_up(now)
+      :command(by, action, now) if by != dyer => _ = attempt(edit state, by, action, now)
+      :command(_, _, now) => {
+        step = plan.get(done) else continue
+        if attempt(edit state, dyer, :step(step), now) { done += 1 }
+      }
+    }
+  }
+
+  // The banner isn't left dripping, and once it's dry, its blue is exactly the target.
+  spec is_on_target = state.bench_banner(dyer) is some(banner)
+    and start.target is some(target)
+    and match banner.cloth.stage {
+      :dripping(_) => false
+      :airing(_) => every at, square in banner.cloth.squares { square.dye() == target[at] }
+      :dry => every at, square in banner.cloth.squares { square.blue == target[at] }
+    }
+
+  // Until then, only a layer on the line or a vat that needs tending can hold up the next step.
+  spec can_go_on = done < plan.size
+    and (actions.is_ready_for(state, dyer, plan[done])
+      or state.bench_banner(dyer)?.cloth.stage is some(:airing(_))
+      or not state.vat.is_in_good_order())
+
+  prove if done < plan.size { notebook.is_workable(start.cloth, plan[..done + 1]) }
+  proof_only(if done == plan.size { is_on_target } else { can_go_on })
+}
