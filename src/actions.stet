@@ -64,11 +64,19 @@ pub spec fn is_ready_for(state: State, dyer: Name, step: Step) -> Bool {
   }
 }
 
+// No square of the banner on the bench has more dye than its target.
+spec fn is_within_target(state: State, dyer: Name) -> Bool {
+  state.bench_banner(dyer) is some(banner)
+    and banner.target is some(target)
+    and every at, square in banner.cloth.squares { square.dye() <= target[at] }
+}
+
 // Returns the reply.
 pub fn run(edit state: State, dyer: Name, action: Action, now: Moment) -> Text {
   claim if succeeds { state.accounts_for_dye(old state) }
   claim if succeeds { dyes_only_bare_squares(old state, state, action) }
   claim if succeeds and action is :step(step) { has_taken(old state, state, dyer, step) }
+  claim if succeeds and action is :next { is_within_target(state, dyer) }
 
   // Other dyers are left alone, and nothing but time happens to their banners.
   claim if succeeds { state.spares_other_dyers(old state, dyer) }
@@ -98,6 +106,7 @@ fn perform(edit state: State, dyer: Name, action: Action, now: Moment) -> Text {
   claim if succeeds { state.respects_airing(old state, now) }
   claim if succeeds { dyes_only_bare_squares(old state, state, action) }
   claim if succeeds and action is :step(step) { has_taken(old state, state, dyer, step) }
+  claim if succeeds and action is :next { is_within_target(state, dyer) }
   claim if action is :step(step) and is_ready_for(old state, dyer, step) { succeeds }
   claim if succeeds { state.spares_other_dyers(old state, dyer) }
   claim if succeeds {
@@ -137,12 +146,7 @@ fn perform(edit state: State, dyer: Name, action: Action, now: Moment) -> Text {
       )
       views.banner(state, key, ink, now)
     }
-    :next => {
-      banner = state.banner(state.bench_of(dyer))
-      if banner.cloth.stage is :airing(_) { fail Refusal.already_hanging }
-      step = banner.steps_left().first() else fail Refusal.plan_done
-      "The notebook says: {protocol.write_step(step)}\n{take_step(edit state, dyer, step, now)}"
-    }
+    :next => take_next_step(edit state, dyer, now)
     :finish => {
       key = state.bench_of(dyer)
       state.finish(key, now)
@@ -165,6 +169,45 @@ fn perform(edit state: State, dyer: Name, action: Action, now: Moment) -> Text {
       drawing.legend(chosen)
     }
   }
+}
+
+fn take_next_step(edit state: State, dyer: Name, now: Moment) -> Text {
+  claim if succeeds { state.respects_airing(old state, now) }
+
+  // It takes the first step of the plan, which never leaves a square too dark.
+  claim if succeeds {
+    (old state).bench_banner(dyer) is some(banner)
+      and banner.steps_left() returns plan
+      and plan.first() is some(step)
+      and has_taken(old state, state, dyer, step)
+  }
+
+  claim if succeeds { is_within_target(state, dyer) }
+
+  // It only says that the work is done if the banner's blue is exactly its target.
+  claim if fails :plan_done {
+    state.bench_banner(dyer) is some(banner)
+      and banner.target is some(target)
+      and every at, square in banner.cloth.squares { square.blue == target[at] }
+  }
+
+  // While there's work to do, it's only refused for a layer on the line or the state of the vat.
+  claim if is_within_target(old state, dyer)
+      and (old state).vat.is_in_good_order()
+      and (old state).bench_banner(dyer)?.cloth.stage is not some(:airing(_)) {
+    succeeds or fails :plan_done
+  }
+
+  banner = state.banner(state.bench_of(dyer))
+  if banner.cloth.stage is :airing(_) { fail Refusal.already_hanging }
+  plan = banner.steps_left()
+  step = plan.first() else fail Refusal.plan_done
+  prove notebook.is_workable(banner.cloth, plan[..1])
+  prove every at, square in banner.cloth.squares {
+    notebook.after_steps(square, at, plan[..1]) == after_step(mark_of(square), at, step)
+  }
+
+  "The notebook says: {protocol.write_step(step)}\n{take_step(edit state, dyer, step, now)}"
 }
 
 fn take_step(edit state: State, dyer: Name, step: Step, now: Moment) -> Text {
