@@ -2,6 +2,7 @@
 import ./cloth { Cloth }
 import ./drawing
 import ./grid
+import ./motion { Motion }
 import ./names { Name }
 import ./notebook { after_step, mark_of, Step }
 import ./pictures
@@ -77,6 +78,11 @@ pub fn run(edit state: State, dyer: Name, action: Action, now: Moment) -> Text {
   claim if succeeds { dyes_only_bare_squares(old state, state, action) }
   claim if succeeds and action is :step(step) { has_taken(old state, state, dyer, step) }
   claim if succeeds and action is :next { is_within_target(state, dyer) }
+
+  // A dyer casts only their own vote, and only the one that they gave. To ask is to vote yes.
+  claim before Motion.cast(_, voter, vote) {
+    voter == dyer and (action == :vote(vote) or (action is :propose(_) and vote is :yes))
+  }
 
   // Other dyers are left alone, and nothing but time happens to their banners.
   claim if succeeds { state.spares_other_dyers(old state, dyer) }

@@ -10,6 +10,7 @@ import server/saved_state
 import ./actions
 import ./cloth { Cloth }
 import ./following
+import ./motion { Motion }
 import ./state { database, State }
 import ./talk
 import ./timekeeper
@@ -19,6 +20,7 @@ import ./vat { Vat }
 claim never uses Cloth.soaked except [Vat.dip]
 claim never uses Vat.feed except [State.settle_motion]
 claim never uses Vat.rest except [State.settle_motion]
+claim never uses Motion.cast except [actions.run]
 
 // Dyers come in and act only through the functions whose claims check who they are.
 claim never uses State.enroll except [talk.Session.enroll]

@@ -205,6 +205,19 @@ test "when everyone asks at once for the vat to be fed, it's fed once" {
   })
 }
 
+test "a dyer with two connections has one vote" {
+  with_server(() => {
+    come_back = join("ann")
+    _ = join("bo")
+    play("again", [come_back])
+    play("ann", ["new flag", "dip 1", "feed"])
+    play("again", ["yes"])
+    play("bo", ["no"])
+    news = send("again", "vat")
+    expect news.contains("The yard doesn't agree") and news.contains("] 587 of 600")
+  })
+}
+
 test "a vote closes and a rest ends by themselves, even across a restart" {
   with_server(() => {
     come_back = join("ann")

@@ -19,6 +19,8 @@ pub type Motion {
 pub Motion is store.Row
 
 pub fn Motion.new(chore: Chore, now: Moment) -> Motion {
+  claim result.votes.is_empty() and result.chore == chore and result.closes == now + 20s
+
   Motion { chore, closes: now + voting_time }
 }
 

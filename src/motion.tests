@@ -38,6 +38,23 @@ test "a tie does nothing" {
   expect yard.state.motion is none and yard.state.vat.dye == 483
 }
 
+test "a dyer may change their mind, and asking again wipes out nobody's no" {
+  var yard = yard_of(["ann", "bo", "cy", "di"])
+  yard.play("ann", ["feed"])
+  yard.play("bo", ["no"])
+  yard.wait(5s)
+  yard.play("ann", ["no"])
+  expect yard.state.motion is none and yard.state.vat.dye == 483
+
+  yard.play("ann", ["feed"])
+  yard.play("bo", ["no"])
+  yard.wait(5s)
+  yard.play("ann", ["feed"])
+  expect yard.send("cy", "vat").ends_with("1 yes, 1 no, closing in 15s.")
+  yard.wait(15s)
+  expect yard.state.motion is none and yard.state.vat.dye == 483
+}
+
 test "those who keep silent don't count once the time is up" {
   var yard = yard_of(["ann", "bo", "cy"])
   yard.play("ann", ["feed"])

@@ -224,6 +224,10 @@ pub fn State.mark_at_work(edit self, name: Name, now: Moment) {
 }
 
 pub fn State.dyers_at_work(self, now: Moment) -> List<Name> {
+  claim every name: Name {
+    result.has(name) == (@dyers.row(name)?.at_work_until is some(until) and now < until)
+  }
+
   @dyers.all_by(it => it.at_work_until).after(now).keys()
 }
 
@@ -347,6 +351,10 @@ pub fn State.rinse(edit self, key: BannerKey) -> Int {
 
 // Opens a vote on a chore, unless one is open on it already.
 pub fn State.propose(edit self, dyer: Name, chore: Chore, now: Moment) {
+  // Asking again doesn't wipe out the votes so far, or put off the close.
+  claim if old @motion is not none { identical(@motion, old @motion) }
+  claim if succeeds { @motion?.chore == chore }
+
   if @motion is some(open) {
     if open.chore != chore { fail Refusal.other_motion(open.chore) }
     return
@@ -378,6 +386,16 @@ pub fn State.vote(edit self, dyer: Name, vote: Vote, now: Moment) -> Chore {
 fn State.settle_motion(edit self, now: Moment) {
   claim before Vat.feed(_) { last Motion.verdict returned :carried(:feed) }
   claim before Vat.rest(_, _) { last Motion.verdict returned :carried(:rest) }
+
+  // The verdict is on the saved votes, as they stand now, and waits for everyone who is at work.
+  claim before Motion.verdict(counted, awaited, moment) {
+    identical(some(counted), old @motion)
+      and awaited == (old self).dyers_at_work(now)
+      and moment == now
+  }
+
+  // One vote pays for one chore.
+  claim identical(self, old self) or @motion is none
 
   open = @motion else return
   outcome: Text = match open.verdict(@dyers_at_work(now), now) {
