@@ -1,6 +1,7 @@
 // These tests run the real main on a simulated network, disk and clock.
 import tasks
 import server/scenarios { checkpoint, power_loss, send_sigterm, start, wait, write_bytes }
+import ./protocol
 
 with scenarios
 
@@ -72,6 +73,36 @@ test "a name opens to its own whole key, and to no other" {
     expect send("later", "join ANN {anns.upper_ascii()}").ends_with("Welcome back, ann.")
     expect send("later", "banners") == "flag: dry"
   })
+}
+
+// All that Bo and some strangers are sent in a new yard, while Ann works, strays and comes back.
+fn overheard() -> Text {
+  var heard = ""
+  with_server(() => {
+    _ = join("bo")
+    come_back = join("ann")
+    play("ann", ["new flag", "target moon", "next", "dip 1", "feed"])
+    _ = send("ann", "{come_back}\n{come_back} twice")
+    _ = send("mistyped", come_back.replace("ann", "anne"))
+    play("again", [come_back, "hang"])
+    heard.add(send("stranger", "join ann"))
+    heard.add(send("thief", "join ann {"0".repeat(32)}"))
+    for verb in protocol.Verb.all.filter(verb => verb is not :quit) {
+      for rest in ["", "ann", "ann flag", "1"] { heard.add(send("bo", "{verb.name} {rest}")) }
+    }
+
+    play("again", ["quit"])
+    heard.add(send("bo", "who"))
+  })
+
+  heard
+}
+
+// Each new yard gives Ann another key.
+test "nothing that others are sent depends on a dyer's key" {
+  heard = overheard()
+  expect heard.contains("ann's flag") and heard.contains("* ann leaves the yard.")
+  expect heard == overheard()
 }
 
 test "asking for a name that's taken gives no way to act under it" {

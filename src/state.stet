@@ -1,4 +1,6 @@
 // The saved yard, and the rules that every change to it has to follow.
+part secrecy
+
 import sha256
 import server/saved_state
 import server/store

@@ -1,7 +1,9 @@
 #!/usr/bin/env python3
 # Runs the built server with real sockets and real time: a crowd, the largest lines, and a kill.
 # The test runner sets PROGRAM and PORT.
+import hashlib
 import os
+import pathlib
 import re
 import socket
 import subprocess
@@ -81,5 +83,11 @@ try:
     server.terminate()
     assert ann.reply() == "! The yard is closing. Your work is saved."
     assert server.wait(10) == 0
+
+    # Whoever gets a copy of the yard's files still doesn't have Ann's key.
+    saved = b"".join(path.read_bytes() for path in pathlib.Path("data").rglob("*") if path.is_file())
+    key = come_back.split()[-1]
+    assert hashlib.sha256(key.encode()).digest() in saved
+    assert key.encode() not in saved and bytes.fromhex(key) not in saved
 finally:
     server.kill()
