@@ -5,6 +5,7 @@ import net
 import server/listener
 import server/rate
 import server/rules
+import server/saved_state
 import ./actions
 import ./names { Name }
 import ./protocol { Verb }
@@ -110,6 +111,9 @@ fn Session.carry_out(edit self, request: protocol.Request) -> Text {
   claim before actions.run(_, dyer, _, _) { old @dyer == dyer }
   claim before State.leave(_, dyer) { old @dyer == dyer }
   claim @dyer == old @dyer or (@dyer is some(dyer) and has_earned(dyer))
+
+  // An action is confirmed only once the store has saved it.
+  claim if succeeds and request is :action(_) { saved_state.Database.change returned _ }
 
   match request {
     :help => Verb.all.map(verb => "{verb.form.pad_end(24)}{verb.purpose}").join("\n")
