@@ -179,6 +179,11 @@ fn perform(edit state: State, dyer: Name, action: Action, now: Moment) -> Text {
 
 fn take_next_step(edit state: State, dyer: Name, now: Moment) -> Text {
   claim if succeeds { state.respects_airing(old state, now) }
+  claim if succeeds { dyes_only_bare_squares(old state, state, :next) }
+  claim if succeeds { state.spares_other_dyers(old state, dyer) }
+  claim if succeeds {
+    state.spares_other_banners(old state, (old state).bench(dyer))
+  }
 
   // It takes the first step of the plan, which never leaves a square too dark.
   claim if succeeds {
@@ -224,6 +229,7 @@ fn take_step(edit state: State, dyer: Name, step: Step, now: Moment) -> Text {
   }
 
   claim if succeeds { dyes_only_bare_squares(old state, state, :step(step)) }
+  claim if succeeds { state.spares_other_dyers(old state, dyer) }
 
   // A step does what the notebook expects, and isn't refused without cause.
   claim if succeeds { has_taken(old state, state, dyer, step) }

@@ -158,6 +158,19 @@ pub spec fn State.respects_airing(self, before: State, now: Moment) -> Bool {
   }
 }
 
+// Every cloth is dry or untouched, with the blue that it had `before` and no new green.
+spec fn State.adds_no_layer(self, before: State) -> Bool {
+  every key: BannerKey {
+    if @banners.row(key) is some(banner) {
+      was = before.banners.row(key)?.cloth else Cloth()
+      banner.cloth == was
+        or (banner.cloth.stage is :dry and every at, square in was.squares {
+          banner.cloth.squares[at].blue == square.blue and not banner.cloth.squares[at].is_green
+        })
+    }
+  }
+}
+
 // ## Who is affected
 
 // How claims in other modules read a banner.
@@ -218,6 +231,8 @@ pub fn State.ink_of(self, name: Name) -> Ink {
 }
 
 pub fn State.set_ink(edit self, name: Name, ink: Ink) {
+  claim identical(@banners, old @banners) and @spares_other_dyers(old self, name)
+
   @edit_dyer(name, dyer => { dyer.ink = ink })
 }
 
@@ -262,12 +277,16 @@ pub fn State.bench_of(self, dyer: Name) -> BannerKey {
 }
 
 pub fn State.put_on_bench(edit self, dyer: Name, title: Name) {
+  claim identical(@banners, old @banners) and @spares_other_dyers(old self, dyer)
+
   if @banner((dyer, title)).finished_at is not none { fail Refusal.finished }
   @edit_dyer(dyer, row => { row.bench = title })
 }
 
 pub fn State.start_banner(edit self, dyer: Name, title: Name) {
   claim if succeeds { @accounts_for_dye(old self) }
+  claim if succeeds { @adds_no_layer(old self) }
+  claim @spares_other_banners(old self, (dyer, title)) and @spares_other_dyers(old self, dyer)
 
   if @banners.has((dyer, title)) { fail Refusal.title_taken }
   if @banners.count_under(dyer) >= max_banners_each {
@@ -280,6 +299,8 @@ pub fn State.start_banner(edit self, dyer: Name, title: Name) {
 
 pub fn State.discard(edit self, dyer: Name, title: Name) {
   claim if succeeds { @accounts_for_dye(old self) }
+  claim if succeeds { @adds_no_layer(old self) }
+  claim @spares_other_banners(old self, (dyer, title)) and @spares_other_dyers(old self, dyer)
 
   @dye_lost += @banner((dyer, title)).cloth.dye()
   @banners.remove((dyer, title))
@@ -295,6 +316,8 @@ pub fn State.set_paste(edit self, key: BannerKey, area: Area, is_pasted: Bool) {
 }
 
 pub fn State.set_target(edit self, key: BannerKey, target: Picture) {
+  claim if succeeds { @adds_no_layer(old self) }
+
   @banners.put(key, Banner { ..@banner(key), target })
 }
 
@@ -303,6 +326,8 @@ pub fn State.set_target(edit self, key: BannerKey, target: Picture) {
 // Washes off the paste, and moves the banner from its owner's bench to the gallery.
 pub fn State.finish(edit self, key: BannerKey, now: Moment) {
   claim if succeeds { @accounts_for_dye(old self) }
+  claim if succeeds { @adds_no_layer(old self) }
+  claim @spares_other_banners(old self, key) and @spares_other_dyers(old self, key.0)
 
   @set_paste(key, grid.everywhere, false)
   banner = @banner(key)
@@ -341,6 +366,7 @@ pub fn State.hang(edit self, key: BannerKey, now: Moment) -> Moment {
 // Returns how much dye went down the drain.
 pub fn State.rinse(edit self, key: BannerKey) -> Int {
   claim if succeeds { @accounts_for_dye(old self) }
+  claim if succeeds { @adds_no_layer(old self) }
 
   var banner = @banner(key)
   lost = banner.cloth.rinse()
@@ -377,6 +403,8 @@ pub fn State.propose(edit self, dyer: Name, chore: Chore, now: Moment) {
 
 // Returns what the dyer voted on.
 pub fn State.vote(edit self, dyer: Name, vote: Vote, now: Moment) -> Chore {
+  claim identical(@banners, old @banners) and identical(@dyers, old @dyers)
+
   edit open = @motion else fail Refusal.no_motion
   open.cast(dyer, vote)
   chore = open.chore
