@@ -87,8 +87,13 @@ fn overheard() -> Text {
     play("again", [come_back, "hang"])
     heard.add(send("stranger", "join ann"))
     heard.add(send("thief", "join ann {"0".repeat(32)}"))
-    for verb in protocol.Verb.all.filter(verb => verb is not :quit) {
-      for rest in ["", "ann", "ann flag", "1"] { heard.add(send("bo", "{verb.name} {rest}")) }
+
+    // Backward first, so that Bo is also refused for having nothing to work on.
+    verbs = protocol.Verb.all.filter(verb => verb is not :quit)
+    for verb in verbs.reversed() + verbs {
+      for rest in ["", "ann", "ann flag", "ann sail", "1"] {
+        heard.add(send("bo", "{verb.name} {rest}"))
+      }
     }
 
     play("again", ["quit"])
