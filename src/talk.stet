@@ -174,7 +174,11 @@ fn Session.enroll(edit self, name: Name) -> Text {
 }
 
 fn Session.come_back(edit self, name: Name, key: Str) -> Text {
-  // The key that's checked is the one that was given.
+  // The key that's checked is the one that was given, and nothing is saved until it has passed.
+  claim before saved_state.Database.change(_, _, _) {
+    State.is_key_of(name: name, key: key) returned true
+  }
+
   claim if succeeds { State.is_key_of(name: name, key: key) returned true }
   claim @dyer == if succeeds { some(name) } else { old @dyer }
 
