@@ -42,12 +42,31 @@ Carry on with `next`, and then `finish` to hang it in the `gallery`. `help` list
 An empty line ends each reply. A refusal begins with `! `. News begins with `* `, and comes between replies.
 
 ## What's proved
-- In a dip, the cloth gains exactly the dye that the vat loses. Pasted squares, and those above the surface, gain none, and every other square gains one layer if it has room. No command makes or loses dye, apart from what's counted as fed, rinsed or thrown away.
-- A cloth's green layer sets only once it has hung for its whole airing time. Pasting, dipping and rinsing never change its blue.
-- The notebook gives no plan if a blue square would have to become lighter. It gives one whenever no square has too much dye, and that plan reaches the target exactly, in the fewest dips. That proof uses the notebook's own account of what a round does to a square. That the printed commands do the same to a real banner is only tested.
-- The vat is fed or rested only after a vote with more yeses than noes, and a dyer's second vote replaces their first. Working out who is at work, and so whom a vote waits for, is only tested.
-- A name's key is never replaced or removed.
+**Dye**
+- In a dip, your saved banner gains exactly the dye that the vat loses. Pasted squares, and those above the surface, gain none, and every other square gains one layer if it has room. Only `dip` and `next` add dye to a banner.
+- No command makes or loses dye, apart from what's counted as fed, rinsed or thrown away.
 
-The proofs take the store's library on trust. One more rule is checked on every change, and nothing is saved if it's broken: a saved banner's blue only changes as an aired layer sets.
+**Airing**
+- A new layer needs at least the time that the vat's air calls for. That time starts no sooner than it's hung, and nothing shortens it.
+- For as long as you keep a banner, its blue changes only as a layer that has had its whole time sets.
+- Once its time is up, the next accepted action sets it. That it also sets when nobody acts is only tested.
 
-The rest is only tested. That includes checking keys, keeping dyers off each other's banners, reading commands, drawing, the news, dyers who act at once, and that confirmed work survives a crash or a power failure.
+**The notebook**
+- It gives no plan if a blue square would have to become lighter. It gives one whenever no square has too much dye, and no plan could have fewer dips.
+- If you type a plan's steps in order, and change nothing else, your saved banner's blue is exactly the target once it's dry, whatever other dyers do meanwhile. Only a layer on the line, or a vat that's resting, spoiled or low, can hold up a step. Writing the steps as text and reading them back is only tested.
+- `next` takes the first step of the plan, never makes a square darker than the target, and says that the banner matches only if it does. It plans afresh each time, and that repeating it gets to the end is only tested.
+
+**Votes**
+- The vat is fed or rested only after a vote with more yeses than noes, and once for each vote.
+- You cast only your own vote. A second one replaces your first, and asking again doesn't restart the vote.
+- A vote ends early only if the dyers at work who haven't voted couldn't change it. How long a dyer counts as at work is only tested.
+
+**Names and keys**
+- A new name's key is 16 bytes drawn at random for it, and is never replaced or removed. That you're shown the right key is only tested.
+- A connection acts only under a name that it has just been given, or whose key it has shown.
+- A command changes at most one banner, which is your own. All that happens to the others is that aired layers set. It leaves other dyers' benches and settings alone too.
+- What's saved of a key makes no difference to `look`, `banners`, `plan`, `vat`, `patterns` or `gallery`. For other replies and the news, and that the key itself isn't on disk, it's only tested. Nothing checks how long a reply takes.
+
+The proofs take the store's library, the clock and the system's random bytes on trust. They don't rule out a command that's refused for sending too fast, that can't be saved, or that panics. The rules about a name's key, the total of dye, blue and airing time are also checked on every change, and nothing is saved if one is broken.
+
+The rest is only tested. That includes reading commands, drawing, the news, the limits, dyers who act at once, and that confirmed work survives a crash or a power failure.
