@@ -104,3 +104,14 @@ test "the notebook names the squares that are too dark, and next does nothing" {
   expect yard.send("ann", command)
     == "! Blue never gets lighter, and these are darker than the target: a1-b1"
 }
+
+test "while a layer that's too dark is on the line, next says to rinse it, and not to wait" {
+  var yard = Yard(["ann"])
+  yard.play("ann", ["new flag", "sketch 1 a1-m1", "next", "next"])
+  expect yard.send("ann", "next") == "! It's on the line. Wait for it to turn blue."
+
+  yard.play("ann", ["sketch 0 a1-b1"])
+  expect yard.send("ann", each("plan", "next"))
+    == "! Rinse it before it sets, or these will be darker than the target: a1-b1"
+  yard.play("ann", ["rinse", "next"])
+}
