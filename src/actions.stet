@@ -202,6 +202,14 @@ fn take_next_step(edit state: State, dyer: Name, now: Moment) -> Text {
       and every at, square in banner.cloth.squares { square.blue == target[at] }
   }
 
+  // Where the notebook has no plan, it gives the notebook's reason.
+  claim if (old state).bench_banner(dyer) is some(banner) and banner.steps_left() fails reason {
+    fails reason
+  }
+
+  // It never says to wait for a layer that would leave a square too dark.
+  claim if fails :already_hanging { is_within_target(old state, dyer) }
+
   // While there's work to do, it's only refused for a layer on the line or the state of the vat.
   claim if is_within_target(old state, dyer)
       and (old state).vat.is_in_good_order()
