@@ -218,8 +218,8 @@ fn take_next_step(edit state: State, dyer: Name, now: Moment) -> Text {
   }
 
   banner = state.banner(state.bench_of(dyer))
-  if banner.cloth.stage is :airing(_) { fail Refusal.already_hanging }
   plan = banner.steps_left()
+  if banner.cloth.stage is :airing(_) { fail Refusal.already_hanging }
   step = plan.first() else fail Refusal.plan_done
   prove notebook.is_workable(banner.cloth, plan[..1])
   prove every at, square in banner.cloth.squares {
