@@ -207,6 +207,22 @@ test "whatever fails, a dip happens whole or not at all, and a confirmed one is 
   })
 }
 
+test "a dyer who joins as the yard closes, on a slow disk, can still get in under that name" {
+  with_server(() => {
+    scenarios.set_disk_fault(:slow(6s))  // This outlasts the shutdown.
+    _ = write_bytes("ann", "join ann\n", 10ms)
+    send_sigterm()
+    reply = send("ann", "")
+    expect reply.starts_with("! That may not have been saved.")
+
+    scenarios.set_disk_fault(:ok)
+    start([])
+    expect send("later", "join ann").contains("That name is taken.")
+    come_back = reply.lines().first_where(line => line.starts_with("join ann ")) else "join ann"
+    expect send("later", come_back) == "Welcome back, ann."
+  })
+}
+
 // What a dyer sees, without the news. Looking saves nothing, so it can't hide a missing sync.
 fn look_around(connection: Str) -> List<Text> {
   ["look", "banners", "gallery", "vat"].map(line => {
