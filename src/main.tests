@@ -15,9 +15,11 @@ fn send(connection: Str, line: Str) -> Text {
 }
 
 // Joins on a connection of the same name, and returns the line to come back with.
-fn join(name: Str) -> Text {
-  send(name, "join {name}").lines().first_where(line => line.starts_with("join {name} "))
-    else panic("{name} got no key")
+fn join(name: Str) -> Text { way_back(name, send(name, "join {name}")) }
+
+fn way_back(name: Str, reply: Str) -> Text {
+  reply.lines().first_where(line => line.starts_with("join {name} "))
+    else panic("{name} got no key: {reply}")
 }
 
 // Sends lines that all have to be accepted.
@@ -207,6 +209,24 @@ test "whatever fails, a dip happens whole or not at all, and a confirmed one is 
   })
 }
 
+test "however the disk fails, whoever gets an answer to join has the key, or the name is free" {
+  with_server(() => {
+    _ = send("ann", "help")
+    scenarios.set_disk_fault(each(:ok, :full, :error, :slow(3s), :slow(6s), :slow(1m)))
+    var reply = write_bytes("ann", "join ann\n", each(10ms, 2m)).bytes().utf8_lossy()
+    if each(true, false) { send_sigterm() } else { scenarios.kill() }
+    reply.add(send("ann", ""))
+
+    scenarios.set_disk_fault(:ok)
+    start([])
+    if send("stranger", "join ann").contains("Welcome, ann.") {
+      expect not reply.contains("Welcome")
+    } else if reply != "" {  // A kill can take the whole answer with it.
+      expect send("later", way_back("ann", reply)).ends_with("Welcome back, ann.")
+    }
+  })
+}
+
 test "a dyer who joins as the yard closes, on a slow disk, can still get in under that name" {
   with_server(() => {
     scenarios.set_disk_fault(:slow(6s))  // This outlasts the shutdown.
@@ -218,8 +238,7 @@ test "a dyer who joins as the yard closes, on a slow disk, can still get in unde
     scenarios.set_disk_fault(:ok)
     start([])
     expect send("later", "join ann").contains("That name is taken.")
-    come_back = reply.lines().first_where(line => line.starts_with("join ann ")) else "join ann"
-    expect send("later", come_back) == "Welcome back, ann."
+    expect send("later", way_back("ann", reply)) == "Welcome back, ann."
   })
 }
 
