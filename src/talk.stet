@@ -30,6 +30,9 @@ pub const options: listener.Options = listener.Options {
 // What one connection knows about its player. `source` stands for the player's address.
 type Session { source: u64, dyer: Name? = none, news_heard: Int = 0, is_over: Bool = false }
 
+// A new name may have been saved, or may not. If it was, this is the only copy of its key.
+type NameInDoubt { name: Name, key: Text, cause: error.Error }
+
 // This connection has been given the name, or has shown the key to it.
 spec fn has_earned(name: Name) -> Bool {
   Session.enroll(name: name) returned _ or State.is_key_of(name: name) returned true
@@ -103,6 +106,13 @@ fn Session.answer(edit self, line: Str) -> Text {
         if failure.had_no_effect() { return "! That couldn't be saved, so it didn't happen." }
         "! That may not have been saved. Look before you try it again."
       }
+      NameInDoubt(doubt) => {
+        Log.line("can't save a new name: {doubt.cause}")
+        """
+          ! That may not have been saved. Keep this line, in case the name turns out to be taken:
+          join {doubt.name} {doubt.key}
+          """
+      }
     }
   }
 }
@@ -163,7 +173,10 @@ fn Session.enroll(edit self, name: Name) -> Text {
     state.enroll(name, key)
     state.arrive(name, tx.now)
     state.news.latest()
-  })
+  }) catch error.Error(cause) {
+    if cause.had_no_effect() { fail cause }
+    fail NameInDoubt { name, key, cause }
+  }
 
   @dyer = name
   """
