@@ -1,5 +1,6 @@
 #!/usr/bin/env python3
-# Runs the built server with real sockets and real time: a crowd, the largest lines, and a kill.
+# Runs the built server with real sockets and real time: a crowd, the largest lines, a kill, and
+# dyers who fall behind.
 # The test runner sets PROGRAM and PORT.
 import hashlib
 import os
@@ -15,16 +16,19 @@ MAX_LINE = 1024
 NEW_NAMES = 250
 
 
-def start_server():
-    command = [os.environ["PROGRAM"], "--listen", f"127.0.0.1:{PORT}", "--data", "data"]
-    started = subprocess.Popen(command, stdout=subprocess.PIPE)
+def start_server(folder="data", **settings):
+    command = [os.environ["PROGRAM"], "--listen", f"127.0.0.1:{PORT}", "--data", folder]
+    started = subprocess.Popen(command, stdout=subprocess.PIPE, env=os.environ | settings)
     assert started.stdout.readline().startswith(b"listening on")
     return started
 
 
 class Player:
     def __init__(self):
-        self.socket = socket.create_connection(("127.0.0.1", PORT), timeout=60)
+        self.socket = socket.socket()
+        self.socket.settimeout(60)
+        self.socket.setsockopt(socket.SOL_SOCKET, socket.SO_RCVBUF, 8192)  # So it can fall behind.
+        self.socket.connect(("127.0.0.1", PORT))
         self.lines = self.socket.makefile(encoding="utf-8")
         self.reply()
 
@@ -44,6 +48,11 @@ class Player:
             reply = self.send(line)
             assert reply and not reply.startswith("! "), (line, reply)
         return reply
+
+    def listen_until(self, *starts):
+        while not (line := self.lines.readline()).startswith(starts):
+            assert line, "the server hung up"
+        return line
 
 
 def join_and_dip(number):
@@ -89,5 +98,31 @@ try:
     key = come_back.split()[-1]
     assert hashlib.sha256(key.encode()).digest() in saved
     assert key.encode() not in saved and bytes.fromhex(key) not in saved
+finally:
+    server.kill()
+
+# Forty dyers fall 3 MB of news behind, start to catch up, and stall again. A small server still has
+# to keep them all, and go on saving.
+server = start_server("small", STET_MEMORY="64MiB")
+try:
+    laggards = [Player() for _ in range(40)]
+    for number, laggard in enumerate(laggards):
+        laggard.play(f"join laggard-{number}")
+
+    for number in range(30):
+        talker = Player()
+        talker.play(f"join talker-{number}")
+        for _ in range(100):
+            talker.socket.sendall(b"say " + b"\xff" * (MAX_LINE - 4) + b"\n")  # Each grows to three.
+            assert talker.reply().startswith("You say: ")
+        talker.play("quit")
+
+    last = "* talker-29 leaves"
+    lines = [laggard.listen_until("* You missed some", last) for laggard in laggards]
+    Player().play("join late", "new flag")
+    for laggard, line in zip(laggards, lines):
+        if not line.startswith(last):
+            laggard.listen_until(last)
+        laggard.play("new flag")
 finally:
     server.kill()
