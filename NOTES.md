@@ -21,6 +21,7 @@
 - The notebook counts a green layer as if it had set. If that would be too dark, it gives no plan and says to rinse.
 - There's one vote at a time, and none during a rest, on feeding a full vat or on resting a clear one. Whoever asks votes yes, and dipping goes on meanwhile.
 - A vote ends early once the dyers at work who haven't voted couldn't change it. A dyer is at work for 3 minutes after joining, speaking or changing something, or until `quit`.
+- `who` names at most 1,000 dyers, who are those that acted last, and counts the rest.
 - A finished banner can be looked at or discarded, but not worked on. The gallery shows the latest six.
 - A name or a title is 1 to 16 letters, digits or hyphens, and case is ignored. A lost key can't be recovered.
 - The yard takes 100,000 dyers, with 40 banners each, finished or not.

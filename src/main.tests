@@ -313,6 +313,23 @@ test "the yard hears who comes and goes, what's said, and what's dyed" {
   })
 }
 
+test "a dyer who is slow to read hears each item once, in order, and before the next reply" {
+  with_server(() => {
+    _ = join("ann")
+    _ = join("bo")
+    speeches = List.filled_by(99, number => "{number} {"o".repeat(1_000)}")
+    for speech in speeches { play("bo", ["say {speech}"]) }
+    play("bo", ["quit"])
+    _ = join("cy")
+    for speech in speeches { play("cy", ["say {speech}"]) }
+
+    said = ["bo", "cy"].map(name => speeches.map(speech => "* {name} says: {speech}\n").join(""))
+    expect send("ann", "banners")
+      == "* bo comes into the yard.\n{said[0]}* bo leaves the yard.\n"
+        + "* cy comes into the yard.\n{said[1]}No banners."
+  })
+}
+
 test "when everyone asks at once for the vat to be fed, it's fed once" {
   with_server(() => {
     for i in 0..4 { _ = join("dyer-{i}") }

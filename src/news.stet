@@ -4,6 +4,7 @@ import server/store
 import ./names { Name }
 
 const max_items = 1_000
+const bulletin_size = 16_000  // A bulletin ends with the line that takes it to this many bytes.
 
 // `by` isn't told, since that dyer had a reply instead.
 data Item { by: Name?, text: Text }
@@ -23,21 +24,28 @@ pub fn News.announce(edit self, text: Str, by: Name? = none) {
   @items.insert(number, Item { by, text })
 }
 
-// Returns a line for each item after the one that the dyer last heard.
-pub fn News.since(self, heard: Int, dyer: Name) -> Text {
-  var lines = ""
+// As much of the news as is sent at once. It goes through the item whose number is `last`.
+pub data Bulletin { lines: Text, last: Int }
+
+// Has a line for each item after the one that the dyer last heard, or for the first of them if
+// there are many.
+pub fn News.since(self, heard: Int, dyer: Name) -> Bulletin {
+  var lines = "", last = heard
   if @latest() - heard > max_items { lines.add("* You missed some of the news.\n") }
-  for item in @items.all().after(heard).values() {
+  for row in @items.all().after(heard) {
+    item = row.value()
     if item.by != dyer { lines.add("* {item.text}\n") }
+    last = row.key()
+    if lines.size >= bulletin_size { break }
   }
 
-  lines
+  Bulletin { lines, last }
 }
 
 test "a dyer who falls too far behind is told so" {
   var news = News()
   for number in 1..=1_001 { news.announce("{number}") }
-  expect news.since(0, "ann").starts_with("* You missed some of the news.\n* 2\n")
-  expect news.since(1, "ann").starts_with("* 2\n")
-  expect news.since(1_000, "ann") == "* 1001\n"
+  expect news.since(0, "ann").lines.starts_with("* You missed some of the news.\n* 2\n")
+  expect news.since(1, "ann").lines.starts_with("* 2\n")
+  expect news.since(1_000, "ann") == Bulletin { lines: "* 1001\n", last: 1_001 }
 }

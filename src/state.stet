@@ -240,12 +240,18 @@ pub fn State.mark_at_work(edit self, name: Name, now: Moment) {
   @edit_dyer(name, dyer => { dyer.at_work_until = now + at_work_for })
 }
 
-pub fn State.dyers_at_work(self, now: Moment) -> List<Name> {
+fn State.dyers_at_work(self, now: Moment) -> List<Name> {
   claim every name: Name {
     result.has(name) == (@dyers.row(name)?.at_work_until is some(until) and now < until)
   }
 
   @dyers.all_by(it => it.at_work_until).after(now).keys()
+}
+
+// Returns the dyers at work who acted last, and how many others there are, without reading those.
+pub fn State.latest_at_work(self, count: Size, now: Moment) -> (List<Name>, Int) {
+  names = @dyers.all_by(it => it.at_work_until).after(now).reversed().limit(count).keys()
+  (names, @dyers.all_by(it => it.at_work_until).after(now).count() - names.size)
 }
 
 pub fn State.arrive(edit self, name: Name, now: Moment) {

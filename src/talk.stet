@@ -25,6 +25,7 @@ pub const options: listener.Options = listener.Options {
   request_read_timeout: 5m,
   shutdown_timeout: 4s,
   files_per_connection: 0,
+  memory_per_connection: 160 << 10,  // The listener holds back up to 64 KB of replies to a burst.
 }
 
 // What one connection knows about its player. `source` stands for the player's address.
@@ -60,7 +61,8 @@ fn Session.next_line(edit self, edit connection: listener.Connection) -> List<u8
     return connection.read_line(max_line_size)
   }
 
-  connection.send(@take_news(dyer))
+  latest = database.state().news.latest()
+  while @news_heard < latest { connection.send(@take_news(dyer)) }
   heard = @news_heard
   watch = database.watch(state => state.news.latest() > heard) catch _ {
     fail listener.EndReason.aborted
@@ -72,8 +74,9 @@ fn Session.next_line(edit self, edit connection: listener.Connection) -> List<u8
 }
 
 fn Session.take_news(edit self, dyer: Name) -> Text {
-  state = database.state()
-  state.news.since(replace(edit @news_heard, state.news.latest()), dyer)
+  bulletin = database.state().news.since(@news_heard, dyer)
+  @news_heard = bulletin.last
+  bulletin.lines
 }
 
 // An empty line ends each reply.

@@ -10,7 +10,6 @@ const reader = "ann-the-dyer-001"
 fn busy_yard() -> Yard {
   crowd: List<Name> = List.filled_by(3_000, number => number.zero_pad(16))
   var yard = Yard(crowd + [reader])
-  for dyer in crowd { yard.state.mark_at_work(dyer, yard.now + 1h) }
   for title in crowd[..6] {
     yard.play(reader, ["new {title}", "dip 1", "hang"])
     yard.wait(1m)
@@ -19,6 +18,7 @@ fn busy_yard() -> Yard {
 
   for title in crowd[6..40] { yard.play(reader, ["new {title}"]) }
   yard.play(reader, ["color on", "target diamond", "paste a2-m9"])
+  for dyer in crowd { yard.state.mark_at_work(dyer, yard.now) }
   for _ in 0..1_001 {
     yard.state.news.announce("{crowd[0]} says: {"\u{fffd}".repeat(1_020)}")
   }
@@ -37,5 +37,14 @@ test "every reply is small, however busy the yard is" {
 
 test "the news is sent in small pieces, however far behind a dyer is" {
   news = busy_yard().state.news
-  for heard in 0..=news.latest() by 50 { expect news.since(heard, reader).size <= max_piece_size }
+  for heard in 0..=news.latest() by 50 {
+    expect news.since(heard, reader).lines.size <= max_piece_size
+  }
+}
+
+test "who names the dyers who acted last, and counts the rest" {
+  var yard = busy_yard()
+  yard.wait(1s)
+  yard.play(reader, ["say hello"])
+  expect yard.send(reader, "who").ends_with(", {reader}, and 2,001 more")
 }

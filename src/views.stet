@@ -9,6 +9,7 @@ import ./vat { Vat }
 import ./wording { time_left }
 
 const gallery_size = 6
+const max_names_listed = 1_000
 
 pub fn show(state: State, dyer: Name, view: View, now: Moment) -> Text {
   ink = state.ink_of(dyer)
@@ -19,10 +20,7 @@ pub fn show(state: State, dyer: Name, view: View, now: Moment) -> Text {
     :patterns => drawing.draw(Pattern.all.map(it => Panel.of_picture(it.name, it.picture())), ink)
     :plan => describe_plan(state.banner(state.bench_of(dyer)))
     :gallery => gallery(state, ink)
-    :who => {
-      names = state.dyers_at_work(now).sorted()
-      if names.is_empty() { "Nobody is at work." } else { "At work: {names.join(", ")}" }
-    }
+    :who => list_at_work(state, now)
     :vat => {
       gauges = describe_vat(state.vat, now)
       if state.motion is some(open) { "{gauges}\n{describe_motion(open, now)}" } else { gauges }
@@ -48,6 +46,13 @@ fn gallery(state: State, ink: Ink) -> Text {
 fn list_banners(state: State, owner: Name, now: Moment) -> Text {
   lines = state.banners_of(owner).map(((key, banner)) => "{key.1}: {status(banner, now)}")
   if lines.is_empty() { "No banners." } else { lines.join("\n") }
+}
+
+fn list_at_work(state: State, now: Moment) -> Text {
+  (names, others) = state.latest_at_work(max_names_listed, now)
+  if names.is_empty() { return "Nobody is at work." }
+  listed = "At work: {names.sorted().join(", ")}"
+  if others > 0 { "{listed}, and {others.with_commas()} more" } else { listed }
 }
 
 fn describe_plan(banner: Banner) -> Text {
