@@ -84,6 +84,8 @@ pub fn run(edit state: State, dyer: Name, action: Action, now: Moment) -> Text {
     voter == dyer and (action == :vote(vote) or (action is :propose(_) and vote is :yes))
   }
 
+  claim if succeeds and action is :vote(vote) { State.vote(dyer: dyer, vote: vote) returned _ }
+
   // Other dyers are left alone, and nothing but time happens to their banners.
   claim if succeeds { state.spares_other_dyers(old state, dyer) }
   claim if succeeds {
@@ -114,6 +116,7 @@ fn perform(edit state: State, dyer: Name, action: Action, now: Moment) -> Text {
   claim if succeeds and action is :step(step) { has_taken(old state, state, dyer, step) }
   claim if succeeds and action is :next { is_within_target(state, dyer) }
   claim if action is :step(step) and is_ready_for(old state, dyer, step) { succeeds }
+  claim if action is not :propose(_) | :vote(_) { identical(state.motion, old state.motion) }
   claim if succeeds { state.spares_other_dyers(old state, dyer) }
   claim if succeeds {
     state.spares_other_banners(old state, worked_on(old state, dyer, action))

@@ -24,14 +24,19 @@ pub fn Motion.new(chore: Chore, now: Moment) -> Motion {
   Motion { chore, closes: now + voting_time }
 }
 
-pub fn Motion.cast(edit self, dyer: Name, vote: Vote) {
-  // A second vote replaces the dyer's first, and leaves everyone else's alone.
-  claim @votes.get(dyer) == vote
-  claim every other: Name {
-    if other != dyer { @votes.get(other) == (old @votes).get(other) }
-  }
+// This is `before` with one vote cast. It replaces any that the dyer had, and leaves the rest
+// alone.
+pub spec fn Motion.adds_vote(self, before: Motion, dyer: Name, vote: Vote) -> Bool {
+  @chore == before.chore
+    and @closes == before.closes
+    and @votes.get(dyer) == vote
+    and every other: Name {
+      other == dyer or @votes.get(other) == before.votes.get(other)
+    }
+}
 
-  claim @chore == old @chore and @closes == old @closes
+pub fn Motion.cast(edit self, dyer: Name, vote: Vote) {
+  claim @adds_vote(old self, dyer, vote)
 
   @votes[dyer] = vote
 }

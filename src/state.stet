@@ -208,6 +208,7 @@ pub fn State.enroll(edit self, name: Name, key: Str) {
   }
 
   claim @spares_other_banners(old self, none) and @spares_other_dyers(old self, name)
+  claim identical(@motion, old @motion) and @vat == old @vat
 
   if @dyers.has(name) { fail Refusal.name_taken }
   if @dyers.size() >= max_dyers { fail Refusal.yard_full }
@@ -256,6 +257,7 @@ pub fn State.latest_at_work(self, count: Size, now: Moment) -> (List<Name>, Int)
 
 pub fn State.arrive(edit self, name: Name, now: Moment) {
   claim @spares_other_banners(old self, none) and @spares_other_dyers(old self, name)
+  claim identical(@motion, old @motion) and @vat == old @vat
 
   @mark_at_work(name, now)
   @news.announce("{name} comes into the yard.", by: name)
@@ -263,6 +265,7 @@ pub fn State.arrive(edit self, name: Name, now: Moment) {
 
 pub fn State.leave(edit self, name: Name) {
   claim @spares_other_banners(old self, none) and @spares_other_dyers(old self, name)
+  claim identical(@motion, old @motion) and @vat == old @vat
 
   @edit_dyer(name, dyer => { dyer.at_work_until = none })
   @news.announce("{name} leaves the yard.", by: name)
@@ -383,6 +386,11 @@ pub fn State.rinse(edit self, key: BannerKey) -> Int {
 
 // ## Tending the vat
 
+// A vote has been counted, and found to be over.
+spec fn has_reached_verdict() -> Bool {
+  Motion.verdict returned :lost or Motion.verdict returned :carried(_)
+}
+
 // Opens a vote on a chore, unless one is open on it already.
 pub fn State.propose(edit self, dyer: Name, chore: Chore, now: Moment) {
   // Asking again doesn't wipe out the votes so far, or put off the close.
@@ -411,6 +419,16 @@ pub fn State.propose(edit self, dyer: Name, chore: Chore, now: Moment) {
 pub fn State.vote(edit self, dyer: Name, vote: Vote, now: Moment) -> Chore {
   claim identical(@banners, old @banners) and identical(@dyers, old @dyers)
 
+  // The vote is taken whenever one is open, and it's in the count.
+  claim succeeds == (old @motion is not none)
+  claim before State.settle_motion(counted, _) {
+    old @motion is some(was) and counted.motion is some(open) and open.adds_vote(was, dyer, vote)
+  }
+
+  claim if old @motion is some(was) {
+    (@motion is some(open) and open.adds_vote(was, dyer, vote)) or has_reached_verdict()
+  }
+
   edit open = @motion else fail Refusal.no_motion
   open.cast(dyer, vote)
   chore = open.chore
@@ -430,8 +448,14 @@ fn State.settle_motion(edit self, now: Moment) {
       and moment == now
   }
 
+  // Nothing happens without a verdict, and what's carried is done.
+  claim identical(self, old self) or has_reached_verdict()
+  claim if Motion.verdict returned :carried(:feed) { @vat.dye == vat.capacity }
+  claim if Motion.verdict returned :carried(:rest) { @vat.resting_until is not none }
+
   // One vote pays for one chore.
   claim identical(self, old self) or @motion is none
+  claim Vat.feed.calls.size + Vat.rest.calls.size <= 1
 
   open = @motion else return
   outcome: Text = match open.verdict(@dyers_at_work(now), now) {
@@ -485,6 +509,7 @@ pub spec fn has_only_waited(before: Banner?, after: Banner?, now: Moment) -> Boo
 pub fn State.catch_up(edit self, now: Moment) {
   claim @accounts_for_dye(old self)
   claim @vat.airing_time() >= airing_needed(old @vat, now)
+  claim identical(@motion, old @motion) or has_reached_verdict()
   claim every key: BannerKey {
     has_only_waited((old @banners).row(key), @banners.row(key), now)
   }
