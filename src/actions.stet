@@ -79,6 +79,9 @@ pub fn run(edit state: State, dyer: Name, action: Action, now: Moment) -> Text {
   claim if succeeds and action is :step(step) { has_taken(old state, state, dyer, step) }
   claim if succeeds and action is :next { is_within_target(state, dyer) }
 
+  // It adds no refusal to those of `perform`, whose claims say when a step has to go ahead.
+  claim if fails { perform(dyer: dyer, action: action) failed _ }
+
   // A dyer casts only their own vote, and only the one that they gave. To ask is to vote yes.
   claim before Motion.cast(_, voter, vote) {
     voter == dyer and (action == :vote(vote) or (action is :propose(_) and vote is :yes))

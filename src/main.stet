@@ -36,6 +36,11 @@ claim never uses State.dip except [actions.run]
 claim never uses State.hang except [actions.run]
 claim never uses State.rinse except [actions.run]
 
+// The same goes for a dyer's bench and settings, and for opening a vote.
+claim never uses State.put_on_bench except [actions.run]
+claim never uses State.set_ink except [actions.run]
+claim never uses State.propose except [actions.run]
+
 data Options is cli.Cli {
   listen: net.Address,  // where players connect
   data: cli.File?,      // the folder that holds the yard (data by default)
