@@ -55,10 +55,11 @@ An empty line ends each reply. A refusal begins with `! `. News begins with `* `
 - It gives no plan if a blue square would have to become lighter. It gives one whenever no square has too much dye, and no plan could have fewer dips.
 - If you type a plan's steps in order, and change nothing else, your saved banner's blue is exactly the target once it's dry, whatever other dyers do meanwhile. Only a layer on the line, or a vat that's resting, spoiled or low, can hold up a step. Writing the steps as text and reading them back is only tested.
 - `next` takes the first step of the plan, never makes a square darker than the target, and says that the banner matches only if it does. It plans afresh each time, and that repeating it gets to the end is only tested.
+- Where there's no plan, `next` gives the notebook's reason. It never tells you to wait for a layer that's too dark.
 
 **Votes**
-- The vat is fed or rested only after a vote with more yeses than noes, and once for each vote.
-- You cast only your own vote. A second one replaces your first, and asking again doesn't restart the vote.
+- The vat is fed or rested only after a vote with more yeses than noes, and once for each vote. What's carried is done. How long a rest lasts is only tested.
+- You cast only your own vote, and a `yes` or `no` that's accepted is counted. A second one replaces your first, and asking again doesn't restart the vote.
 - A vote ends early only if the dyers at work who haven't voted couldn't change it. How long a dyer counts as at work is only tested.
 
 **Names and keys**
