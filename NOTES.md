@@ -1,10 +1,7 @@
 # Notes
 
 ## Open questions about the spec
-- **What happens to a layer that isn't aired enough?** The spec only says that it isn't permanent. Here it stays green, it can be rinsed off, and the banner can't be pasted or dipped until it has set or been rinsed.
-- **What does it take for the yard to agree?** Here, it's more yeses than noes, so a tie does nothing, and in a yard of two either can block the other. A `yes` or `no` goes to whichever vote is open when it arrives, even if that has just replaced the one that the dyer meant. Naming the chore, as in `yes feed`, would prevent that.
-- **Should a new name have a vote at once?** Here it does, so one person with several names has several votes, and an address can take 250. Four spare names block three dyers who agree. Votes could be limited by address, or to dyers who have finished a banner.
-- **Should a name ever be freed?** Here none is. A name stays taken if its key is lost, even to a crash or a dropped connection before the welcome arrives, and the yard's 100,000 can run out. Names that have no banners could expire.
+None.
 
 ## Rules that must always hold
 1. The dye that my cloth gains in a dip is exactly the dye that the vat loses.
@@ -25,7 +22,7 @@
 - A vote ends early once the dyers at work who haven't voted couldn't change it. A dyer is at work for 3 minutes after joining, speaking or changing something, or until `quit`.
 - `who` names at most 1,000 dyers, who are those that acted last, and counts the rest.
 - A finished banner can be looked at or discarded, but not worked on. The gallery shows the latest six.
-- A name or a title is 1 to 16 letters, digits or hyphens, and case is ignored. A lost key can't be recovered.
+- A name or a title is 1 to 16 letters, digits or hyphens, and case is ignored.
 - If the server can't tell whether a new name was saved, it says so, and shows the key anyway.
 - The yard takes 100,000 dyers, with 40 banners each, finished or not.
 - A dyer may make 100 changes in a burst, and then 2 a second. An address may take 250 new names, and then one a minute. A try that the yard refuses counts too, and looking isn't limited.

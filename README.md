@@ -41,6 +41,12 @@ Carry on with `next`, and then `finish` to hang it in the `gallery`. `help` list
 
 An empty line ends each reply. A refusal begins with `! `. News begins with `* `, and comes between replies.
 
+## Limits
+- A layer that hasn't aired for long enough stays green, and can be rinsed off. Until it has set or been rinsed, the banner can't be pasted or dipped.
+- The yard agrees only with more yeses than noes. A tie does nothing, so in a yard of two either can block the other.
+- A new name votes at once, so one person with several names has several votes.
+- Names are never freed, and keys can't be recovered. A name stays taken even if a crash or a dropped connection loses its welcome, and the yard's 100,000 can run out.
+
 ## What's proved
 **Dye**
 - In a dip, your saved banner gains exactly the dye that the vat loses. Pasted squares, and those above the surface, gain none, and every other square gains one layer if it has room. Only `dip` and `next` add dye to a banner.
