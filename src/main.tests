@@ -14,6 +14,11 @@ fn send(connection: Str, line: Str) -> Text {
   write_bytes(connection, "{line}\n", 1s).bytes().utf8_lossy().trim_end()
 }
 
+// Like `send`, but leaves out the news.
+fn reply_to(connection: Str, line: Str) -> Text {
+  send(connection, line).lines().filter(it => not it.starts_with("* ")).join("\n").trim_end()
+}
+
 // Joins on a connection of the same name, and returns the line to come back with.
 fn join(name: Str) -> Text { way_back(name, send(name, "join {name}")) }
 
@@ -242,11 +247,9 @@ test "a dyer who joins as the yard closes, on a slow disk, can still get in unde
   })
 }
 
-// What a dyer sees, without the news. Looking saves nothing, so it can't hide a missing sync.
+// Looking saves nothing, so it can't hide a missing sync.
 fn look_around(connection: Str) -> List<Text> {
-  ["look", "banners", "gallery", "vat"].map(line => {
-    send(connection, line).lines().filter(it => not it.starts_with("* ")).join("\n")
-  })
+  ["look", "banners", "gallery", "vat"].map(line => reply_to(connection, line))
 }
 
 test "every kind of confirmed work is still there after a power failure" {
@@ -368,6 +371,90 @@ test "a vote closes and a rest ends by themselves, even across a restart" {
     expect send("later", "") == "* The yard agrees, and the lid goes on the vat for 12s."
     wait(12s)
     expect send("later", "") == "* The lid comes off. The vat is clear again."
+  })
+}
+
+const voting_on_feed = "! The yard is voting on whether to feed the vat. Say: yes feed, or no feed"
+const voting_on_rest = "! The yard is voting on whether to rest the vat. Say: yes rest, or no rest"
+
+// Ann, Bob and Cat join, and Ann's dip leaves 483 dye and 12 air. Returns Cat's way back.
+fn gather_three() -> Text {
+  _ = join("ann")
+  _ = join("bob")
+  come_back = join("cat")
+  play("ann", ["new x", "dip 9"])
+  come_back
+}
+
+// A feeding is carried before Cat has answered, and Ann asks at once for a rest.
+fn feed_and_ask_to_rest() {
+  play("ann", ["feed"])
+  play("bob", ["yes"])
+  gauges = reply_to("ann", "vat")
+  expect gauges.contains("] 600 of 600") and gauges.contains("] 32, and it spoils")
+  play("ann", ["rest"])
+}
+
+test "a late answer to a feeding doesn't count for the rest that follows it" {
+  with_server(() => {
+    _ = gather_three()
+    feed_and_ask_to_rest()
+    for line in ["yes", "no", "yes feed", "no feed"] {
+      expect reply_to("cat", line) == voting_on_rest
+      expect reply_to("cat", "vat").contains("1 yes, 0 no")
+    }
+
+    expect send("bob", "") == "* ann asks to rest the vat. Within 20s, say: yes rest, or no rest"
+    expect send("cat", "YES Rest") == """
+      You vote yes on whether to rest the vat.
+
+      * The yard agrees, and the lid goes on the vat for 26s.
+      """
+  })
+}
+
+test "a bare yes counts again once the last vote is well over, but the wrong chore never does" {
+  with_server(() => {
+    _ = gather_three()
+    feed_and_ask_to_rest()
+    wait(11s)
+    expect reply_to("cat", "yes feed") == voting_on_rest
+    expect send("cat", "yes").ends_with("the lid goes on the vat for 26s.")
+  })
+}
+
+test "a restart doesn't let a late yes through, and asking is still a yes" {
+  with_server(() => {
+    come_back = gather_three()
+    feed_and_ask_to_rest()
+    if each(true, false) { scenarios.kill() } else { power_loss() }
+    start([])
+    play("later", [come_back])
+    expect reply_to("later", "yes") == voting_on_rest
+    expect send("later", "rest").ends_with("the lid goes on the vat for 26s.")
+  })
+}
+
+test "just after a vote is lost, an answer to the next has to name its chore" {
+  with_server(() => {
+    _ = gather_three()
+    expect reply_to("bob", "yes feed") == "! There's nothing to vote on."
+    play("ann", ["rest"])
+    play("bob", ["no rest"])
+    expect send("cat", "no").ends_with("* The yard doesn't agree to rest the vat.")
+    expect reply_to("cat", "vat").contains("] 12, and it spoils")
+
+    play("ann", ["feed"])
+    for line in ["rest", "no"] { expect reply_to("bob", line) == voting_on_feed }
+    for line in ["yes please", "yes feed rest"] {
+      expect reply_to("bob", line) == "! Write it as: yes [feed|rest]"
+    }
+
+    help = reply_to("bob", "help")
+    expect help.contains("\nyes [feed|rest] ") and help.contains("\nno [feed|rest] ")
+    play("bob", ["yes feed"])
+    gauges = reply_to("bob", "vat")
+    expect gauges.contains("] 600 of 600") and gauges.contains("] 32, and it spoils")
   })
 }
 
