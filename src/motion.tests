@@ -79,3 +79,70 @@ test "a vat that needs nothing isn't voted on" {
   expect yard.send("ann", "feed") == "! The vat is already full."
   expect yard.send("ann", "rest") == "! The vat has no air in it."
 }
+
+test "however a vote ends, a bare answer to the next is refused for just 10 seconds" {
+  var yard = yard_of(["ann", "bo", "cy"])
+  yard.play("ann", ["feed"])
+  var ended = yard.now
+  if each(true, false) {
+    yard.play("bo", ["no"])
+    yard.play("cy", [each("yes", "no")])
+  } else {
+    if each(true, false) { yard.play("bo", ["no"]) }
+    ended += 20s
+    yard.now = ended + each(0s, 7s)  // Nothing is settled yet, as if the server had been down.
+  }
+
+  chore = each("feed", "rest")
+  yard.play("ann", ["rinse", "dip 1", chore])
+  yard.wait(ended + 10s - 1ms - yard.now)
+  answer = each("yes", "no")
+  expect yard.send("cy", answer)
+    == "! The yard is voting on whether to {chore} the vat. Say: yes {chore}, or no {chore}"
+  yard.wait(1ms)
+  expect yard.send("cy", answer) == "You vote {answer} on whether to {chore} the vat."
+}
+
+type Voter = ann | bo | cy
+type Line = ask(Chore) | bare(Vote) | named(Vote, Chore)
+type Pause = Int where 0 <= it <= 12
+data Turn { voter: Voter, pause: Pause, line: Line }
+
+test "in any game, a vote counts only where it's surely meant, and a refused one changes no count" (
+  turns: [Turn],
+) {
+  var yard = yard_of(["ann", "bo", "cy"]), last_ended = Moment.epoch()
+  for turn in turns {
+    closes = yard.state.motion?.closes
+    yard.wait(turn.pause * 1s)
+    if closes is some(moment) and yard.state.motion is none { last_ended = min(moment, yard.now) }
+    for line in ["rinse", "dip 1"] { _ = yard.send("ann", line) }  // So the vat needs tending.
+
+    before = copy yard.state.motion
+    (line, vote, is_meant): (Text, Vote, Bool) = match turn.line {
+      :ask(chore) => (chore.name, :yes, before?.chore == chore)
+      :bare(given) => (given.name, given, yard.now - last_ended >= 10s)
+      :named(given, chore) => ("{given.name} {chore.name}", given, before?.chore == chore)
+    }
+
+    reply = yard.send(turn.voter.name, line)
+    if not reply.starts_with("! ") {
+      expect is_meant or (before is none and turn.line is :ask(_))
+      if yard.state.motion is some(open) {
+        expect open.votes.get(turn.voter.name) == vote
+      } else {
+        last_ended = yard.now
+      }
+
+      continue
+    }
+
+    expect yard.state.motion == before
+    if before?.chore.name is some(chore) {
+      expect not is_meant
+      expect reply.ends_with("whether to {chore} the vat. Say: yes {chore}, or no {chore}")
+    } else if turn.line is not :ask(_) {
+      expect reply == "! There's nothing to vote on."
+    }
+  }
+}
