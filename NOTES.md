@@ -8,7 +8,7 @@ None.
 2. A square that I pasted, or that stayed above the surface, gains no dye.
 3. A layer is permanent only once it has hung for its whole airing time, and after that nothing takes it off.
 4. The notebook never proposes a plan that needs a blue square to become lighter. Following a plan gives exactly my target.
-5. The vat is fed or rested only when more dyers vote for it than against, and each has one vote.
+5. The vat is fed or rested only when more dyers vote for it than against, and each has one vote. A vote that names a chore never counts for the other one, and a refused vote leaves the count as it was.
 6. Nobody else can touch my banners, or learn my key from the server, and work that the server has confirmed survives a crash.
 
 ## Other rules
@@ -19,6 +19,7 @@ None.
 - Dye that's rinsed off, or discarded with a banner, doesn't go back to the vat.
 - The notebook counts a green layer as if it had set. If that would be too dark, it gives no plan and says to rinse, even while the layer is on the line.
 - There's one vote at a time, and none during a rest, on feeding a full vat or on resting a clear one. Whoever asks votes yes, and dipping goes on meanwhile.
+- A vote that runs out of time ends at its close, even if the server is down. The 10 seconds in which an answer has to name its chore start then, and apply even if the new vote is on the same chore.
 - A vote ends early once the dyers at work who haven't voted couldn't change it. A dyer is at work for 3 minutes after joining, speaking or changing something, or until `quit`.
 - `who` names at most 1,000 dyers, who are those that acted last, and counts the rest.
 - A finished banner can be looked at or discarded, but not worked on. The gallery shows the latest six.

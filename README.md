@@ -37,13 +37,14 @@ Carry on with `next`, and then `finish` to hang it in the `gallery`. `help` list
 - **By hand:** `paste c4 a1-d3` blocks squares, and `scrape all` frees them. `dip 3` gives one layer to the bare squares in the bottom three rows, up to four layers each. Then `hang` it, or `rinse` the layer off while it's still green.
 - **Targets:** `patterns` shows six, and `sketch 2 a1-m3` draws your own.
 - **The vat:** `vat` shows its dye and air. The more air it has, the longer a layer takes to set, and at 60 it won't dye at all. `feed` fills it but stirs in more air. `rest` clears the air but shuts everyone out for a while.
-- **Agreeing:** `feed` and `rest` open a vote, and the others have 20 seconds for `yes` or `no`. It takes more yeses than noes. Use `say` to make your case.
+- **Agreeing:** `feed` and `rest` open a vote, and the others have 20 seconds to answer, as in `yes feed` or `no rest`. A bare `yes` or `no` goes to the open vote. It takes more yeses than noes. Use `say` to make your case.
 
 An empty line ends each reply. A refusal begins with `! `. News begins with `* `, and comes between replies.
 
 ## Limits
 - A layer that hasn't aired for long enough stays green, and can be rinsed off. Until it has set or been rinsed, the banner can't be pasted or dipped.
 - The yard agrees only with more yeses than noes. A tie does nothing, so in a yard of two either can block the other.
+- For 10 seconds after a vote ends, a bare `yes` or `no` to the next is refused, even across a restart. After that it counts for the open vote, whichever you meant, so name the chore to be sure.
 - A new name votes at once, so one person with several names has several votes.
 - Names are never freed, and keys can't be recovered. A name stays taken even if a crash or a dropped connection loses its welcome, and the yard's 100,000 can run out.
 
@@ -66,6 +67,8 @@ An empty line ends each reply. A refusal begins with `! `. News begins with `* `
 **Votes**
 - The vat is fed or rested only after a vote with more yeses than noes, and once for each vote. What's carried is done. How long a rest lasts is only tested.
 - You cast only your own vote, and a `yes` or `no` that's accepted is counted. A second one replaces your first, and asking again doesn't restart the vote.
+- A vote that names a chore never counts for the other one, and a refused vote leaves the count as it was.
+- A bare `yes` or `no` is refused within 10 seconds of the time that's saved as a vote ends. That nothing else changes that time is only tested.
 - A vote ends early only if the dyers at work who haven't voted couldn't change it. How long a dyer counts as at work is only tested.
 
 **Names and keys**

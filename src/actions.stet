@@ -17,7 +17,7 @@ spec fn worked_on(state: State, dyer: Name, action: Action) -> BannerKey? {
   match action {
     :new(title) | :discard(title) => (dyer, title)
     :step(_) | :rinse | :target(_) | :sketch(_, _) | :next | :finish => state.bench(dyer)
-    :use(_) | :propose(_) | :vote(_) | :say(_) | :set_ink(_) => none
+    :use(_) | :propose(_) | :vote(_, _) | :say(_) | :set_ink(_) => none
   }
 }
 
@@ -84,10 +84,19 @@ pub fn run(edit state: State, dyer: Name, action: Action, now: Moment) -> Text {
 
   // A dyer casts only their own vote, and only the one that they gave. To ask is to vote yes.
   claim before Motion.cast(_, voter, vote) {
-    voter == dyer and (action == :vote(vote) or (action is :propose(_) and vote is :yes))
+    voter == dyer
+      and ((action is :vote(given, _) and vote == given)
+        or (action is :propose(_) and vote is :yes))
   }
 
-  claim if succeeds and action is :vote(vote) { State.vote(dyer: dyer, vote: vote) returned _ }
+  // A vote that names a chore never counts for the other one.
+  claim before Motion.cast(open, _, _) {
+    if action is :vote(_, some(chore)) | :propose(chore) { open.chore == chore }
+  }
+
+  claim if succeeds and action is :vote(vote, named) {
+    State.vote(dyer: dyer, vote: vote, named: named, now: now) returned _
+  }
 
   // Other dyers are left alone, and nothing but time happens to their banners.
   claim if succeeds { state.spares_other_dyers(old state, dyer) }
@@ -119,7 +128,7 @@ fn perform(edit state: State, dyer: Name, action: Action, now: Moment) -> Text {
   claim if succeeds and action is :step(step) { has_taken(old state, state, dyer, step) }
   claim if succeeds and action is :next { is_within_target(state, dyer) }
   claim if action is :step(step) and is_ready_for(old state, dyer, step) { succeeds }
-  claim if action is not :propose(_) | :vote(_) { identical(state.motion, old state.motion) }
+  claim if action is not :propose(_) | :vote(_, _) { identical(state.motion, old state.motion) }
   claim if succeeds { state.spares_other_dyers(old state, dyer) }
   claim if succeeds {
     state.spares_other_banners(old state, worked_on(old state, dyer, action))
@@ -168,10 +177,13 @@ fn perform(edit state: State, dyer: Name, action: Action, now: Moment) -> Text {
     }
     :propose(chore) => {
       state.propose(dyer, chore, now)
-      _ = state.vote(dyer, :yes, now)
+      _ = state.vote(dyer, :yes, chore, now)
       "You ask to {chore.name} the vat, and vote yes."
     }
-    :vote(vote) => "You vote {vote.name} on whether to {state.vote(dyer, vote, now).name} the vat."
+    :vote(vote, named) => {
+      chore = state.vote(dyer, vote, named, now)
+      "You vote {vote.name} on whether to {chore.name} the vat."
+    }
     :say(words) => {
       state.news.announce("{dyer} says: {words}", by: dyer)
       "You say: {words}"

@@ -404,7 +404,10 @@ test "a late answer to a feeding doesn't count for the rest that follows it" {
       expect reply_to("cat", "vat").contains("1 yes, 0 no")
     }
 
-    expect send("bob", "") == "* ann asks to rest the vat. Within 20s, say: yes rest, or no rest"
+    expect send("bob", "") == """
+      * ann asks to rest the vat. Within 20s, say: yes rest, or no rest
+      * ann votes yes.
+      """
     expect send("cat", "YES Rest") == """
       You vote yes on whether to rest the vat.
 

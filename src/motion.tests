@@ -24,7 +24,7 @@ test "a majority decides without waiting for the rest, and voting twice counts o
   yard.play("ann", ["feed", "yes", "feed"])
   expect yard.send("cy", "vat").ends_with("Vote to feed the vat: 1 yes, 0 no, closing in 20s.")
   expect yard.send("cy", "rest")
-    == "! The yard is voting on whether to feed the vat. Say: yes or no"
+    == "! The yard is voting on whether to feed the vat. Say: yes feed, or no feed"
   expect yard.state.vat.dye == 483
   yard.play("bo", ["yes"])
   expect yard.state.vat.dye == 600
@@ -47,7 +47,7 @@ test "a dyer may change their mind, and asking again wipes out nobody's no" {
   expect yard.state.motion is none and yard.state.vat.dye == 483
 
   yard.play("ann", ["feed"])
-  yard.play("bo", ["no"])
+  yard.play("bo", ["no feed"])
   yard.wait(5s)
   yard.play("ann", ["feed"])
   expect yard.send("cy", "vat").ends_with("1 yes, 1 no, closing in 15s.")

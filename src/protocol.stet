@@ -32,7 +32,7 @@ pub type Action =
   | next
   | finish
   | propose(Chore)
-  | vote(Vote)
+  | vote(Vote, Chore?)
   | say(Text)
   | set_ink(Ink)
 
@@ -58,8 +58,8 @@ pub table Verb | form: Str              | purpose: Str {
   vat          | "vat"                  | "see how the vat is doing"
   feed         | "feed"                 | "ask the yard to fill the vat with dye"
   rest         | "rest"                 | "ask the yard to close the vat until its air clears"
-  yes          | "yes"                  | "vote for what was asked"
-  no           | "no"                   | "vote against it"
+  yes          | "yes [feed|rest]"      | "vote for what was asked"
+  no           | "no [feed|rest]"       | "vote against it"
   say          | "say WORDS"            | "talk to the yard"
   who          | "who"                  | "see who is at work"
   color        | "color on|off"         | "see real blues, if your terminal has 256 colors"
@@ -98,8 +98,10 @@ pub fn parse(line: Str) -> Request fails Refusal {
     (:vat, []) => :view(:vat)
     (:feed, []) => :action(:propose(:feed))
     (:rest, []) => :action(:propose(:rest))
-    (:yes, []) => :action(:vote(:yes))
-    (:no, []) => :action(:vote(:no))
+    (:yes, []) => :action(:vote(:yes, none))
+    (:yes, [chore]) => :action(:vote(:yes, parse_chore(chore, verb)))
+    (:no, []) => :action(:vote(:no, none))
+    (:no, [chore]) => :action(:vote(:no, parse_chore(chore, verb)))
     (:say, [_, ..]) => :action(:say(parse_speech(line.trim()[word.size..].trim())))
     (:who, []) => :view(:who)
     (:color, ["on"]) => :action(:set_ink(:color))
@@ -121,6 +123,10 @@ fn parse_depth(word: Str) -> Row {
 
 fn parse_shade(word: Str) -> Shade {
   Shade.of(word.to_int() else fail Refusal.bad_shade) else fail Refusal.bad_shade
+}
+
+fn parse_chore(word: Str, verb: Verb) -> Chore {
+  Chore.from_name(word) else fail Refusal.usage(verb.form)
 }
 
 fn parse_picture(words: [Str]) -> Picture {

@@ -2,6 +2,7 @@
 import ./grid { Area }
 import ./motion { Chore }
 import ./names
+import ./wording { ways_to_vote }
 
 pub type Refusal =
   | unknown_command
@@ -66,7 +67,8 @@ pub fn Refusal.explain(self) -> Text {
     :unspeakable => "You can only say what can be printed on one line."
     :vat_full => "The vat is already full."
     :vat_clear => "The vat has no air in it."
-    :other_motion(chore) => "The yard is voting on whether to {chore.name} the vat. Say: yes or no"
+    :other_motion(chore) =>
+      "The yard is voting on whether to {chore.name} the vat. Say: {ways_to_vote(chore)}"
     :no_motion => "There's nothing to vote on."
     :bad_shade => "A shade is 0 (white) to 4 (darkest)."
     :bad_picture => "Name one of the patterns, or give 9 rows of 13 shades (0 to 4), top row first."

@@ -14,11 +14,12 @@ import ./notebook
 import ./pictures { Picture }
 import ./refusal { Refusal }
 import ./vat { Measures, Vat }
-import ./wording { time_left }
+import ./wording { time_left, ways_to_vote }
 
 const max_dyers = 100_000
 const max_banners_each = 40
-const at_work_for = 3m  // How long a dyer counts as being in the yard after doing something.
+const at_work_for = 3m        // How long a dyer counts as being in the yard after doing something.
+const late_answer_time = 10s  // How long answers to a vote may still arrive after it has ended.
 
 // `bench` is the title of the banner that the dyer's commands work on.
 data Dyer {
@@ -61,6 +62,7 @@ BannerIndexes is store.Indexes<BannerKey, Banner> {
 pub type State {
   pub readonly vat: Vat = Vat(),
   pub readonly motion: Motion? = none,
+  last_vote_ended: Moment? = none,
   pub news: News = News(),
   dye_fed: Int = 0,   // All that feeding has added.
   dye_lost: Int = 0,  // All that has been rinsed off, or thrown away with a banner.
@@ -410,28 +412,39 @@ pub fn State.propose(edit self, dyer: Name, chore: Chore, now: Moment) {
 
   @motion = Motion(chore, now)
   @news.announce(
-    "{dyer} asks to {chore.name} the vat. Within {motion.voting_time}, say: yes or no",
+    "{dyer} asks to {chore.name} the vat. Within {motion.voting_time}, say: {ways_to_vote(chore)}",
     by: dyer,
   )
 }
 
-// Returns what the dyer voted on.
-pub fn State.vote(edit self, dyer: Name, vote: Vote, now: Moment) -> Chore {
+// `named` is the chore that the dyer gave, if any. Returns what they voted on.
+pub fn State.vote(edit self, dyer: Name, vote: Vote, named: Chore?, now: Moment) -> Chore {
   claim identical(@banners, old @banners) and identical(@dyers, old @dyers)
 
-  // The vote is taken whenever one is open, and it's in the count.
-  claim succeeds == (old @motion is not none)
+  // The vote is taken whenever one is open, unless it may have been meant for another.
+  spec may_be_late = old @last_vote_ended is some(ended) and now < ended + 10s
+  claim succeeds
+    == (old @motion is some(was) and (named == was.chore or (named is none and not may_be_late)))
+
+  // A refused vote changes nothing, and any other is in the count.
+  claim if fails { identical(self, old self) }
   claim before State.settle_motion(counted, _) {
     old @motion is some(was) and counted.motion is some(open) and open.adds_vote(was, dyer, vote)
   }
 
-  claim if old @motion is some(was) {
+  claim if succeeds and old @motion is some(was) {
     (@motion is some(open) and open.adds_vote(was, dyer, vote)) or has_reached_verdict()
   }
 
   edit open = @motion else fail Refusal.no_motion
-  open.cast(dyer, vote)
   chore = open.chore
+  is_meant = match named {
+    some(given) => given == chore
+    none => @last_vote_ended is not some(ended) or now >= ended + late_answer_time
+  }
+
+  if not is_meant { fail Refusal.other_motion(chore) }
+  open.cast(dyer, vote)
   @news.announce("{dyer} votes {vote.name}.", by: dyer)
   @settle_motion(now)
   chore
@@ -457,6 +470,9 @@ fn State.settle_motion(edit self, now: Moment) {
   claim identical(self, old self) or @motion is none
   claim Vat.feed.calls.size + Vat.rest.calls.size <= 1
 
+  // A vote that runs out of time ends at its close, even if the server is down then.
+  claim if old @motion is some(was) and @motion is none { @last_vote_ended == min(now, was.closes) }
+
   open = @motion else return
   outcome: Text = match open.verdict(@dyers_at_work(now), now) {
     :undecided => return
@@ -470,6 +486,7 @@ fn State.settle_motion(edit self, now: Moment) {
       "The yard agrees, and the lid goes on the vat for {time_left(@vat.rest(now), now)}."
   }
 
+  @last_vote_ended = min(now, open.closes)
   @motion = none
   @news.announce(outcome)
 }

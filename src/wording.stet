@@ -1,4 +1,5 @@
 // Phrases that replies share.
+import ./motion { Chore }
 
 // The time that's left is rounded up, so a player who waits that long isn't early.
 pub fn time_left(until: Moment, now: Moment) -> Text {
@@ -7,3 +8,5 @@ pub fn time_left(until: Moment, now: Moment) -> Text {
 
 expect time_left(Moment.from_ms(14_001), Moment.epoch()) == "15s"
 expect time_left(Moment.epoch(), Moment.from_ms(200)) == "a moment"
+
+pub fn ways_to_vote(chore: Chore) -> Text { "yes {chore.name}, or no {chore.name}" }
