@@ -115,3 +115,19 @@ test "while a layer that's too dark is on the line, next says to rinse it, and n
     == "! Rinse it before it sets, or these will be darker than the target: a1-b1"
   yard.play("ann", ["rinse", "next"])
 }
+
+const all_white = "! The target is all white, so there's nothing to dye. Try: patterns"
+
+test "an all-white target has nothing to dye, unless the banner is too dark for it" {
+  var yard = Yard(["ann"])
+  command = each("plan", "next")
+  yard.play("ann", ["new x", "sketch 0 all"])
+  expect yard.send("ann", command) == all_white
+  yard.play("ann", ["sketch 1 a1"])
+  expect yard.send("ann", "plan").starts_with("The notebook proposes 1 dip.")
+  yard.play("ann", ["sketch 0 a1", "dip 1"])
+  expect yard.send("ann", command)
+    == "! Rinse it before it sets, or these will be darker than the target: a1-m1"
+  yard.play("ann", ["rinse", "paste a1"])
+  expect yard.send("ann", command) == all_white
+}
