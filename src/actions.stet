@@ -213,9 +213,11 @@ fn take_next_step(edit state: State, dyer: Name, now: Moment) -> Text {
 
   claim if succeeds { is_within_target(state, dyer) }
 
-  // It only says that the work is done if the banner's blue is exactly its target.
+  // It only says that the work is done if the banner's blue is exactly its target, and `finish`
+  // would take it.
   claim if fails :plan_done {
     state.bench_banner(dyer) is some(banner)
+      and banner.can_be_finished()
       and banner.target is some(target)
       and every at, square in banner.cloth.squares { square.blue == target[at] }
   }

@@ -40,6 +40,9 @@ DyerIndexes is store.Indexes<Name, Dyer> {
 pub data Banner { cloth: Cloth, target: Picture? = none, finished_at: Moment? = none }
 
 pub fn Banner.steps_left(self) -> List<notebook.Step> {
+  // The steps never run out on a banner that's too white to finish.
+  claim if succeeds and result.is_empty() { @cloth.dye() > 0 }
+
   notebook.steps(@cloth, @target else fail Refusal.no_target)
 }
 
@@ -334,11 +337,14 @@ pub fn State.set_target(edit self, key: BannerKey, target: Picture) {
 
 // ## The gallery
 
+pub spec fn Banner.can_be_finished(self) -> Bool { @cloth.stage is :dry and @cloth.dye() > 0 }
+
 // Washes off the paste, and moves the banner from its owner's bench to the gallery.
 pub fn State.finish(edit self, key: BannerKey, now: Moment) {
   claim if succeeds { @accounts_for_dye(old self) }
   claim if succeeds { @adds_no_layer(old self) }
   claim @spares_other_banners(old self, key) and @spares_other_dyers(old self, key.0)
+  claim succeeds == ((old self).saved(key) is some(banner) and banner.can_be_finished())
 
   @set_paste(key, grid.everywhere, false)
   banner = @banner(key)
