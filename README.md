@@ -59,9 +59,9 @@ An empty line ends each reply. A refusal begins with `! `. News begins with `* `
 - Once its time is up, the next accepted action sets it. That it also sets when nobody acts is only tested.
 
 **The notebook**
-- It gives no plan if a blue square would have to become lighter. It gives one whenever no square has too much dye, and no plan could have fewer dips.
+- It gives no plan if a blue square would have to become lighter. It gives one whenever the target has some blue and no square has too much dye, and no plan could have fewer dips.
 - If you type a plan's steps in order, and change nothing else, your saved banner's blue is exactly the target once it's dry, whatever other dyers do meanwhile. Only a layer on the line, or a vat that's resting, spoiled or low, can hold up a step. Writing the steps as text and reading them back is only tested.
-- `next` takes the first step of the plan, never makes a square darker than the target, and says that the banner matches only if it does. It plans afresh each time, and that repeating it gets to the end is only tested.
+- `next` takes the first step of the plan, never makes a square darker than the target, and says that the banner matches only if it does, and `finish` would take it. It plans afresh each time, and that repeating it gets to the end is only tested.
 - Where there's no plan, `next` gives the notebook's reason. It never tells you to wait for a layer that's too dark.
 
 **Votes**

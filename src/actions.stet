@@ -232,6 +232,7 @@ fn take_next_step(edit state: State, dyer: Name, now: Moment) -> Text {
 
   // While there's work to do, it's only refused for a layer on the line or the state of the vat.
   claim if is_within_target(old state, dyer)
+      and (old state).bench_banner(dyer)?.target != pictures.blank
       and (old state).vat.is_in_good_order()
       and (old state).bench_banner(dyer)?.cloth.stage is not some(:airing(_)) {
     succeeds or fails :plan_done

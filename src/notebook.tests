@@ -3,6 +3,7 @@ import ./playing { Yard }
 import ./protocol
 
 const noon = Moment.from_seconds(1_800_000_000)
+const all_white = "! The target is all white, so there's nothing to dye. Try: patterns"
 
 fn area(words: Str) -> Area {
   grid.parse_area(words.words().list()) else panic("a bad area")
@@ -91,7 +92,8 @@ test "typing a plan, or giving next for each step, reaches any target that's dar
   result = yard.state.banner(("ann", "flag")).cloth
   expect grid.map(at => result.squares[at].blue) == target
   expect lazy.state.banner(("ann", "flag")).cloth == result
-  expect lazy.send("ann", "next") == "! It matches its target. Try: finish"
+  expect lazy.send("ann", "next")
+    == if target == pictures.blank { all_white } else { "! It matches its target. Try: finish" }
 }
 
 test "the notebook names the squares that are too dark, and next does nothing" {
@@ -115,8 +117,6 @@ test "while a layer that's too dark is on the line, next says to rinse it, and n
     == "! Rinse it before it sets, or these will be darker than the target: a1-b1"
   yard.play("ann", ["rinse", "next"])
 }
-
-const all_white = "! The target is all white, so there's nothing to dye. Try: patterns"
 
 test "an all-white target has nothing to dye, unless the banner is too dark for it" {
   var yard = Yard(["ann"])

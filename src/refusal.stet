@@ -36,6 +36,7 @@ pub type Refusal =
   | too_blue(Area)
   | too_green(Area)
   | no_target
+  | white_target
   | plan_done
   | undyed
   | finished
@@ -77,6 +78,7 @@ pub fn Refusal.explain(self) -> Text {
     :too_green(area) =>
       "Rinse it before it sets, or these will be darker than the target: {grid.write_area(area)}"
     :no_target => "It has no target. Try: patterns"
+    :white_target => "The target is all white, so there's nothing to dye. Try: patterns"
     :plan_done => "It matches its target. Try: finish"
     :undyed => "It's still white. Dye it first."
     :finished => "That banner is finished, and hangs in the gallery."

@@ -43,7 +43,14 @@ pub fn Banner.steps_left(self) -> List<notebook.Step> {
   // The steps never run out on a banner that's too white to finish.
   claim if succeeds and result.is_empty() { @cloth.dye() > 0 }
 
-  notebook.steps(@cloth, @target else fail Refusal.no_target)
+  // Any target that has some blue gets a plan, unless a square is already too dark for it.
+  claim if @target is some(picture) and picture != pictures.blank {
+    succeeds == every at, square in @cloth.squares { square.dye() <= picture[at] }
+  }
+
+  target = @target else fail Refusal.no_target
+  if target == pictures.blank and @cloth.dye() == 0 { fail Refusal.white_target }
+  notebook.steps(@cloth, target)
 }
 
 pub fn Banner.matches_target(self) -> Bool { @target == grid.map(at => @cloth.squares[at].blue) }
