@@ -295,6 +295,19 @@ test "while the disk is full nothing is confirmed, and a layer that came due set
   })
 }
 
+const unsure_goodbye = "Goodbye. The yard may not have noted that you left."
+
+test "on a full disk, quit still says goodbye" {
+  with_server(() => {
+    _ = join("ann")
+    scenarios.set_disk_fault(:full)
+    expect send("ann", "say hi") == "! That couldn't be saved, so it didn't happen."
+    reply = write_bytes("ann", "quit\n", 1s)
+    expect reply.bytes().utf8_lossy() == "{unsure_goodbye}\n\n"
+    expect reply.is_closed()
+  })
+}
+
 test "the yard hears who comes and goes, what's said, and what's dyed" {
   with_server(() => {
     _ = send("stranger", "help")
