@@ -308,6 +308,30 @@ test "on a full disk, quit still says goodbye" {
   })
 }
 
+test "however the disk fails, quit says goodbye and closes, and is sure only if it was saved" {
+  with_server(() => {
+    _ = join("ann")
+    fault: scenarios.DiskFault = each(:ok, :full, :error, :slow(3s), :slow(6s))
+    is_closing = each(true, false)
+    scenarios.set_disk_fault(fault)
+    first = write_bytes("ann", "quit\n", 10ms)
+    if is_closing { send_sigterm() }
+    reply = if first.is_closed() { first } else { write_bytes("ann", "", 2m) }
+    expect reply.is_closed()
+
+    // A shutdown waits for 4 s.
+    is_sure = fault == :ok or fault == :slow(3s) or (fault == :slow(6s) and not is_closing)
+    expect reply.bytes().utf8_lossy() == "{if is_sure { "Goodbye." } else { unsure_goodbye }}\n\n"
+    if not is_sure { return }
+
+    power_loss()
+    scenarios.set_disk_fault(:ok)
+    start([])
+    _ = join("bo")
+    expect send("bo", "who") == "At work: bo"
+  })
+}
+
 test "the yard hears who comes and goes, what's said, and what's dyed" {
   with_server(() => {
     _ = send("stranger", "help")

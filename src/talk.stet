@@ -128,6 +128,9 @@ fn Session.carry_out(edit self, request: protocol.Request) -> Text {
   // An action is confirmed only once the store has saved it.
   claim if succeeds and request is :action(_) { saved_state.Database.change returned _ }
 
+  // `quit` is never refused, and nothing else here hangs up.
+  claim if request is :quit { succeeds and @is_over } else { @is_over == old @is_over }
+
   match request {
     :help => Verb.all.map(verb => "{verb.form.pad_end(24)}{verb.purpose}").join("\n")
     :quit => {
