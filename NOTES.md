@@ -18,6 +18,7 @@ None.
 - Airing, rests and votes go by the machine's clock, and carry on while the server is down.
 - Dye that's rinsed off, or discarded with a banner, doesn't go back to the vat.
 - The notebook counts a green layer as if it had set. If that would be too dark, it gives no plan and says to rinse, even while the layer is on the line.
+- `plan` and `next` refuse an all-white target on a banner with no dye.
 - There's one vote at a time, and none during a rest, on feeding a full vat or on resting a clear one. Whoever asks votes yes, and dipping goes on meanwhile.
 - A vote that runs out of time ends at its close, even if the server is down. The 10 seconds in which an answer has to name its chore start then, and apply even if the new vote is on the same chore.
 - A vote ends early once the dyers at work who haven't voted couldn't change it. A dyer is at work for 3 minutes after joining, speaking or changing something, or until `quit`.
@@ -25,6 +26,7 @@ None.
 - A finished banner can be looked at or discarded, but not worked on. The gallery shows the latest six.
 - A name or a title is 1 to 16 letters, digits or hyphens, and case is ignored.
 - If the server can't tell whether a new name was saved, it says so, and shows the key anyway.
+- `quit` always says goodbye and closes the connection. If leaving couldn't be saved, or may not have been, the goodbye says that it may not have been noted.
 - The yard takes 100,000 dyers, with 40 banners each, finished or not.
 - A dyer may make 100 changes in a burst, and then 2 a second. An address may take 250 new names, and then one a minute. A try that the yard refuses counts too, and looking isn't limited.
 - Before `join`, a wrong key or a line that isn't a command closes the connection. A line over 1,024 bytes always does, and so does silence for 5 minutes, or for 2 hours after joining.

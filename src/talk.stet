@@ -52,6 +52,8 @@ pub fn handle_connection(edit connection: listener.Connection) {
     line = (session.next_line(edit connection) else continue).utf8_lossy()
     if not line.is_blank() { send_reply(edit connection, session.answer(line)) }
   }
+
+  connection.mark_idle()  // Otherwise a shutdown could reset it, and lose the last reply.
 }
 
 // Sends the news and waits for a line. Returns none if there's more news first.
@@ -136,7 +138,10 @@ fn Session.carry_out(edit self, request: protocol.Request) -> Text {
     :quit => {
       @is_over = true
       if @dyer is some(dyer) {
-        database.change(rules.no_caller(), (state, _) => state.leave(dyer))
+        database.change(rules.no_caller(), (state, _) => state.leave(dyer)) catch e {
+          Log.line("can't save that a dyer left: {e}")
+          return "Goodbye. The yard may not have noted that you left."
+        }
       }
 
       "Goodbye."
