@@ -130,6 +130,19 @@ test "asking for a name that's taken gives no way to act under it" {
   })
 }
 
+test "another dyer's coming and going leaves a banner as it was" {
+  with_server(() => {
+    _ = join("ann")
+    play("ann", ["new sail", "target boat", "paste a1"])
+    before = ["look", "plan"].map(line => reply_to("ann", line))
+
+    come_back = join("bob")
+    play("bob", ["quit"])
+    play("again", [come_back, "quit"])
+    expect ["look", "plan"].map(line => reply_to("ann", line)) == before
+  })
+}
+
 test "when several ask for one name at once, only one gets it" {
   with_server(() => {
     replies = simulate(only: [], () => tasks.map_index(3, i => send("client-{i}", "join ann")))
