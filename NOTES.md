@@ -9,7 +9,7 @@ None.
 3. A layer is permanent only once it has hung for its whole airing time, and after that nothing takes it off.
 4. The notebook never proposes a plan that needs a blue square to become lighter. Following a plan gives exactly my target.
 5. The vat is fed or rested only when more dyers vote for it than against, and each has one vote. A vote that names a chore never counts for the other one, and a refused vote leaves the count as it was.
-6. Nobody else can touch my banners, or learn my key from the server, and work that the server has confirmed survives a crash.
+6. Nobody else can touch my banners, by a command or by coming and going. Nobody can learn my key from the server or its files, and work that the server has confirmed survives a crash.
 
 ## Other rules
 - The vat holds 600 dye, and a layer on one square takes 1. A dip that needs more than is left, or that would dye nothing, is refused.

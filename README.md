@@ -75,6 +75,7 @@ An empty line ends each reply. A refusal begins with `! `. News begins with `* `
 - A new name's key is 16 bytes drawn at random for it, and is never replaced or removed. That you're shown the right key is only tested.
 - A connection acts only under a name that it has just been given, or whose key it has shown.
 - A command changes at most one banner, which is your own. All that happens to the others is that aired layers set. It leaves other dyers' benches and settings alone too.
+- Joining, leaving and the passing of time change no banner, except that aired layers set. That's proved of every change that's saved apart from a command, including any that's added later.
 - What's saved of a key makes no difference to `look`, `banners`, `plan`, `vat`, `patterns` or `gallery`. For other replies and the news, and that the key itself isn't on disk, it's only tested. Nothing checks how long a reply takes.
 
 The proofs take the store's library, the clock and the system's random bytes on trust. They don't rule out a command that's refused for sending too fast, that can't be saved, or that panics. The rules about a name's key, the total of dye, blue and airing time are also checked on every change, and nothing is saved if one is broken.

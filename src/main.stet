@@ -11,6 +11,7 @@ import ./actions
 import ./cloth { Cloth }
 import ./following
 import ./motion { Motion }
+import ./saving
 import ./state { database, State }
 import ./talk
 import ./timekeeper
@@ -25,6 +26,9 @@ claim never uses Motion.cast except [actions.run]
 // Dyers come in and act only through the functions whose claims check who they are.
 claim never uses State.enroll except [talk.Session.enroll]
 claim never uses actions.run except [talk.handle_connection]
+
+// Nothing is saved without the proof that it spares other dyers' banners.
+claim never uses saved_state.Database.change except [saving.command, saving.housekeeping]
 
 // Banners are worked on only through `actions.run`, whose claims say whose they have to be.
 claim never uses State.start_banner except [actions.run]

@@ -4,12 +4,12 @@ import error
 import net
 import server/listener
 import server/rate
-import server/rules
 import server/saved_state
 import ./actions
 import ./names { Name }
 import ./protocol { Verb }
 import ./refusal { Refusal }
+import ./saving
 import ./state { database, State }
 import ./views
 
@@ -138,7 +138,7 @@ fn Session.carry_out(edit self, request: protocol.Request) -> Text {
     :quit => {
       @is_over = true
       if @dyer is some(dyer) {
-        database.change(rules.no_caller(), (state, _) => state.leave(dyer)) catch e {
+        saving.housekeeping((state, _) => state.leave(dyer)) catch e {
           Log.line("can't save that a dyer left: {e}")
           return "Goodbye. The yard may not have noted that you left."
         }
@@ -154,10 +154,7 @@ fn Session.carry_out(edit self, request: protocol.Request) -> Text {
     :action(action) => {
       dyer = @joined_name()
       pace(changes, dyer)
-      database.change(
-        rules.no_caller(),
-        (state, tx) => actions.run(edit state, dyer, action, tx.now),
-      )
+      saving.command(dyer, action)
     }
   }
 }
@@ -180,7 +177,7 @@ fn Session.enroll(edit self, name: Name) -> Text {
 
   pace(new_names, "{@source}")
   key = codec.hex(Random.bytes(16))
-  @news_heard = database.change(rules.no_caller(), (state, tx) => {
+  @news_heard = saving.housekeeping((state, tx) => {
     state.enroll(name, key)
     state.arrive(name, tx.now)
     state.news.latest()
@@ -208,7 +205,7 @@ fn Session.come_back(edit self, name: Name, key: Str) -> Text {
 
   if not database.state().is_key_of(name, key) { fail Refusal.wrong_key }
   pace(changes, name)
-  @news_heard = database.change(rules.no_caller(), (state, tx) => {
+  @news_heard = saving.housekeeping((state, tx) => {
     tx.allow_when_full()
     state.arrive(name, tx.now)
     state.news.latest()
