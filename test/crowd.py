@@ -1,6 +1,6 @@
 #!/usr/bin/env python3
-# Runs the built server with real sockets and real time: a crowd, the largest lines, a kill, and
-# dyers who fall behind.
+# Runs the built server with real sockets and real time: a crowd, the largest lines, a kill, the
+# saved files, and dyers who fall behind.
 # The test runner sets PROGRAM and PORT.
 import hashlib
 import os
@@ -62,6 +62,26 @@ def join_and_dip(number):
     return player, int(taken[1]) if taken else 0
 
 
+def read_files(folder):
+    return b"".join(path.read_bytes() for path in pathlib.Path(folder).rglob("*") if path.is_file())
+
+
+def holds(saved, value):
+    return value in saved
+
+
+def hash_of(key):
+    return hashlib.sha256(key.encode()).digest()
+
+
+# Whoever gets a copy of the yard's files still doesn't have the key. Finding its hash shows that
+# the search can see what's saved.
+def check_only_hash_is_saved(saved, key):
+    assert holds(saved, hash_of(key)), f"the hash of {key} wasn't found"
+    assert not holds(saved, key.encode()), f"{key} is saved as text"
+    assert not holds(saved, bytes.fromhex(key)), f"{key} is saved as bytes"
+
+
 server = start_server()
 try:
     ann = Player()
@@ -93,13 +113,29 @@ try:
     assert ann.reply() == "! The yard is closing. Your work is saved."
     assert server.wait(10) == 0
 
-    # Whoever gets a copy of the yard's files still doesn't have Ann's key.
-    saved = b"".join(path.read_bytes() for path in pathlib.Path("data").rglob("*") if path.is_file())
-    key = come_back.split()[-1]
-    assert hashlib.sha256(key.encode()).digest() in saved
-    assert key.encode() not in saved and bytes.fromhex(key) not in saved
+    check_only_hash_is_saved(read_files("data"), come_back.split()[-1])
 finally:
     server.kill()
+
+# Dyers join until one's key has both 0x0a and 0xfb, and so does another's hash. About 1 key in 300
+# does, and each start allows more new names.
+keys = []
+for _ in range(40):
+    server = start_server("keys")
+    try:
+        for _ in range(NEW_NAMES):
+            keys.append(Player().play(f"join dyer-{len(keys)}").split()[-1])
+    finally:
+        server.kill()
+        server.wait()
+    if all(any({0x0A, 0xFB} <= set(form(key)) for key in keys) for form in (bytes.fromhex, hash_of)):
+        break
+else:
+    raise AssertionError("the keys aren't random")
+
+saved = read_files("keys")
+for key in keys:
+    check_only_hash_is_saved(saved, key)
 
 # Forty dyers fall 3 MB of news behind, start to catch up, and stall again. A small server still has
 # to keep them all, and go on saving.
