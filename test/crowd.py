@@ -66,8 +66,10 @@ def read_files(folder):
     return b"".join(path.read_bytes() for path in pathlib.Path(folder).rglob("*") if path.is_file())
 
 
+# The store's journal writes 0xfb and 0x0a as two bytes each.
 def holds(saved, value):
-    return value in saved
+    escaped = value.replace(b"\xfb", b"\xfb\xbb").replace(b"\x0a", b"\xfb\x4a")
+    return value in saved or escaped in saved
 
 
 def hash_of(key):
