@@ -7,9 +7,11 @@ None.
 1. The dye that my cloth gains in a dip is exactly the dye that the vat loses.
 2. A square that I pasted, or that stayed above the surface, gains no dye.
 3. A layer is permanent only once it has hung for its whole airing time, and after that nothing takes it off.
-4. The notebook never proposes a plan that needs a blue square to become lighter. Following a plan gives exactly my target.
+4. The notebook never proposes a plan that needs a blue square to become lighter. Following a plan gives exactly my target, also if I `queue` in place of a `dip` and its `hang`.
 5. The vat is fed or rested only when more dyers vote for it than against, and each has one vote. A vote that names a chore never counts for the other one, and a refused vote leaves the count as it was.
-6. Nobody else can touch my banners, by a command or by coming and going. Nobody can learn my key from the server or its files, and work that the server has confirmed survives a crash.
+6. Others may bring my turn on, but can't otherwise touch my banners or take my place, by a command or by coming and going. Nobody can learn my key from the server or its files, and work that the server has confirmed survives a crash.
+7. Turns are taken in the order booked, once each, and nobody dips ahead of a dyer who's waiting.
+8. A turn gives my banner exactly the layer that I booked, from the vat's dye, with its whole airing time.
 
 ## Other rules
 - The vat holds 600 dye, and a layer on one square takes 1. A dip that needs more than is left, or that would dye nothing, is refused.
@@ -18,7 +20,12 @@ None.
 - Airing, rests and votes go by the machine's clock, and carry on while the server is down.
 - Dye that's rinsed off, or discarded with a banner, doesn't go back to the vat.
 - The notebook counts a green layer as if it had set. If that would be too dark, it gives no plan and says to rinse, even while the layer is on the line.
-- `plan` and `next` refuse an all-white target on a banner with no dye.
+- `plan` counts a booked layer as if it had set too. If that would be too dark, it says to leave the queue. Blue that's already too dark comes before either.
+- `plan` and `next` refuse an all-white target on a banner with no dye and no place in the queue.
+- `queue DEPTH` is refused first for a dyer who has a place, even with an empty bench. Then come an empty bench, a green banner, a dip that would dye nothing, and a full queue.
+- While anyone waits, a dip of another dry banner is refused for the queue, whatever else is wrong with it or with the vat. That refusal, and a dip's for a resting, spoiled or low vat, says how to queue, even to a dyer who has a place.
+- A turn changes nobody's bench, and puts nobody at work. One that falls due while the server is down is taken when it starts, and airs from then.
+- Everyone hears that the queue needs dye or a rest when that's newly so, after any turns. It isn't said again after a restart, or for a new first banner with the same need.
 - There's one vote at a time, and none during a rest, on feeding a full vat or on resting a clear one. Whoever asks votes yes, and dipping goes on meanwhile.
 - A vote that runs out of time ends at its close, even if the server is down. The 10 seconds in which an answer has to name its chore start then, and apply even if the new vote is on the same chore.
 - A vote ends early once the dyers at work who haven't voted couldn't change it. A dyer is at work for 3 minutes after joining, speaking or changing something, or until `quit`.
