@@ -16,7 +16,9 @@ import ./wording { time_left }
 spec fn worked_on(state: State, dyer: Name, action: Action) -> BannerKey? {
   match action {
     :new(title) | :discard(title) => (dyer, title)
-    :step(_) | :rinse | :target(_) | :sketch(_, _) | :next | :finish => state.bench(dyer)
+    :step(_) | :rinse | :queue(_) | :target(_) | :sketch(_, _) | :next | :finish =>
+      state.bench(dyer)
+    :unqueue => state.queued_by(dyer)
     :use(_) | :propose(_) | :vote(_, _) | :say(_) | :set_ink(_) => none
   }
 }
@@ -154,6 +156,11 @@ fn perform(edit state: State, dyer: Name, action: Action, now: Moment) -> Text {
       lost = state.rinse(key)
       "The green runs out, and {lost} dye goes down the drain.\n{views.banner(state, key, ink, now)}"
     }
+    :queue(depth) => "You join the queue, in place {state.join_queue(dyer, depth)}."
+    :unqueue => {
+      state.leave_queue(dyer)
+      "You leave the queue."
+    }
     :target(picture) => {
       key = state.bench_of(dyer)
       state.set_target(key, picture)
@@ -239,6 +246,7 @@ fn take_next_step(edit state: State, dyer: Name, now: Moment) -> Text {
   }
 
   banner = state.banner(state.bench_of(dyer))
+  banner.cloth.check_not_waiting()
   plan = banner.steps_left()
   if banner.cloth.stage is :airing(_) { fail Refusal.already_hanging }
   step = plan.first() else fail Refusal.plan_done

@@ -19,13 +19,23 @@ pub fn Square.dye(self) -> Shade {
   if @is_green { @blue + 1 } else { @blue }
 }
 
-pub type Stage = dry | dripping(airing_time: Duration) | airing(until: Moment)
+// A dip that's waiting for its turn. The lowest number goes first.
+pub data Booking { number: Int, depth: Row }
+
+pub type Stage = dry | dripping(airing_time: Duration) | airing(until: Moment) | waiting(Booking)
 
 pub type Cloth {
   pub readonly squares: [Square; grid.size] = [Square {}; grid.size],
   pub readonly stage: Stage = :dry,
 }
-  claim if @stage is :dry { @squares.all(square => not square.is_green) }
+  claim if @stage is :dry | :waiting(_) { @squares.all(square => not square.is_green) }
+
+  // A booked dip has something to dye, so only the vat can hold up the queue.
+  claim if @stage is :waiting(booking) {
+    any at, square in @squares {
+      at < booking.depth * grid.width and not square.is_pasted and square.blue < darkest
+    }
+  }
 
 pub Cloth is store.Row
 
@@ -37,7 +47,12 @@ pub fn Cloth.new() -> Cloth {
 
 pub fn Cloth.dye(self) -> Int { @squares.sum(square => Int(square.dye())) }
 
+pub fn Cloth.check_not_waiting(self) {
+  if @stage is :waiting(_) { fail Refusal.waiting }
+}
+
 pub fn Cloth.check_dry(self) {
+  @check_not_waiting()
   if @stage is not :dry { fail Refusal.still_green }
 }
 
@@ -87,12 +102,13 @@ pub fn Cloth.hang(edit self, now: Moment) -> Moment {
   claim @squares == old @squares
   claim match old @stage {
     :dripping(time) => succeeds and result == now + time and @stage == :airing(now + time)
-    :dry | :airing(_) => fails and @stage == old @stage
+    :dry | :airing(_) | :waiting(_) => fails and @stage == old @stage
   }
 
   match @stage {
     :dry => fail Refusal.no_green_layer
     :airing(_) => fail Refusal.already_hanging
+    :waiting(_) => fail Refusal.waiting
     :dripping(time) => {
       @stage = :airing(now + time)
       now + time
@@ -122,14 +138,30 @@ pub fn Cloth.set_if_aired(edit self, now: Moment) -> Bool {
 
 // Washes off the green layer, and returns how much dye that wastes.
 pub fn Cloth.rinse(edit self) -> Int {
-  claim succeeds == (old @stage is not :dry)
-  claim @stage is :dry
+  claim succeeds == (old @stage is :dripping(_) | :airing(_))
+  claim if succeeds { @stage is :dry } else { self == old self }
   claim every at, was in old @squares { @squares[at] == Square { ..was, is_green: false } }
   claim if succeeds { result == (old self).dye() - @dye() }
 
+  @check_not_waiting()
   if @stage is :dry { fail Refusal.no_green_layer }
   before = @dye()
   @squares = grid.map(at => Square { ..@squares[at], is_green: false })
   @stage = :dry
   before - @dye()
+}
+
+// ## Waiting for the vat
+
+pub fn Cloth.book(edit self, booking: Booking) {
+  @check_dry()
+  takes_dye: Area = grid.map(at => @takes_dye(at, booking.depth))
+  if not takes_dye.has(true) { fail Refusal.nothing_to_dye }
+  @stage = :waiting(booking)
+}
+
+pub fn Cloth.end_wait(edit self) {
+  require @stage is :waiting(_)
+
+  @stage = :dry
 }

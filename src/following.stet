@@ -55,7 +55,7 @@ pub fn a_typed_plan_gives_its_target(
   spec is_on_target = state.bench_banner(dyer) is some(banner)
     and start.target is some(target)
     and match banner.cloth.stage {
-      :dripping(_) => false
+      :dripping(_) | :waiting(_) => false
       :airing(_) => every at, square in banner.cloth.squares { square.dye() == target[at] }
       :dry => every at, square in banner.cloth.squares { square.blue == target[at] }
     }

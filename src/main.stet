@@ -39,6 +39,8 @@ claim never uses State.finish except [actions.run]
 claim never uses State.dip except [actions.run]
 claim never uses State.hang except [actions.run]
 claim never uses State.rinse except [actions.run]
+claim never uses State.join_queue except [actions.run]
+claim never uses State.leave_queue except [actions.run]
 
 // The same goes for a dyer's bench and settings, and for opening a vote.
 claim never uses State.put_on_bench except [actions.run]

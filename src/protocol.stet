@@ -27,6 +27,8 @@ pub type Action =
   | discard(title: Name)
   | step(Step)
   | rinse
+  | queue(depth: Row)
+  | unqueue
   | target(Picture)
   | sketch(Shade, Area)
   | next
@@ -48,6 +50,8 @@ pub table Verb | form: Str              | purpose: Str {
   dip          | "dip DEPTH"            | "lower the bottom DEPTH rows into the vat, for one layer"
   hang         | "hang"                 | "air the green layer on the line, until it turns blue"
   rinse        | "rinse"                | "wash off a layer that's still green"
+  queue        | "queue DEPTH"          | "book a dip, which the yard makes and hangs in its turn"
+  unqueue      | "unqueue"              | "give up your place in the queue"
   patterns     | "patterns"             | "open the pattern book"
   target       | "target PATTERN"       | "aim for a pattern, or for 9 rows of 13 shades"
   sketch       | "sketch SHADE SQUARES" | "draw on the target, in a shade from 0 to 4"
@@ -88,6 +92,8 @@ pub fn parse(line: Str) -> Request fails Refusal {
     (:dip, [depth]) => :action(:step(:dip(parse_depth(depth))))
     (:hang, []) => :action(:step(:hang))
     (:rinse, []) => :action(:rinse)
+    (:queue, [depth]) => :action(:queue(parse_depth(depth)))
+    (:unqueue, []) => :action(:unqueue)
     (:patterns, []) => :view(:patterns)
     (:target, [_, ..]) => :action(:target(parse_picture(words[1..])))
     (:sketch, [shade, _, ..]) => :action(:sketch(parse_shade(shade), parse_area(words[2..])))

@@ -1,7 +1,7 @@
 // Why a command was refused, and how that's put to the player. A refused command changes nothing.
 import ./grid { Area }
 import ./motion { Chore }
-import ./names
+import ./names { Name }
 import ./wording { ways_to_vote }
 
 pub type Refusal =
@@ -41,6 +41,10 @@ pub type Refusal =
   | undyed
   | finished
   | too_fast
+  | waiting
+  | has_place(title: Name)
+  | no_place
+  | queue_full
 
 pub fn Refusal.explain(self) -> Text {
   match self {
@@ -83,5 +87,9 @@ pub fn Refusal.explain(self) -> Text {
     :undyed => "It's still white. Dye it first."
     :finished => "That banner is finished, and hangs in the gallery."
     :too_fast => "That's too fast. Wait a little."
+    :waiting => "It's waiting for the vat. Try: unqueue"
+    :has_place(title) => "You already have a place, for {title}. Try: unqueue"
+    :no_place => "You aren't in the queue."
+    :queue_full => "The queue is full."
   }
 }

@@ -1,5 +1,5 @@
 // The saved yard, and the rules that every change to it has to follow.
-part secrecy
+part queueing, secrecy
 
 import sha256
 import server/saved_state
@@ -60,12 +60,17 @@ pub type BannerKey = (Name, Name)
 
 pub fn full_title(key: BannerKey) -> Text { "{key.0}'s {key.1}" }
 
-data BannerIndexes { sets_at: store.Index<Moment>, finished_at: store.Index<Moment> }
+data BannerIndexes {
+  sets_at: store.Index<Moment>,
+  finished_at: store.Index<Moment>,
+  booking_number: store.Index<Int>,
+}
 
 BannerIndexes is store.Indexes<BannerKey, Banner> {
   fn add_keys(edit self, _key: BannerKey, banner: Banner) {
     if banner.cloth.stage is :airing(until) { @sets_at.add(until) }
     if banner.finished_at is some(moment) { @finished_at.add(moment) }
+    if banner.cloth.stage is :waiting(booking) { @booking_number.add(booking.number) }
   }
 }
 
@@ -152,7 +157,7 @@ fn airing_needed(dye_vat: Vat, now: Moment) -> Duration {
 fn has_whole_airing(before: Cloth, after: Cloth, needed: Duration, now: Moment) -> Bool {
   if after == before { return true }
   match (before.stage, after.stage) {
-    (_, :dry) => true
+    (_, :dry | :waiting(_)) => true
     (:dry | :airing(_), :dripping(time)) => time >= needed
     (:dripping(time), :airing(until)) => until >= now + time and after.squares == before.squares
     else => false
@@ -323,7 +328,9 @@ pub fn State.discard(edit self, dyer: Name, title: Name) {
   claim if succeeds { @adds_no_layer(old self) }
   claim @spares_other_banners(old self, (dyer, title)) and @spares_other_dyers(old self, dyer)
 
-  @dye_lost += @banner((dyer, title)).cloth.dye()
+  banner = @banner((dyer, title))
+  banner.cloth.check_not_waiting()
+  @dye_lost += banner.cloth.dye()
   @banners.remove((dyer, title))
   @edit_dyer(dyer, row => if row.bench == title { row.bench = none })
 }

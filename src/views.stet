@@ -32,7 +32,7 @@ pub fn banner(state: State, key: BannerKey, ink: Ink, now: Moment) -> Text {
   shown = state.banner(key)
   var panels: List<Panel> = [Panel { caption: full_title(key), squares: shown.cloth.squares }]
   if shown.target is some(picture) { panels.push(Panel.of_picture("target", picture)) }
-  "{drawing.draw(panels, ink)}\nIt's {status(shown, now)}."
+  "{drawing.draw(panels, ink)}\nIt's {status(state, key, shown, now)}."
 }
 
 fn gallery(state: State, ink: Ink) -> Text {
@@ -44,7 +44,8 @@ fn gallery(state: State, ink: Ink) -> Text {
 }
 
 fn list_banners(state: State, owner: Name, now: Moment) -> Text {
-  lines = state.banners_of(owner).map(((key, banner)) => "{key.1}: {status(banner, now)}")
+  lines =
+    state.banners_of(owner).map(((key, banner)) => "{key.1}: {status(state, key, banner, now)}")
   if lines.is_empty() { "No banners." } else { lines.join("\n") }
 }
 
@@ -70,12 +71,13 @@ fn describe_plan(banner: Banner) -> Text {
   "The notebook proposes {dips.with_noun("dip", "dips")}. Wait for the blue after each hang.\n{lines}"
 }
 
-fn status(banner: Banner, now: Moment) -> Text {
+fn status(state: State, key: BannerKey, banner: Banner, now: Moment) -> Text {
   if banner.finished_at is not none { return "in the gallery" }
   match banner.cloth.stage {
     :dry => "dry"
     :dripping(time) => "green, and needs to hang for {time}"
     :airing(until) => "on the line, blue in {time_left(until, now)}"
+    :waiting(_) => "waiting for the vat, in place {state.place_of(key)}"
   }
 }
 

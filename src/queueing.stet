@@ -1,0 +1,49 @@
+// The queue for the vat. A place in it is just a booking on a banner's cloth, so the two can't
+// disagree.
+part of state
+
+import ./cloth { Booking }
+
+const max_waiting = 100
+
+// The banners that are waiting, in the order that they were booked.
+pub fn State.queue(self) -> List<BannerKey> { @banners.all_by(it => it.booking_number).keys() }
+
+fn State.waiting_banner(self, key: BannerKey) -> (Banner, Booking) {
+  banner = @banners.get(key) else panic("the queue has only banners that exist")
+  :waiting(booking) = banner.cloth.stage else panic("the queue has only banners that are waiting")
+  (banner, booking)
+}
+
+// Places are numbered from 1.
+pub fn State.place_of(self, key: BannerKey) -> Int {
+  (@queue().find(key) else panic("a banner that's waiting has a place")) + 1
+}
+
+pub fn State.queued_by(self, dyer: Name) -> BannerKey? {
+  @queue().first_where(key => key.0 == dyer)
+}
+
+// ## Booking
+
+// Books a dip for the banner on a dyer's bench, and returns its place.
+pub fn State.join_queue(edit self, dyer: Name, depth: Row) -> Int {
+  if @queued_by(dyer) is some(held) { fail Refusal.has_place(held.1) }
+  (key, ahead) = (@bench_of(dyer), @queue())
+  number = if ahead.last() is some(last) { @waiting_banner(last).1.number + 1 } else { 1 }
+  var banner = @banner(key)
+  banner.cloth.book(Booking { number, depth })
+  if ahead.size >= max_waiting { fail Refusal.queue_full }
+
+  @banners.put(key, banner)
+  @news.announce("{dyer} queues {key.1}.", by: dyer)
+  ahead.size + 1
+}
+
+pub fn State.leave_queue(edit self, dyer: Name) {
+  key = @queued_by(dyer) else fail Refusal.no_place
+  var banner = @waiting_banner(key).0
+  banner.cloth.end_wait()
+  @banners.put(key, banner)
+  @news.announce("{dyer} leaves the queue.", by: dyer)
+}
