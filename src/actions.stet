@@ -120,7 +120,9 @@ pub fn run(edit state: State, dyer: Name, action: Action, now: Moment) -> Text {
 
   state.catch_up(now)
   state.mark_at_work(dyer, now)
-  perform(edit state, dyer, action, now)
+  reply = perform(edit state, dyer, action, now)
+  state.move_queue(now)
+  reply
 }
 
 fn perform(edit state: State, dyer: Name, action: Action, now: Moment) -> Text {
@@ -291,7 +293,7 @@ fn take_step(edit state: State, dyer: Name, step: Step, now: Moment) -> Text {
     }
     :dip(depth) => {
       taken = state.dip(key, depth)
-      left = "The vat has {state.vat.dye} dye and {state.vat.air} air."
+      left = state.vat.levels()
       state.news.announce("{dyer} dips {key.1}, and takes {taken} dye. {left}", by: dyer)
       "It comes up green, with {taken} dye.\n{views.banner(state, key, ink, now)}"
     }

@@ -47,3 +47,25 @@ pub fn State.leave_queue(edit self, dyer: Name) {
   @banners.put(key, banner)
   @news.announce("{dyer} leaves the queue.", by: dyer)
 }
+
+// ## Turns
+
+// Takes every turn that the vat is ready for.
+pub fn State.move_queue(edit self, now: Moment) {
+  while @take_first_turn(now) {}
+}
+
+// Dips and hangs the first banner, if there is one and the vat can take it. Returns whether it did.
+fn State.take_first_turn(edit self, now: Moment) -> Bool {
+  key = @queue().first() else return false
+  (waiting, booking) = @waiting_banner(key)
+  var banner = waiting
+  banner.cloth.end_wait()
+  taken = @vat.dip(edit banner.cloth, booking.depth) catch _ { return false }
+  until = banner.cloth.hang(now) catch _ { panic("a banner that was just dipped is dripping") }
+  @banners.put(key, banner)
+
+  turn = "has its turn, takes {taken} dye, and hangs for {time_left(until, now)}"
+  @news.announce("{full_title(key)} {turn}. {@vat.levels()}")
+  true
+}

@@ -24,6 +24,21 @@ fn Yard.heard(self, dyer: Name, earlier: Yard) -> List<Text> {
   @state.news.since(earlier.state.news.latest(), dyer).lines.lines().map(line => copy line)
 }
 
+// The vat has 106 dye and 53 air.
+fn with_a_low_vat() -> Yard {
+  var yard = fresh_yard()
+  for depth in [9, 9, 9, 9, 2] { yard.play("ann", ["dip {depth}", "rinse"]) }
+  yard
+}
+
+// The news of a turn for a dyer's x, which leaves the vat with this much dye and air.
+fn turn(dyer: Str, taken: Int, time: Duration, dye: Int, air: Int) -> Text {
+  "* {dyer}'s x has its turn, takes {taken} dye, and hangs for {time}. "
+    + "The vat has {dye} dye and {air} air."
+}
+
+const lid_comes_off = "* The lid comes off. The vat is clear again."
+
 test "a dyer takes the last place, and those behind move up when one leaves" {
   var yard = under_the_lid()
   start = copy yard
@@ -86,4 +101,86 @@ test "a green banner can't be booked" {
   yard.play("ann", ["dip 1"])
   if each(true, false) { yard.play("ann", ["hang"]) }
   expect yard.send("ann", "queue 2").starts_with("! Its last layer is still green.")
+}
+
+test "a vat that's ready takes a booked dip at once" {
+  var yard = fresh_yard()
+  yard.play("ann", ["paste a1"])
+  start = copy yard
+  expect yard.send("ann", "queue 2") == "You join the queue, in place 1."
+  news = "* ann's x has its turn, takes 25 dye, and hangs for 15s. The vat has 575 dye and 5 air."
+  expect yard.heard("ann", start) == [news]
+  expect yard.heard(each("bob", "cat"), start) == ["* ann queues x.", news]
+
+  yard.wait(15s - 1ms)
+  expect yard.send("ann", "banners") == "x: on the line, blue in 1s"
+  yard.wait(1ms)
+  for at, square in yard.state.banner(("ann", "x")).cloth.squares {
+    expect square.blue == if 1 <= at < 26 { 1 } else { 0 }
+  }
+}
+
+test "when the lid comes off, the turns are taken in the order booked" {
+  var yard = under_the_lid()
+  yard.play("cat", ["queue 9"])
+  yard.play("bob", ["queue 3"])
+  yard.play("ann", ["queue 1"])
+  start = copy yard
+  yard.wait(16s - 1ms)
+  expect yard.heard("ann", start) == []
+  yard.wait(1ms)
+  expect yard.heard("ann", start) == [
+    lid_comes_off,
+    turn("cat", 117, 15s, 366, 12),
+    turn("bob", 39, 21s, 327, 18),
+    turn("ann", 13, 24s, 314, 22),
+  ]
+}
+
+test "a smaller dip doesn't pass one that needs more dye, but goes when that one leaves" {
+  var yard = with_a_low_vat()
+  yard.play("bob", ["queue 9"])
+  start = copy yard
+  expect yard.send("cat", "queue 1") == "You join the queue, in place 2."
+  yard.play("bob", ["unqueue"])
+  expect yard.heard("ann", start)
+    == ["* cat queues x.", "* bob leaves the queue.", turn("cat", 13, 41s, 93, 57)]
+}
+
+test "a feeding brings the turns on, whether its vote ends early or at its close" {
+  var yard = fresh_yard()
+  for _ in 0..4 { yard.play("ann", ["dip 9", "rinse"]) }
+  yard.play("ann", ["dip 2", "rinse", "rest"])
+  yard.play("bob", ["yes rest"])
+  yard.wait(36s)
+  yard.play("bob", ["queue 9"])
+  yard.play("ann", ["feed"])
+  start = copy yard
+  if each(true, false) { yard.play("cat", ["yes feed"]) } else { yard.wait(20s) }
+  expect yard.heard("cat", start).last() == turn("bob", 117, 25s, 483, 32)
+}
+
+test "a turn leaves its owner's bench alone, and puts nobody at work" {
+  var yard = under_the_lid()
+  yard.play("ann", ["queue 9", "new y", "paste a1"])
+  bench = yard.send("ann", "look")
+  yard.state.leave("ann")
+  start = copy yard
+  yard.wait(16s)
+  expect yard.heard("ann", start) == [lid_comes_off, turn("ann", 117, 15s, 366, 12)]
+  expect yard.send("ann", "look") == bench and bench.starts_with("ann's y\n")
+  expect yard.send("bob", "who") == "At work: bob, cat"
+}
+
+test "a command finds the turns and layers that were due, if it beats the timekeeper" {
+  var yard = under_the_lid()
+  yard.play("bob", ["queue 9"])
+  yard.now += 16s
+  expect yard.send("bob", "unqueue") == "! You aren't in the queue."
+  yard.play("ann", ["dip 1"])
+  expect yard.send("ann", "banners") == "x: green, and needs to hang for 21s"
+
+  yard.now += 15s
+  yard.play("bob", ["queue 1"])
+  expect yard.send("bob", "banners") == "x: on the line, blue in 23s"
 }

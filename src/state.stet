@@ -153,13 +153,15 @@ fn airing_needed(dye_vat: Vat, now: Moment) -> Duration {
 }
 
 // A new layer needs its full time, which starts when it's hung. Nothing shortens that later, or
-// slips more green under a deadline that's already running.
+// slips more green under a deadline that's already running. A turn dips and hangs in one change.
 fn has_whole_airing(before: Cloth, after: Cloth, needed: Duration, now: Moment) -> Bool {
   if after == before { return true }
   match (before.stage, after.stage) {
     (_, :dry | :waiting(_)) => true
     (:dry | :airing(_), :dripping(time)) => time >= needed
     (:dripping(time), :airing(until)) => until >= now + time and after.squares == before.squares
+    (:dry | :waiting(_), :airing(until)) => until >= now + needed
+    (:airing(earlier), :airing(until)) => earlier <= now and until >= now + needed
     else => false
   }
 }
@@ -554,6 +556,7 @@ pub fn State.catch_up(edit self, now: Moment) {
   @set_aired_layers(now)
   if @vat.open_if_rested(now) { @news.announce("The lid comes off. The vat is clear again.") }
   @settle_motion(now)
+  @move_queue(now)
 }
 
 fn State.set_aired_layers(edit self, now: Moment) {

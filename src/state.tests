@@ -69,6 +69,17 @@ test "a second layer can't go on the line under the first one's deadline" {
   expect rule == "a layer gets its whole airing time"
 }
 
+test "a turn's time on the line can't be backdated" {
+  backdated_by = each(0s, 1ms, 24h)
+  rule = broken_rule(state => {
+    state.start_banner("ann", "kite")
+    _ = state.join_queue("ann", 1)
+    state.move_queue(noon - backdated_by)
+  })
+
+  expect rule == if backdated_by == 0s { none } else { "a layer gets its whole airing time" }
+}
+
 test "blue can't be taken off" {
   rule = broken_rule(state => {
     state.discard("ann", "flag")

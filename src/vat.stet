@@ -25,6 +25,8 @@ pub Vat is store.Row
 
 pub fn Vat.new() -> Vat { Vat {} }
 
+pub fn Vat.levels(self) -> Text { "The vat has {@dye} dye and {@air} air." }
+
 pub fn Vat.check_open(self) {
   if @resting_until is not none { fail Refusal.vat_resting }
 }
