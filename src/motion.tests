@@ -13,7 +13,9 @@ test "a dyer who is alone decides at once" {
   yard.play("ann", ["feed"])
   expect yard.state.vat.dye == 600 and yard.state.vat.air == 32
   yard.play("ann", ["rest", "rinse"])
-  expect yard.send("ann", each("dip 1", "feed", "rest")) == "! The vat is resting under its lid."
+  expect yard.send("ann", each("feed", "rest")) == "! The vat is resting under its lid."
+  expect yard.send("ann", "dip 1")
+    == "! The vat is resting under its lid.\nTo wait your turn: queue 1"
   yard.wait(26s)
   expect yard.state.vat.air == 0
   yard.play("ann", ["dip 1"])

@@ -61,7 +61,11 @@ fn State.take_first_turn(edit self, now: Moment) -> Bool {
   (waiting, booking) = @waiting_banner(key)
   var banner = waiting
   banner.cloth.end_wait()
-  taken = @vat.dip(edit banner.cloth, booking.depth) catch _ { return false }
+  taken = @vat.dip(edit banner.cloth, booking.depth) catch reason {
+    if reason is not :dip_must_wait(_, _) { panic("only the vat can hold up a booked dip") }
+    return false
+  }
+
   until = banner.cloth.hang(now) catch _ { panic("a banner that was just dipped is dripping") }
   @banners.put(key, banner)
 

@@ -184,3 +184,37 @@ test "a command finds the turns and layers that were due, if it beats the timeke
   yard.play("bob", ["queue 1"])
   expect yard.send("bob", "banners") == "x: on the line, blue in 23s"
 }
+
+test "a dip that the vat can't take says how to queue" {
+  var yard = under_the_lid()
+  expect yard.send("cat", "dip 9")
+    == "! The vat is resting under its lid.\nTo wait your turn: queue 9"
+
+  yard = with_a_low_vat()
+  expect yard.send("cat", "dip 9")
+    == "! That takes 117 dye, and the vat has 106. Try: feed\nTo wait your turn: queue 9"
+  yard.play("cat", ["dip 4", "rinse", "target tide"])
+  expect yard.send("cat", "next")
+    == "! The vat has too much air in it to dye. Try: rest\nTo wait your turn: queue 7"
+}
+
+test "while anyone waits, no other dry banner is dipped" {
+  var yard = with_a_low_vat()
+  yard.play("ann", ["dip 1"])
+  yard.play("bob", ["queue 9", "new y"])
+  if each(true, false) {
+    yard.play("ann", ["rest"])
+    yard.play("bob", ["yes rest"])
+  }
+
+  dyer = each("bob", "cat")
+  expect yard.send(dyer, "dip 1") == "! The queue comes first.\nTo wait your turn: queue 1"
+  yard.play(dyer, ["sketch 1 b1-m2", "next"])  // That's a pasting.
+  expect yard.send(dyer, "next") == "! The queue comes first.\nTo wait your turn: queue 2"
+  yard.play(dyer, ["paste all"])
+  expect yard.send(dyer, "dip 3") == "! The queue comes first.\nTo wait your turn: queue 3"
+
+  expect yard.send("ann", "dip 1")
+    == "! Its last layer is still green. Hang it and wait, or rinse it off."
+  yard.play("ann", ["hang"])
+}

@@ -1,5 +1,5 @@
 // Why a command was refused, and how that's put to the player. A refused command changes nothing.
-import ./grid { Area }
+import ./grid { Area, Row }
 import ./motion { Chore }
 import ./names { Name }
 import ./wording { ways_to_vote }
@@ -18,8 +18,7 @@ pub type Refusal =
   | already_hanging
   | nothing_to_dye
   | vat_resting
-  | vat_spoiled
-  | vat_short(needed: Int, left: Int)
+  | dip_must_wait(depth: Row, obstacle: Obstacle)
   | bad_squares
   | empty_bench
   | no_such_banner
@@ -46,6 +45,11 @@ pub type Refusal =
   | no_place
   | queue_full
 
+// What's in the way of a dip that could be booked instead.
+pub type Obstacle = queue | lid | spoiled | short(needed: Int, left: Int)
+
+const under_the_lid = "The vat is resting under its lid."
+
 pub fn Refusal.explain(self) -> Text {
   match self {
     :unknown_command => "That isn't a command. Try: help"
@@ -60,9 +64,8 @@ pub fn Refusal.explain(self) -> Text {
     :no_green_layer => "It has no green layer. Dip it first."
     :already_hanging => "It's on the line. Wait for it to turn blue."
     :nothing_to_dye => "No square would take any dye at that depth."
-    :vat_resting => "The vat is resting under its lid."
-    :vat_spoiled => "The vat has too much air in it to dye. Try: rest"
-    :vat_short(needed, left) => "That takes {needed} dye, and the vat has {left}. Try: feed"
+    :vat_resting => under_the_lid
+    :dip_must_wait(depth, obstacle) => "{obstacle.explain()}\nTo wait your turn: queue {depth}"
     :bad_squares => "Name squares from a1 to m9, as in: c4 a1-d3. Or write: all"
     :empty_bench => "There's no banner on your bench. Try: new TITLE"
     :no_such_banner => "There's no such banner."
@@ -91,5 +94,14 @@ pub fn Refusal.explain(self) -> Text {
     :has_place(title) => "You already have a place, for {title}. Try: unqueue"
     :no_place => "You aren't in the queue."
     :queue_full => "The queue is full."
+  }
+}
+
+fn Obstacle.explain(self) -> Text {
+  match self {
+    :queue => "The queue comes first."
+    :lid => under_the_lid
+    :spoiled => "The vat has too much air in it to dye. Try: rest"
+    :short(needed, left) => "That takes {needed} dye, and the vat has {left}. Try: feed"
   }
 }

@@ -381,6 +381,8 @@ pub fn State.dip(edit self, key: BannerKey, depth: Row) -> Measures {
   claim if succeeds { @accounts_for_dye(old self) }
 
   var banner = @banner(key)
+  banner.cloth.check_dry()
+  if not @queue().is_empty() { fail Refusal.dip_must_wait(depth, :queue) }
   taken = @vat.dip(edit banner.cloth, depth)
   @banners.put(key, banner)
   taken

@@ -90,13 +90,15 @@ pub fn Vat.dip(edit self, edit banner: Cloth, depth: Row) -> Measures {
   claim if fails { self == old self and banner == old banner }
 
   banner.check_dry()
-  @check_open()
-  if @air >= spoiling_air { fail Refusal.vat_spoiled }
+  if @resting_until is not none { fail Refusal.dip_must_wait(depth, :lid) }
+  if @air >= spoiling_air { fail Refusal.dip_must_wait(depth, :spoiled) }
 
   soaked = banner.soaked(depth, @airing_time())
   taken = soaked.dye() - banner.dye()
   if taken <= 0 { fail Refusal.nothing_to_dye }
-  if taken > @dye { fail Refusal.vat_short(needed: taken, left: @dye) }
+  if taken > @dye {
+    fail Refusal.dip_must_wait(depth, :short(needed: taken, left: @dye))
+  }
 
   banner = soaked
   @dye -= taken

@@ -15,7 +15,7 @@ test "a deeper dip takes more dye, stirs in more air and slows the next layer" {
 
 test "a dip can take the last measure, but no more" {
   var vat = Vat { dye: 13 }
-  expect vat.dip_new_cloth(2) fails :vat_short(26, 13)
+  expect vat.dip_new_cloth(2) fails :dip_must_wait(2, :short(26, 13))
   expect vat.dip_new_cloth(1) == 13 and vat.dye == 0
 }
 
@@ -29,10 +29,10 @@ test "a dip that would dye nothing leaves the vat alone" {
 test "a spoiled vat works again after a whole rest" {
   var vat = Vat { air: 59 }
   _ = vat.dip_new_cloth(1)
-  expect vat.dip_new_cloth(1) fails :vat_spoiled
+  expect vat.dip_new_cloth(1) fails :dip_must_wait(1, :spoiled)
   expect vat.rest(noon) == noon + 41s
   expect not vat.open_if_rested(noon + 40s)
-  expect vat.dip_new_cloth(1) fails :vat_resting
+  expect vat.dip_new_cloth(1) fails :dip_must_wait(1, :lid)
   expect vat.open_if_rested(noon + 41s) and vat.air == 0
   expect vat.dip_new_cloth(1) == 13
 }
