@@ -165,3 +165,9 @@ pub fn Cloth.end_wait(edit self) {
 
   @stage = :dry
 }
+
+// The squares as its turn would leave them, if it's waiting for one, and otherwise as they are.
+pub fn Cloth.planned_squares(self) -> [Square; grid.size] {
+  :waiting(booking) = @stage else return @squares
+  grid.map(at => Square { ..@squares[at], is_green: @takes_dye(at, booking.depth) })
+}

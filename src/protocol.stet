@@ -16,6 +16,7 @@ pub type View =
   | banner(owner: Name, title: Name)
   | banners(owner: Name?)
   | vat
+  | queue
   | who
   | patterns
   | plan
@@ -50,7 +51,7 @@ pub table Verb | form: Str              | purpose: Str {
   dip          | "dip DEPTH"            | "lower the bottom DEPTH rows into the vat, for one layer"
   hang         | "hang"                 | "air the green layer on the line, until it turns blue"
   rinse        | "rinse"                | "wash off a layer that's still green"
-  queue        | "queue DEPTH"          | "book a dip, which the yard makes and hangs in its turn"
+  queue        | "queue [DEPTH]"        | "book a dip and hang for your turn, or see who is waiting"
   unqueue      | "unqueue"              | "give up your place in the queue"
   patterns     | "patterns"             | "open the pattern book"
   target       | "target PATTERN"       | "aim for a pattern, or for 9 rows of 13 shades"
@@ -92,6 +93,7 @@ pub fn parse(line: Str) -> Request fails Refusal {
     (:dip, [depth]) => :action(:step(:dip(parse_depth(depth))))
     (:hang, []) => :action(:step(:hang))
     (:rinse, []) => :action(:rinse)
+    (:queue, []) => :view(:queue)
     (:queue, [depth]) => :action(:queue(parse_depth(depth)))
     (:unqueue, []) => :action(:unqueue)
     (:patterns, []) => :view(:patterns)

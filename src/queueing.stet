@@ -6,6 +6,13 @@ import ./cloth { Booking }
 
 const max_waiting = 100
 
+// What the first banner in the queue is waiting for.
+pub table Holdup | line: Str                           | needs_a_vote: Bool {
+  lid            | "The queue waits for the lid."      | false
+  dye            | "The queue needs dye. Try: feed"    | true
+  rest           | "The queue needs a rest. Try: rest" | true
+}
+
 // The banners that are waiting, in the order that they were booked.
 pub fn State.queue(self) -> List<BannerKey> { @banners.all_by(it => it.booking_number).keys() }
 
@@ -18,6 +25,18 @@ fn State.waiting_banner(self, key: BannerKey) -> (Banner, Booking) {
 // Places are numbered from 1.
 pub fn State.place_of(self, key: BannerKey) -> Int {
   (@queue().find(key) else panic("a banner that's waiting has a place")) + 1
+}
+
+// Returns the depth that a waiting banner has booked, and how much dye that will take.
+pub fn State.booked_dip(self, key: BannerKey) -> (Row, Int) {
+  (banner, booking) = @waiting_banner(key)
+  (booking.depth, banner.cloth.planned_squares().count(square => square.is_green))
+}
+
+// Returns none if nobody is waiting.
+pub fn State.holdup(self) -> Holdup? {
+  (_, needed) = @booked_dip(try @queue().first())
+  if @vat.resting_until is not none { :lid } else if needed > @vat.dye { :dye } else { :rest }
 }
 
 pub fn State.queued_by(self, dyer: Name) -> BannerKey? {
@@ -50,9 +69,14 @@ pub fn State.leave_queue(edit self, dyer: Name) {
 
 // ## Turns
 
-// Takes every turn that the vat is ready for.
+// Takes every turn that the vat is ready for, and tells the yard if it newly needs tending.
 pub fn State.move_queue(edit self, now: Moment) {
   while @take_first_turn(now) {}
+
+  holdup = @holdup()
+  if holdup == @last_holdup { return }
+  @last_holdup = holdup
+  if holdup is some(cause) and cause.needs_a_vote { @news.announce(cause.line) }
 }
 
 // Dips and hangs the first banner, if there is one and the vat can take it. Returns whether it did.

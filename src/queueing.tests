@@ -38,6 +38,8 @@ fn turn(dyer: Str, taken: Int, time: Duration, dye: Int, air: Int) -> Text {
 }
 
 const lid_comes_off = "* The lid comes off. The vat is clear again."
+const needs_dye = "* The queue needs dye. Try: feed"
+const needs_rest = "* The queue needs a rest. Try: rest"
 
 test "a dyer takes the last place, and those behind move up when one leaves" {
   var yard = under_the_lid()
@@ -77,6 +79,7 @@ test "a booking needs a depth from 1 to 9" {
   var yard = fresh_yard()
   expect yard.send("ann", "queue {each("0", "10", "x")}")
     == "! A depth is 1 to 9 rows, counted from the bottom."
+  expect yard.send("ann", "queue 1 2") == "! Write it as: queue [DEPTH]"
 }
 
 fn hundred_dyers() -> List<Name> { List.filled_by(100, number => "dyer-{number + 1}") }
@@ -111,6 +114,7 @@ test "a vat that's ready takes a booked dip at once" {
   news = "* ann's x has its turn, takes 25 dye, and hangs for 15s. The vat has 575 dye and 5 air."
   expect yard.heard("ann", start) == [news]
   expect yard.heard(each("bob", "cat"), start) == ["* ann queues x.", news]
+  expect yard.send("ann", "queue") == "Nobody is waiting."
 
   yard.wait(15s - 1ms)
   expect yard.send("ann", "banners") == "x: on the line, blue in 1s"
@@ -125,6 +129,13 @@ test "when the lid comes off, the turns are taken in the order booked" {
   yard.play("cat", ["queue 9"])
   yard.play("bob", ["queue 3"])
   yard.play("ann", ["queue 1"])
+  expect yard.send("bob", "queue") == """
+    1. cat's x, depth 9, 117 dye
+    2. bob's x, depth 3, 39 dye
+    3. ann's x, depth 1, 13 dye
+    The queue waits for the lid.
+    """
+
   start = copy yard
   yard.wait(16s - 1ms)
   expect yard.heard("ann", start) == []
@@ -139,12 +150,19 @@ test "when the lid comes off, the turns are taken in the order booked" {
 
 test "a smaller dip doesn't pass one that needs more dye, but goes when that one leaves" {
   var yard = with_a_low_vat()
-  yard.play("bob", ["queue 9"])
   start = copy yard
+  yard.play("bob", ["queue 9"])
+  expect yard.heard("bob", start) == [needs_dye]
+  expect yard.send("cat", "dip 1") == "! The queue comes first.\nTo wait your turn: queue 1"
   expect yard.send("cat", "queue 1") == "You join the queue, in place 2."
   yard.play("bob", ["unqueue"])
-  expect yard.heard("ann", start)
-    == ["* cat queues x.", "* bob leaves the queue.", turn("cat", 13, 41s, 93, 57)]
+  expect yard.heard("ann", start) == [
+    "* bob queues x.",
+    needs_dye,
+    "* cat queues x.",
+    "* bob leaves the queue.",
+    turn("cat", 13, 41s, 93, 57),
+  ]
 }
 
 test "a feeding brings the turns on, whether its vote ends early or at its close" {
@@ -217,4 +235,61 @@ test "while anyone waits, no other dry banner is dipped" {
   expect yard.send("ann", "dip 1")
     == "! Its last layer is still green. Hang it and wait, or rinse it off."
   yard.play("ann", ["hang"])
+}
+
+test "a feeding that spoils the vat leaves the queue in need of a rest" {
+  var yard = with_a_low_vat()
+  yard.play("bob", ["queue 9"])
+  yard.play("cat", ["queue 1"])
+  yard.play("ann", ["feed"])
+  var start = copy yard
+  yard.play("bob", ["yes feed"])
+  expect yard.heard("bob", start)
+    == ["* The yard agrees, and stirs 494 dye into the vat. It has 73 air.", needs_rest]
+  expect yard.state.vat.dye == 600
+
+  yard.play("ann", ["rest"])
+  start = copy yard
+  yard.play("bob", ["yes rest"])
+  yard.wait(46s)
+  expect yard.heard("bob", start) == [
+    "* The yard agrees, and the lid goes on the vat for 46s.",
+    lid_comes_off,
+    turn("bob", 117, 15s, 483, 12),
+    turn("cat", 13, 21s, 470, 16),
+  ]
+}
+
+test "the lid comes before dye, and dye before a rest, and a need is told when it's new" {
+  var yard = with_a_low_vat()
+  yard.play("ann", ["dip 4", "rinse"])  // That leaves 54 dye, and spoils the vat.
+  start = copy yard
+  yard.play("ann", ["queue 9"])
+  yard.play("bob", ["queue 8"])
+  yard.play("cat", ["paste a1-j1 m2-m3", "queue 5"])
+  yard.play("ann", ["unqueue"])
+  expect yard.send("ann", "queue").ends_with("53 dye\nThe queue needs dye. Try: feed")
+  yard.play("bob", ["unqueue"])
+  expect yard.send("ann", "queue").ends_with("53 dye\nThe queue needs a rest. Try: rest")
+
+  yard.play("cat", ["unqueue", "queue 9", "unqueue", "queue 9", "rest"])
+  yard.play("bob", ["yes rest"])
+  expect yard.send("ann", "queue").ends_with("105 dye\nThe queue waits for the lid.")
+  yard.wait(40s)
+  expect yard.heard("ann", start).filter(line => line.starts_with("* The queue"))
+    == [needs_dye, needs_rest, needs_dye, needs_dye, needs_dye]
+}
+
+test "a full queue moves until the vat is spoiled" {
+  var yard = under_the_lid(hundred_dyers())
+  for dyer in hundred_dyers() { yard.play(dyer, ["new x", "queue 1"]) }
+  start = copy yard
+  yard.wait(16s)
+  yard.wait(1s)
+  yard.play("bob", ["say Rest it?"])
+  news = yard.heard("bob", start)
+  expect news.size == 17 and news[15..] == [turn("dyer-15", 13, 43s, 288, 60), needs_rest]
+  lines = yard.send("ann", "queue").lines()
+  expect lines.size == 86 and lines[0] == "1. dyer-16's x, depth 1, 13 dye"
+  expect lines[84..] == ["85. dyer-100's x, depth 1, 13 dye", "The queue needs a rest. Try: rest"]
 }

@@ -78,6 +78,7 @@ pub type State {
   pub readonly vat: Vat = Vat(),
   pub readonly motion: Motion? = none,
   last_vote_ended: Moment? = none,
+  last_holdup: Holdup? = none,  // As of the last change, so that each is announced just once.
   pub news: News = News(),
   dye_fed: Int = 0,   // All that feeding has added.
   dye_lost: Int = 0,  // All that has been rinsed off, or thrown away with a banner.

@@ -20,6 +20,7 @@ pub fn show(state: State, dyer: Name, view: View, now: Moment) -> Text {
     :patterns => drawing.draw(Pattern.all.map(it => Panel.of_picture(it.name, it.picture())), ink)
     :plan => describe_plan(state.banner(state.bench_of(dyer)))
     :gallery => gallery(state, ink)
+    :queue => list_queue(state)
     :who => list_at_work(state, now)
     :vat => {
       gauges = describe_vat(state.vat, now)
@@ -54,6 +55,17 @@ fn list_at_work(state: State, now: Moment) -> Text {
   if names.is_empty() { return "Nobody is at work." }
   listed = "At work: {names.sorted().join(", ")}"
   if others > 0 { "{listed}, and {others.with_commas()} more" } else { listed }
+}
+
+fn list_queue(state: State) -> Text {
+  holdup = state.holdup() else return "Nobody is waiting."
+  var lines = ""
+  for ahead, key in state.queue() {
+    (depth, dye) = state.booked_dip(key)
+    lines.add("{ahead + 1}. {full_title(key)}, depth {depth}, {dye} dye\n")
+  }
+
+  "{lines}{holdup.line}"
 }
 
 fn describe_plan(banner: Banner) -> Text {
