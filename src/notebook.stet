@@ -21,7 +21,7 @@ spec fn followed(square: Square, at: Int, rounds: [Round]) -> Mark {
   Mark { shade: if takes_dye { before.shade + 1 } else { before.shade }, is_pasted }
 }
 
-// A green layer is counted as if it had set, so a plan never rinses.
+// A green or booked layer is counted as if it had set, so a plan never rinses or leaves the queue.
 pub fn plan(banner: Cloth, target: Picture) -> List<Round> fails Refusal {
   // No plan needs a blue square to become lighter.
   claim if succeeds {
@@ -29,15 +29,17 @@ pub fn plan(banner: Cloth, target: Picture) -> List<Round> fails Refusal {
   }
 
   // There's a plan whenever no square has too much dye, and following it gives the target.
-  claim succeeds == every at, square in banner.squares { square.dye() <= target[at] }
+  claim succeeds == every at, square in banner.planned_squares() { square.dye() <= target[at] }
   claim if succeeds {
-    every at, square in banner.squares { followed(square, at, result).shade == target[at] }
+    every at, square in banner.planned_squares() {
+      followed(square, at, result).shade == target[at]
+    }
   }
 
   // Each round gives a layer to just the squares that are still too light.
   claim if succeeds {
     every done in 0..=result.size {
-      every at, square in banner.squares {
+      every at, square in banner.planned_squares() {
         followed(square, at, result[..done]).shade == min(square.dye() + done, target[at])
       }
     }
@@ -45,31 +47,29 @@ pub fn plan(banner: Cloth, target: Picture) -> List<Round> fails Refusal {
 
   // It has the fewest dips possible, since some square needs a layer from every one.
   claim if succeeds and not result.is_empty() {
-    any at, square in banner.squares { target[at] - square.dye() == result.size }
+    any at, square in banner.planned_squares() { target[at] - square.dye() == result.size }
   }
 
   check_not_too_dark(banner, target)
 
   var rounds = List<Round>()
-  var marks = grid.map(at => Mark {
-    shade: banner.squares[at].dye(),
-    is_pasted: banner.squares[at].is_pasted,
-  })
+  squares = banner.planned_squares()
+  var marks = grid.map(at => Mark { shade: squares[at].dye(), is_pasted: squares[at].is_pasted })
 
   loop {
-    invariant every at, square in banner.squares {
+    invariant every at, square in banner.planned_squares() {
       marks[at] == followed(square, at, rounds)
         and marks[at].shade == min(square.dye() + rounds.size, target[at])
     }
 
     invariant every done in 0..=rounds.size {
-      every at, square in banner.squares {
+      every at, square in banner.planned_squares() {
         followed(square, at, rounds[..done]).shade == min(square.dye() + done, target[at])
       }
     }
 
     invariant rounds.is_empty()
-      or any at, square in banner.squares { target[at] - square.dye() >= rounds.size }
+      or any at, square in banner.planned_squares() { target[at] - square.dye() >= rounds.size }
 
     round = next_round(marks, target) else return rounds
     marks = after_round(marks, round)
@@ -78,13 +78,16 @@ pub fn plan(banner: Cloth, target: Picture) -> List<Round> fails Refusal {
 }
 
 fn check_not_too_dark(banner: Cloth, target: Picture) {
-  claim succeeds == every at, square in banner.squares { square.dye() <= target[at] }
+  claim succeeds == every at, square in banner.planned_squares() { square.dye() <= target[at] }
 
-  too_blue: Area = grid.map(at => banner.squares[at].blue > target[at])
+  squares = banner.planned_squares()
+  too_blue: Area = grid.map(at => squares[at].blue > target[at])
   if too_blue.has(true) { fail Refusal.too_blue(too_blue) }
 
-  too_green: Area = grid.map(at => banner.squares[at].dye() > target[at])
-  if too_green.has(true) { fail Refusal.too_green(too_green) }
+  too_dark: Area = grid.map(at => squares[at].dye() > target[at])
+  if not too_dark.has(true) { return }
+  if banner.stage is :waiting(_) { fail Refusal.booked_too_dark(too_dark) }
+  fail Refusal.too_green(too_dark)
 }
 
 // Gives a layer to every square that's still too light. It dips no deeper than the highest of them,
@@ -150,7 +153,7 @@ pub spec fn is_workable(banner: Cloth, taken: [Step]) -> Bool {
   earlier = taken[..taken.size - 1]
   is_workable(banner, earlier)
     and (last is :hang) == drips_after(banner, earlier)
-    and (last is not :dip(_) or any at, square in banner.squares {
+    and (last is not :dip(_) or any at, square in banner.planned_squares() {
       after_steps(square, at, taken).shade > after_steps(square, at, earlier).shade
     })
 }
@@ -158,7 +161,7 @@ pub spec fn is_workable(banner: Cloth, taken: [Step]) -> Bool {
 // The plan as the commands that are left to give.
 pub fn steps(banner: Cloth, target: Picture) -> List<Step> fails Refusal {
   // There's a plan exactly when no square has too much dye, so no blue has to become lighter.
-  claim succeeds == every at, square in banner.squares { square.dye() <= target[at] }
+  claim succeeds == every at, square in banner.planned_squares() { square.dye() <= target[at] }
 
   // Its steps can be taken in turn, give the target, and leave no layer dripping.
   claim if succeeds {
@@ -168,13 +171,15 @@ pub fn steps(banner: Cloth, target: Picture) -> List<Step> fails Refusal {
   claim if succeeds { not drips_after(banner, result) }
 
   claim if succeeds {
-    every at, square in banner.squares { after_steps(square, at, result).shade == target[at] }
+    every at, square in banner.planned_squares() {
+      after_steps(square, at, result).shade == target[at]
+    }
   }
 
   // No step on the way makes a square too dark.
   claim if succeeds {
     every done in 0..=result.size {
-      every at, square in banner.squares {
+      every at, square in banner.planned_squares() {
         after_steps(square, at, result[..done]).shade <= target[at]
       }
     }
@@ -182,7 +187,7 @@ pub fn steps(banner: Cloth, target: Picture) -> List<Step> fails Refusal {
 
   // Some square needs a layer from every dip.
   claim if succeeds {
-    any at, square in banner.squares {
+    any at, square in banner.planned_squares() {
       target[at] - square.dye() == result.count(step => step is :dip(_))
     }
   }
@@ -193,14 +198,14 @@ pub fn steps(banner: Cloth, target: Picture) -> List<Step> fails Refusal {
   for done, round in rounds {
     invariant is_workable(banner, found) and not drips_after(banner, found)
     invariant found.count(step => step is :dip(_)) == done
-    invariant every at, square in banner.squares {
+    invariant every at, square in banner.planned_squares() {
       after_steps(square, at, found) == followed(square, at, rounds[..done])
     }
 
     spec earlier = found
     if round.scrape.has(true) { found.push(:scrape(round.scrape)) }
     prove is_workable(banner, found) and not drips_after(banner, found)
-    prove every at, square in banner.squares {
+    prove every at, square in banner.planned_squares() {
       after_steps(square, at, found)
         == after_step(after_steps(square, at, earlier), at, :scrape(round.scrape))
     }
@@ -208,18 +213,18 @@ pub fn steps(banner: Cloth, target: Picture) -> List<Step> fails Refusal {
     spec scraped = found
     if round.paste.has(true) { found.push(:paste(round.paste)) }
     prove is_workable(banner, found) and not drips_after(banner, found)
-    prove every at, square in banner.squares {
+    prove every at, square in banner.planned_squares() {
       after_steps(square, at, found)
         == after_step(after_steps(square, at, scraped), at, :paste(round.paste))
     }
 
     spec pasted = found
     found.push(:dip(round.depth))
-    prove every at, square in banner.squares {
+    prove every at, square in banner.planned_squares() {
       after_steps(square, at, found) == followed(square, at, rounds[..done + 1])
     }
 
-    prove any at, square in banner.squares {
+    prove any at, square in banner.planned_squares() {
       after_steps(square, at, found).shade > after_steps(square, at, pasted).shade
     }
 
@@ -232,7 +237,7 @@ pub fn steps(banner: Cloth, target: Picture) -> List<Step> fails Refusal {
   }
 
   prove every done in 0..=found.size {
-    every at, square in banner.squares {
+    every at, square in banner.planned_squares() {
       after_steps(square, at, found[..done]).shade <= after_steps(square, at, found).shade
     }
   } by {
@@ -251,7 +256,7 @@ proof fn start_is_workable(banner: Cloth, taken: [Step], done: Int) {
 
 proof fn steps_never_lighten(banner: Cloth, taken: [Step], done: Int) {
   require 0 <= done <= taken.size
-  claim every at, square in banner.squares {
+  claim every at, square in banner.planned_squares() {
     after_steps(square, at, taken[..done]).shade <= after_steps(square, at, taken).shade
   }
 

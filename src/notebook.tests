@@ -96,6 +96,31 @@ test "typing a plan, or giving next for each step, reaches any target that's dar
     == if target == pictures.blank { all_white } else { "! It matches its target. Try: finish" }
 }
 
+test "queueing in place of each dip and its hang reaches the target, with the same plan on the way" (
+  wish: Picture,
+) {
+  var yard = yard_after([:dip(1), :hang])
+  target: Picture = grid.map(at => max(wish[at], if at < grid.width { 1 } else { 0 }))
+  rows = target.chunks(grid.width).map(row => row.map(shade => "{shade}").join(""))
+  yard.play("ann", ["target {rows.reversed().join(" ")}"])
+
+  planned = yard.send("ann", "plan")
+  lines = planned.lines()
+  for at in 1..lines.size {
+    if lines[at] == "  hang" { continue }
+    depth = lines[at].strip_prefix("  dip ") else {
+      yard.play("ann", [lines[at]])
+      continue
+    }
+
+    yard.play("ann", ["feed", "rest", "queue {depth}"])
+    expect yard.send("ann", "plan").lines()[1..] == lines[at + 2..]
+    for _ in 0..2 { yard.wait(2m) }  // For the lid, and then for the airing.
+  }
+
+  expect grid.map(at => yard.state.banner(("ann", "flag")).cloth.squares[at].blue) == target
+}
+
 test "the notebook names the squares that are too dark, and next does nothing" {
   var yard = Yard(["ann"])
   yard.play("ann", ["new flag", "dip 1", "sketch 1 c1-m1"])

@@ -293,3 +293,42 @@ test "a full queue moves until the vat is spoiled" {
   expect lines.size == 86 and lines[0] == "1. dyer-16's x, depth 1, 13 dye"
   expect lines[84..] == ["85. dyer-100's x, depth 1, 13 dye", "The queue needs a rest. Try: rest"]
 }
+
+const leave_the_queue = "! Leave the queue, or these will be darker than the target:"
+
+test "a plan counts the booked layer as if it had set" {
+  var yard = under_the_lid()
+  yard.play("ann", ["target tide", "queue 7"])
+  expect yard.send("ann", "plan") == """
+    The notebook proposes 3 dips. Wait for the blue after each hang.
+      dip 5
+      hang
+      dip 3
+      hang
+      dip 1
+      hang
+    """
+
+  yard.play("ann", ["unqueue", "queue 8"])
+  expect yard.send("ann", "plan") == "{leave_the_queue} a8-m8"
+  expect yard.send("ann", "next") == is_waiting
+  yard.play("ann", ["sketch 0 all"])
+  expect yard.send("ann", "plan") == "{leave_the_queue} a1-m8"
+  yard.play("ann", ["sketch 1 a1-m8"])
+  expect yard.send("ann", "plan") == "It only needs its turn."
+  expect yard.send("ann", "next") == is_waiting
+
+  yard.wait(16s)
+  yard.wait(15s)
+  expect yard.send("ann", "finish")
+    .starts_with("You wash it out and hang it up, true to its target.")
+}
+
+test "blue that's already too dark comes before a booked layer that would be" {
+  var yard = with_a_low_vat()
+  yard.play("ann", ["dip 1", "hang"])
+  yard.wait(41s)
+  yard.play("ann", ["sketch 1 b1-m1", "queue 9"])
+  expect yard.send("ann", "plan")
+    == "! Blue never gets lighter, and these are darker than the target: a1"
+}

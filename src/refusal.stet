@@ -34,6 +34,7 @@ pub type Refusal =
   | bad_picture
   | too_blue(Area)
   | too_green(Area)
+  | booked_too_dark(Area)
   | no_target
   | white_target
   | plan_done
@@ -84,6 +85,8 @@ pub fn Refusal.explain(self) -> Text {
       "Blue never gets lighter, and these are darker than the target: {grid.write_area(area)}"
     :too_green(area) =>
       "Rinse it before it sets, or these will be darker than the target: {grid.write_area(area)}"
+    :booked_too_dark(area) =>
+      "Leave the queue, or these will be darker than the target: {grid.write_area(area)}"
     :no_target => "It has no target. Try: patterns"
     :white_target => "The target is all white, so there's nothing to dye. Try: patterns"
     :plan_done => "It matches its target. Try: finish"

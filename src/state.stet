@@ -41,15 +41,16 @@ pub data Banner { cloth: Cloth, target: Picture? = none, finished_at: Moment? = 
 
 pub fn Banner.steps_left(self) -> List<notebook.Step> {
   // The steps never run out on a banner that's too white to finish.
-  claim if succeeds and result.is_empty() { @cloth.dye() > 0 }
+  claim if succeeds and result.is_empty() { @cloth.dye() > 0 or @cloth.stage is :waiting(_) }
 
   // Any target that has some blue gets a plan, unless a square is already too dark for it.
   claim if @target is some(picture) and picture != pictures.blank {
-    succeeds == every at, square in @cloth.squares { square.dye() <= picture[at] }
+    succeeds == every at, square in @cloth.planned_squares() { square.dye() <= picture[at] }
   }
 
   target = @target else fail Refusal.no_target
-  if target == pictures.blank and @cloth.dye() == 0 { fail Refusal.white_target }
+  is_white = @cloth.dye() == 0 and @cloth.stage is not :waiting(_)
+  if target == pictures.blank and is_white { fail Refusal.white_target }
   notebook.steps(@cloth, target)
 }
 

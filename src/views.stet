@@ -71,10 +71,10 @@ fn list_queue(state: State) -> Text {
 fn describe_plan(banner: Banner) -> Text {
   steps = banner.steps_left()
   if steps.is_empty() {
-    return if banner.cloth.stage is :dry {
-      "It matches its target. Try: finish"
-    } else {
-      "It only needs to air."
+    return match banner.cloth.stage {
+      :dry => "It matches its target. Try: finish"
+      :dripping(_) | :airing(_) => "It only needs to air."
+      :waiting(_) => "It only needs its turn."
     }
   }
 
