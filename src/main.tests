@@ -511,6 +511,129 @@ test "just after a vote is lost, an answer to the next has to name its chore" {
   })
 }
 
+// Each of the three has a white x, the vat has 483 dye, and its lid is on for 16 seconds. Returns
+// Cat's way back.
+fn gather_under_the_lid() -> Text {
+  come_back = gather_three()
+  for dyer in ["bob", "cat"] { play(dyer, ["new x"]) }
+  play("ann", ["rinse", "rest"])
+  play("bob", ["yes rest"])
+  come_back
+}
+
+fn book_three() {
+  play("cat", ["queue 9"])
+  play("bob", ["queue 3"])
+  play("ann", ["queue 1"])
+}
+
+fn expect_vat(connection: Str, dye: Int, air: Int) {
+  gauges = reply_to(connection, "vat")
+  expect gauges.contains("] {dye} of 600") and gauges.contains("] {air}, and it spoils")
+}
+
+test "turns are taken with nobody typing, and everyone hears of them" {
+  with_server(() => {
+    _ = gather_under_the_lid()
+    expect reply_to("cat", "dip 9")
+      == "! The vat is resting under its lid.\nTo wait your turn: queue 9"
+    help = reply_to("cat", "help")
+    expect help.contains("\nqueue [DEPTH] ") and help.contains("\nunqueue ")
+    book_three()
+    for dyer in ["bob", "cat"] { _ = send(dyer, "") }
+
+    wait(16s)
+    for dyer in ["ann", "bob", "cat"] {
+      expect send(dyer, "") == """
+        * The lid comes off. The vat is clear again.
+        * cat's x has its turn, takes 117 dye, and hangs for 15s. The vat has 366 dye and 12 air.
+        * bob's x has its turn, takes 39 dye, and hangs for 21s. The vat has 327 dye and 18 air.
+        * ann's x has its turn, takes 13 dye, and hangs for 24s. The vat has 314 dye and 22 air.
+        """
+    }
+  })
+}
+
+test "turns that fell due while the server was down are taken as it starts, and just once" {
+  with_server(() => {
+    _ = gather_under_the_lid()
+    book_three()
+    play("cat", ["quit"])
+    if each(true, false) { scenarios.kill() } else { power_loss() }
+    wait(1m)
+    start([])
+    seen = reply_to("di", "join di\nbanners cat\nbanners bob\nbanners ann\nwho")
+    expect seen.ends_with("""
+      x: on the line, blue in 15s
+
+      x: on the line, blue in 21s
+
+      x: on the line, blue in 24s
+
+      At work: ann, bob, di
+      """)
+    expect_vat("di", 314, 22)
+
+    scenarios.kill()
+    start([])
+    _ = join("ed")
+    wait(1m)
+    expect_vat("ed", 314, 22)
+  })
+}
+
+test "a place outlasts a power failure, and the queue's need isn't announced again" {
+  with_server(() => {
+    come_back = gather_three()
+    for _ in 0..4 { play("ann", ["rinse", "dip 9"]) }
+    expect send("cat", "new x\nqueue 9").ends_with("* The queue needs dye. Try: feed")
+    play("bob", ["new x", "queue 1"])
+    power_loss()
+    start([])
+    play("later", [come_back])
+    expect send("later", "say hello") == "You say: hello"
+    expect send("later", "queue") == """
+      1. cat's x, depth 9, 117 dye
+      2. bob's x, depth 1, 13 dye
+      The queue needs dye. Try: feed
+      """
+  })
+}
+
+test "when dyers queue and dip at once, each gets a place of their own, and has that turn" {
+  with_server(() => {
+    _ = gather_under_the_lid()
+    for i in 0..4 { play("dyer-{i}", ["join dyer-{i}\nnew x"]) }
+    replies = simulate(only: [], () => tasks.map_index(4, i => send("dyer-{i}", "queue 2\ndip 1")))
+    _ = send("cat", "")
+    wait(16s)
+    turns = send("cat", "").lines().filter(line => line.contains("has its turn")).map(it => copy it)
+    expect turns.size == 4
+    for ahead, line in turns {
+      i = replies.find_where(reply => reply.contains("You join the queue, in place {ahead + 1}."))
+        else panic("nobody got place {ahead + 1}")
+      expect line.starts_with("* dyer-{i}'s x has its turn, takes 26 dye")
+    }
+
+    expect_vat("cat", 483 - 4 * 26, 4 * 5)
+  })
+}
+
+// This runs many times, with a crash, a power loss or a bad disk at each write and sync in turn.
+test "whatever fails as the lid comes off, each turn is taken once" {
+  with_server(() => {
+    come_back = gather_under_the_lid()
+    book_three()
+    wait(14s)
+    simulate(() => wait(3s))
+
+    wait(10s)
+    play("later", [come_back])
+    expect reply_to("later", "queue") == "Nobody is waiting."
+    expect_vat("later", 314, 22)
+  })
+}
+
 test "a dyer who floods the yard is slowed down, and the others aren't" {
   with_server(() => {
     _ = join("ann")

@@ -332,3 +332,88 @@ test "blue that's already too dark comes before a booked layer that would be" {
   expect yard.send("ann", "plan")
     == "! Blue never gets lighter, and these are darker than the target: a1"
 }
+
+// ## A plain model of the queue, from the ticket's words
+
+data Booked { key: BannerKey, depth: Row, layer: Area }
+
+// `line` is how the list last ended.
+data Model { booked: List<Booked> = [], line: Text = "Nobody is waiting." }
+
+fn Booked.dye(self) -> Int { @layer.count(it => it) }
+
+fn Model.last_line(self, dye_vat: Vat) -> Text {
+  first = @booked.first() else return "Nobody is waiting."
+  if dye_vat.resting_until is not none { return "The queue waits for the lid." }
+  if first.dye() > dye_vat.dye { return "The queue needs dye. Try: feed" }
+  expect dye_vat.air >= 60  // Or it should have had its turn.
+  "The queue needs a rest. Try: rest"
+}
+
+// Follows one change, in which `actor` gave a command or time passed, and checks what it did.
+fn Model.follow(edit self, before: Yard, after: Yard, actor: Name?) {
+  news = after.heard("nobody", before)
+  var turns = Set<BannerKey>()
+  for line in news.filter(it => it.contains(" has its turn")) {
+    first = @booked.remove(0)
+    expect line.starts_with("* {full_title(first.key)} has its turn, takes {first.dye()} dye")
+    cloth = after.state.banner(first.key).cloth
+    expect grid.map(at => cloth.squares[at].is_green) == first.layer and cloth.stage is :airing(_)
+    turns.add(first.key)
+  }
+
+  if actor is some(dyer) {
+    for (key, banner) in before.state.banners.all().to_list() {
+      expect key.0 == dyer or turns.has(key) or after.state.banner(key) == banner
+    }
+  }
+
+  line = @last_line(after.state.vat)
+  is_news = line != @line and line.starts_with("The queue needs")
+  expect news.filter(it => it.starts_with("* The queue")) == if is_news { ["* {line}"] } else { [] }
+  @line = line
+
+  var list = ""
+  for ahead, place in @booked {
+    list.add("{ahead + 1}. {full_title(place.key)}, depth {place.depth}, {place.dye()} dye\n")
+  }
+
+  expect views.show(after.state, "ann", :queue, after.now) == "{list}{line}"
+}
+
+type Player = ann | bob | cat
+type Pause = Int where 0 <= it <= 20
+data Move { player: Player, pause: Pause, command: Int }
+
+const commands: List<Text> = [
+  "queue 9", "queue 9", "queue 5", "queue 1", "unqueue", "dip 9", "dip 1", "hang", "rinse", "next",
+  "new y", "use x", "use y", "discard y", "paste a1-f9", "scrape all", "target moon", "finish",
+  "feed", "rest", "yes", "no",
+]
+
+test "in any game, the queue goes as its model does" (is_low: Bool, moves: [Move]) {
+  var yard = if is_low { with_a_low_vat() } else { under_the_lid() }, model = Model {}
+  for move in moves {
+    var before = copy yard
+    yard.wait(move.pause * 1s)
+    model.follow(before, yard, none)
+
+    before = copy yard
+    (dyer, line) = (move.player.name, commands[move.command.floor_mod(commands.size)])
+    has_place = model.booked.any(place => place.key.0 == dyer)
+    reply = yard.send(dyer, line)
+    if reply.contains("It comes up green") { expect model.booked.is_empty() }
+    if line == "unqueue" {
+      expect (reply == "You leave the queue.") == has_place
+      model.booked.retain(place => place.key.0 != dyer)
+    } else if protocol.parse(line) is :action(:queue(depth)) and not reply.starts_with("! ") {
+      expect not has_place and reply == "You join the queue, in place {model.booked.size + 1}."
+      key = before.state.bench_of(dyer)
+      squares = before.state.banner(key).cloth.squares
+      layer = grid.map(at => at < 13 * depth and not squares[at].is_pasted and squares[at].blue < 4)
+      model.booked.push(Booked { key, depth, layer })
+    }
+
+    model.follow(before, yard, dyer)
+  }
+}
