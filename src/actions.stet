@@ -25,15 +25,16 @@ spec fn worked_on(state: State, dyer: Name, action: Action) -> BannerKey? {
 
 // Whether this square may be under the surface. `next` dips as deep as the notebook says.
 spec fn may_submerge(action: Action, at: Int) -> Bool {
-  action is :next or (action is :step(:dip(depth)) and at < depth * grid.width)
+  action is :next or (action is :step(:dip(depth)) | :queue(depth) and at < depth * grid.width)
 }
 
-// On every saved banner, a square gains dye only if it's bare and the action submerges it.
+// On every saved banner, a square gains dye, or is booked to, only if it's bare and the action
+// submerges it.
 spec fn dyes_only_bare_squares(before: State, after: State, action: Action) -> Bool {
   every key: BannerKey {
     if after.saved(key) is some(banner) {
-      every at, was in (before.saved(key)?.cloth else Cloth()).squares {
-        banner.cloth.squares[at].dye() <= was.dye()
+      every at, was in (before.saved(key)?.cloth else Cloth()).planned_squares() {
+        banner.cloth.planned_squares()[at].dye() <= was.dye()
           or (not was.is_pasted and may_submerge(action, at))
       }
     }
@@ -43,8 +44,10 @@ spec fn dyes_only_bare_squares(before: State, after: State, action: Action) -> B
 // The saved banner on the dyer's bench has changed just as the notebook expects of this step.
 pub spec fn has_taken(before: State, after: State, dyer: Name, step: Step) -> Bool {
   before.bench_banner(dyer) is some(was)
+    and was.cloth.stage is not :waiting(_)
     and after.bench(dyer) == before.bench(dyer)
     and after.bench_banner(dyer) is some(banner)
+    and banner.cloth.stage is not :waiting(_)
     and banner.target == was.target
     and (banner.cloth.stage is :dripping(_)) == (step is :dip(_))
     and every at, square in was.cloth.squares {
@@ -52,14 +55,15 @@ pub spec fn has_taken(before: State, after: State, dyer: Name, step: Step) -> Bo
     }
 }
 
-// The banner on the bench is at the right stage for this step. For a dip, the vat is in good order,
-// with enough dye for a whole banner, and some square would take it.
+// The banner on the bench is at the right stage for this step. For a dip, nobody is waiting, the
+// vat is in good order, with enough dye for a whole banner, and some square would take it.
 pub spec fn is_ready_for(state: State, dyer: Name, step: Step) -> Bool {
   banner = state.bench_banner(dyer) else return false
   match step {
     :scrape(_) | :paste(_) => banner.cloth.stage is :dry
     :hang => banner.cloth.stage is :dripping(_)
     :dip(_) => banner.cloth.stage is :dry
+      and state.nobody_waits()
       and state.vat.is_in_good_order()
       and any at, square in banner.cloth.squares {
         after_step(mark_of(square), at, step).shade > square.dye()
@@ -77,6 +81,7 @@ spec fn is_within_target(state: State, dyer: Name) -> Bool {
 // Returns the reply.
 pub fn run(edit state: State, dyer: Name, action: Action, now: Moment) -> Text {
   claim if succeeds { state.accounts_for_dye(old state) }
+  claim if succeeds { state.keeps_airing_rules(old state, now) }
   claim if succeeds { dyes_only_bare_squares(old state, state, action) }
   claim if succeeds and action is :step(step) { has_taken(old state, state, dyer, step) }
   claim if succeeds and action is :next { is_within_target(state, dyer) }
@@ -114,6 +119,7 @@ pub fn run(edit state: State, dyer: Name, action: Action, now: Moment) -> Text {
   claim if succeeds {
     every key: BannerKey {
       worked_on(old state, dyer, action) == key
+        or (action is :unqueue and (old state).booking(key) is not none)
         or has_only_waited((old state).saved(key), state.saved(key), now)
     }
   }
@@ -132,6 +138,7 @@ fn perform(edit state: State, dyer: Name, action: Action, now: Moment) -> Text {
   claim if succeeds and action is :step(step) { has_taken(old state, state, dyer, step) }
   claim if succeeds and action is :next { is_within_target(state, dyer) }
   claim if action is :step(step) and is_ready_for(old state, dyer, step) { succeeds }
+  claim state.vat.air >= (old state).vat.air
   claim if action is not :propose(_) | :vote(_, _) { identical(state.motion, old state.motion) }
   claim if succeeds { state.spares_other_dyers(old state, dyer) }
   claim if succeeds {
@@ -231,17 +238,23 @@ fn take_next_step(edit state: State, dyer: Name, now: Moment) -> Text {
       and every at, square in banner.cloth.squares { square.blue == target[at] }
   }
 
-  // Where the notebook has no plan, it gives the notebook's reason.
-  claim if (old state).bench_banner(dyer) is some(banner) and banner.steps_left() fails reason {
-    fails reason
+  // A waiting banner is refused as that. Otherwise, where the notebook has no plan, it gives the
+  // notebook's reason.
+  claim if (old state).bench_banner(dyer) is some(banner) {
+    if banner.cloth.stage is :waiting(_) {
+      fails :waiting
+    } else if banner.steps_left() fails reason {
+      fails reason
+    }
   }
 
   // It never says to wait for a layer that would leave a square too dark.
   claim if fails :already_hanging { is_within_target(old state, dyer) }
 
-  // While there's work to do, it's only refused for a layer on the line or the state of the vat.
+  // While there's work to do, it's only refused for a layer on the line, the queue or the vat.
   claim if is_within_target(old state, dyer)
       and (old state).bench_banner(dyer)?.target != pictures.blank
+      and (old state).nobody_waits()
       and (old state).vat.is_in_good_order()
       and (old state).bench_banner(dyer)?.cloth.stage is not some(:airing(_)) {
     succeeds or fails :plan_done

@@ -154,6 +154,11 @@ pub fn Cloth.rinse(edit self) -> Int {
 // ## Waiting for the vat
 
 pub fn Cloth.book(edit self, booking: Booking) {
+  claim succeeds
+    == (old @stage is :dry and any at in 0..grid.size { (old self).takes_dye(at, booking.depth) })
+  claim @squares == old @squares
+  claim @stage == if succeeds { :waiting(booking) } else { old @stage }
+
   @check_dry()
   takes_dye: Area = grid.map(at => @takes_dye(at, booking.depth))
   if not takes_dye.has(true) { fail Refusal.nothing_to_dye }
@@ -168,6 +173,15 @@ pub fn Cloth.end_wait(edit self) {
 
 // The squares as its turn would leave them, if it's waiting for one, and otherwise as they are.
 pub fn Cloth.planned_squares(self) -> [Square; grid.size] {
+  claim if @stage is :waiting(booking) {
+    every at, was in @squares {
+      is_dyed = at < booking.depth * grid.width and not was.is_pasted and was.blue < darkest
+      result[at] == Square { ..was, is_green: is_dyed }
+    }
+  } else {
+    result == @squares
+  }
+
   :waiting(booking) = @stage else return @squares
   grid.map(at => Square { ..@squares[at], is_green: @takes_dye(at, booking.depth) })
 }

@@ -23,8 +23,8 @@ spec fn is_on_course(state: State, dyer: Name, start: Banner, taken: [Step]) -> 
   state.bench_banner(dyer) is some(banner)
     and banner.target == start.target
     and (banner.cloth.stage is :dripping(_)) == drips_after(start.cloth, taken)
-    and every at, square in start.cloth.squares {
-      mark_of(banner.cloth.squares[at]) == after_steps(square, at, taken)
+    and every at, square in start.cloth.planned_squares() {
+      mark_of(banner.cloth.planned_squares()[at]) == after_steps(square, at, taken)
     }
 }
 
@@ -55,15 +55,18 @@ pub fn a_typed_plan_gives_its_target(
   spec is_on_target = state.bench_banner(dyer) is some(banner)
     and start.target is some(target)
     and match banner.cloth.stage {
-      :dripping(_) | :waiting(_) => false
-      :airing(_) => every at, square in banner.cloth.squares { square.dye() == target[at] }
+      :dripping(_) => false
+      :waiting(_) | :airing(_) => every at, square in banner.cloth.planned_squares() {
+        square.dye() == target[at]
+      }
       :dry => every at, square in banner.cloth.squares { square.blue == target[at] }
     }
 
-  // Until then, only a layer on the line or a vat that needs tending can hold up the next step.
+  // Until then, only a layer on the line, the queue or a vat that needs tending can hold up a step.
   spec can_go_on = done < plan.size
     and (actions.is_ready_for(state, dyer, plan[done])
       or state.bench_banner(dyer)?.cloth.stage is some(:airing(_))
+      or not state.nobody_waits()
       or not state.vat.is_in_good_order())
 
   prove if done < plan.size { notebook.is_workable(start.cloth, plan[..done + 1]) }

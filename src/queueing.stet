@@ -13,8 +13,20 @@ pub table Holdup | line: Str                           | needs_a_vote: Bool {
   rest           | "The queue needs a rest. Try: rest" | true
 }
 
+pub spec fn State.booking(self, key: BannerKey) -> Booking? {
+  if @saved(key)?.cloth.stage is some(:waiting(booking)) { booking } else { none }
+}
+
+pub spec fn State.nobody_waits(self) -> Bool {
+  every key: BannerKey { @booking(key) is none }
+}
+
 // The banners that are waiting, in the order that they were booked.
-pub fn State.queue(self) -> List<BannerKey> { @banners.all_by(it => it.booking_number).keys() }
+pub fn State.queue(self) -> List<BannerKey> {
+  claim every key: BannerKey { result.has(key) == (@booking(key) is not none) }
+
+  @banners.all_by(it => it.booking_number).keys()
+}
 
 fn State.waiting_banner(self, key: BannerKey) -> (Banner, Booking) {
   banner = @banners.get(key) else panic("the queue has only banners that exist")
@@ -47,6 +59,18 @@ pub fn State.queued_by(self, dyer: Name) -> BannerKey? {
 
 // Books a dip for the banner on a dyer's bench, and returns its place.
 pub fn State.join_queue(edit self, dyer: Name, depth: Row) -> Int {
+  claim if succeeds { @accounts_for_dye(old self) }
+  claim @spares_other_banners(old self, (old self).bench(dyer)) and identical(@dyers, old @dyers)
+  claim if succeeds {
+    (old self).bench_banner(dyer) is some(was)
+      and was.cloth.stage is :dry
+      and @bench_banner(dyer) is some(banner)
+      and banner.target == was.target
+      and banner.cloth.squares == was.cloth.squares
+      and banner.cloth.stage is :waiting(booking)
+      and booking.depth == depth
+  }
+
   if @queued_by(dyer) is some(held) { fail Refusal.has_place(held.1) }
   (key, ahead) = (@bench_of(dyer), @queue())
   number = if ahead.last() is some(last) { @waiting_banner(last).1.number + 1 } else { 1 }
@@ -60,6 +84,9 @@ pub fn State.join_queue(edit self, dyer: Name, depth: Row) -> Int {
 }
 
 pub fn State.leave_queue(edit self, dyer: Name) {
+  claim if succeeds { @accounts_for_dye(old self) }
+  claim if succeeds { @adds_no_layer(old self) }
+
   key = @queued_by(dyer) else fail Refusal.no_place
   var banner = @waiting_banner(key).0
   banner.cloth.end_wait()
@@ -69,9 +96,42 @@ pub fn State.leave_queue(edit self, dyer: Name) {
 
 // ## Turns
 
+// A waiting banner has gained exactly the layer that was booked, and is on the line for at least
+// the shortest airing. Nothing else about it has changed.
+pub spec fn has_had_turn(before: Banner?, after: Banner?, now: Moment) -> Bool {
+  before is some(was)
+    and was.cloth.stage is :waiting(_)
+    and after is some(banner)
+    and banner.target == was.target
+    and banner.finished_at == was.finished_at
+    and banner.cloth.squares == was.cloth.planned_squares()
+    and banner.cloth.stage is :airing(until)
+    and until >= now + 15s
+}
+
+// Every banner is as it was `before`, or has had its turn and hangs for as long as that vat called
+// for.
+spec fn State.only_took_turns(self, before: State, now: Moment) -> Bool {
+  every key: BannerKey {
+    @saved(key) == before.saved(key)
+      or (has_had_turn(before.saved(key), @saved(key), now)
+        and @saved(key)?.cloth.stage is some(:airing(until))
+        and until >= now + before.vat.airing_time())
+  }
+}
+
 // Takes every turn that the vat is ready for, and tells the yard if it newly needs tending.
 pub fn State.move_queue(edit self, now: Moment) {
-  while @take_first_turn(now) {}
+  claim @accounts_for_dye(old self)
+  claim @only_took_turns(old self, now)
+  claim @vat.air >= old @vat.air
+
+  loop {
+    invariant @accounts_for_dye(old self) and @vat.air >= old @vat.air
+    invariant @only_took_turns(old self, now)
+
+    if not @take_first_turn(now) { break }
+  }
 
   holdup = @holdup()
   if holdup == @last_holdup { return }
@@ -81,6 +141,10 @@ pub fn State.move_queue(edit self, now: Moment) {
 
 // Dips and hangs the first banner, if there is one and the vat can take it. Returns whether it did.
 fn State.take_first_turn(edit self, now: Moment) -> Bool {
+  claim @accounts_for_dye(old self)
+  claim @only_took_turns(old self, now)
+  claim @vat.air >= old @vat.air
+
   key = @queue().first() else return false
   (waiting, booking) = @waiting_banner(key)
   var banner = waiting

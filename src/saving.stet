@@ -6,7 +6,7 @@ import ./names { Name }
 import ./protocol { Action }
 import ./state { BannerKey, database, has_only_waited, State }
 
-// Each banner that isn't this dyer's is as it was, unless its aired layer has set.
+// Each banner that isn't this dyer's is as it was, unless its layer has set or its turn has come.
 spec fn works_only_for(dyer: Name?, before: State, after: State, now: Moment) -> Bool {
   every key: BannerKey {
     dyer == key.0

@@ -159,12 +159,24 @@ fn airing_needed(dye_vat: Vat, now: Moment) -> Duration {
 fn has_whole_airing(before: Cloth, after: Cloth, needed: Duration, now: Moment) -> Bool {
   if after == before { return true }
   match (before.stage, after.stage) {
-    (_, :dry | :waiting(_)) => true
+    (_, :dry) | (:dry, :waiting(_)) => true
+    (:airing(earlier), :waiting(_)) => earlier <= now
     (:dry | :airing(_), :dripping(time)) => time >= needed
     (:dripping(time), :airing(until)) => until >= now + time and after.squares == before.squares
     (:dry | :waiting(_), :airing(until)) => until >= now + needed
     (:airing(earlier), :airing(until)) => earlier <= now and until >= now + needed
     else => false
+  }
+}
+
+// A whole change has kept the two rules about blue and airing.
+pub spec fn State.keeps_airing_rules(self, before: State, now: Moment) -> Bool {
+  every key: BannerKey {
+    if @banners.row(key) is some(banner) {
+      was = before.banners.row(key)?.cloth else Cloth()
+      has_earned_blue(was, banner.cloth, now)
+        and has_whole_airing(was, banner.cloth, airing_needed(before.vat, now), now)
+    }
   }
 }
 
@@ -536,8 +548,13 @@ pub fn State.has_anything_due(self, now: Moment) -> Bool {
     or (@motion is some(open) and open.verdict(@dyers_at_work(now), now) is not :undecided)
 }
 
-// Time does just one thing to a banner: it sets a layer whose airing is over.
+// Just two things happen to a banner by themselves: an aired layer sets, or its turn comes.
 pub spec fn has_only_waited(before: Banner?, after: Banner?, now: Moment) -> Bool {
+  has_only_aired(before, after, now) or has_had_turn(before, after, now)
+}
+
+// If its layer's airing is over, that has set, and otherwise it's as it was.
+spec fn has_only_aired(before: Banner?, after: Banner?, now: Moment) -> Bool {
   if before is some(was) and was.cloth.stage is :airing(until) and until <= now {
     after is some(banner)
       and banner.target == was.target
@@ -557,6 +574,13 @@ pub fn State.catch_up(edit self, now: Moment) {
     has_only_waited((old @banners).row(key), @banners.row(key), now)
   }
 
+  claim every key: BannerKey {
+    if has_had_turn((old self).saved(key), @saved(key), now) {
+      @saved(key)?.cloth.stage is some(:airing(until))
+        and until >= now + airing_needed(old @vat, now)
+    }
+  }
+
   @set_aired_layers(now)
   if @vat.open_if_rested(now) { @news.announce("The lid comes off. The vat is clear again.") }
   @settle_motion(now)
@@ -566,7 +590,7 @@ pub fn State.catch_up(edit self, now: Moment) {
 fn State.set_aired_layers(edit self, now: Moment) {
   claim @banners.sum_change(old @banners, dye_in) == 0
   claim every key: BannerKey {
-    has_only_waited((old @banners).row(key), @banners.row(key), now)
+    has_only_aired((old @banners).row(key), @banners.row(key), now)
   }
 
   due = @aired_banners(now)
@@ -574,7 +598,7 @@ fn State.set_aired_layers(edit self, now: Moment) {
     invariant @banners.sum_change(old @banners, dye_in) == 0
     invariant every other: BannerKey {
       if due[..done].has(other) {
-        has_only_waited((old @banners).row(other), @banners.row(other), now)
+        has_only_aired((old @banners).row(other), @banners.row(other), now)
       } else {
         @banners.row(other) == (old @banners).row(other)
       }
