@@ -8,7 +8,7 @@ import ./notebook { after_step, mark_of, Step }
 import ./pictures
 import ./protocol { Action }
 import ./refusal { Refusal }
-import ./state { BannerKey, has_only_waited, State }
+import ./state { a_command_passes_nobody, BannerKey, has_only_waited, State }
 import ./views
 import ./wording { time_left }
 
@@ -55,6 +55,20 @@ pub spec fn has_taken(before: State, after: State, dyer: Name, step: Step) -> Bo
     }
 }
 
+// The banner on the dyer's bench is waiting for a dip to this depth, or has had that dip and been
+// hung. Either way, its squares come out just as the notebook expects of the dip.
+spec fn has_booked(before: State, after: State, dyer: Name, depth: grid.Row) -> Bool {
+  before.bench_banner(dyer) is some(was)
+    and was.cloth.stage is not :waiting(_)
+    and after.bench(dyer) == before.bench(dyer)
+    and after.bench_banner(dyer) is some(banner)
+    and banner.target == was.target
+    and banner.cloth.stage is :waiting(_) | :airing(_)
+    and every at, square in was.cloth.squares {
+      mark_of(banner.cloth.planned_squares()[at]) == after_step(mark_of(square), at, :dip(depth))
+    }
+}
+
 // The banner on the bench is at the right stage for this step. For a dip, nobody is waiting, the
 // vat is in good order, with enough dye for a whole banner, and some square would take it.
 pub spec fn is_ready_for(state: State, dyer: Name, step: Step) -> Bool {
@@ -84,7 +98,11 @@ pub fn run(edit state: State, dyer: Name, action: Action, now: Moment) -> Text {
   claim if succeeds { state.keeps_airing_rules(old state, now) }
   claim if succeeds { dyes_only_bare_squares(old state, state, action) }
   claim if succeeds and action is :step(step) { has_taken(old state, state, dyer, step) }
+  claim if succeeds and action is :queue(depth) { has_booked(old state, state, dyer, depth) }
   claim if succeeds and action is :next { is_within_target(state, dyer) }
+
+  // Nobody gets dye ahead of a dyer who's waiting, and no turn is left that the vat could take.
+  claim if succeeds { state.passes_nobody(old state) and state.has_no_turn_due() }
 
   // It adds no refusal to those of `perform`, whose claims say when a step has to go ahead.
   claim if fails { perform(dyer: dyer, action: action) failed _ }
@@ -126,8 +144,14 @@ pub fn run(edit state: State, dyer: Name, action: Action, now: Moment) -> Text {
 
   state.catch_up(now)
   state.mark_at_work(dyer, now)
+  spec ready = state
   reply = perform(edit state, dyer, action, now)
+  spec acted = state
   state.move_queue(now)
+  prove state.passes_nobody(old state) by {
+    a_command_passes_nobody(old state, ready, acted, state, now)
+  }
+
   reply
 }
 
@@ -136,8 +160,13 @@ fn perform(edit state: State, dyer: Name, action: Action, now: Moment) -> Text {
   claim if succeeds { state.respects_airing(old state, now) }
   claim if succeeds { dyes_only_bare_squares(old state, state, action) }
   claim if succeeds and action is :step(step) { has_taken(old state, state, dyer, step) }
+  claim if succeeds and action is :queue(depth) { has_booked(old state, state, dyer, depth) }
   claim if succeeds and action is :next { is_within_target(state, dyer) }
   claim if action is :step(step) and is_ready_for(old state, dyer, step) { succeeds }
+  claim if succeeds {
+    state.passes_nobody(old state) and state.books_at_the_back(old state)
+  }
+
   claim state.vat.air >= (old state).vat.air
   claim if action is not :propose(_) | :vote(_, _) { identical(state.motion, old state.motion) }
   claim if succeeds { state.spares_other_dyers(old state, dyer) }

@@ -7,7 +7,7 @@ import ./protocol { Action }
 import ./state { Banner, State }
 
 // Something that happens in the yard. In place of an action of their own, the dyer who has the plan
-// types its next step.
+// types its next step. If that's a dip and the action is `queue`, they book the dip and its `hang`.
 pub type Event = tick(now: Moment) | command(by: Name, action: Action, now: Moment)
 
 // As in the store, a refused command changes nothing. Returns whether it was accepted.
@@ -44,9 +44,15 @@ pub fn a_typed_plan_gives_its_target(
     match event {
       :tick(now) => state.catch_up(now)
       :command(by, action, now) if by != dyer => _ = attempt(edit state, by, action, now)
-      :command(_, _, now) => {
+      :command(_, action, now) => {
         step = plan.get(done) else continue
-        if attempt(edit state, dyer, :step(step), now) { done += 1 }
+        if action is :queue(_) and step is :dip(depth) {
+          prove done + 2 <= plan.size and notebook.is_workable(start.cloth, plan[..done + 2])
+          prove plan[done + 1] is :hang
+          if attempt(edit state, dyer, :queue(depth), now) { done += 2 }
+        } else if attempt(edit state, dyer, :step(step), now) {
+          done += 1
+        }
       }
     }
   }

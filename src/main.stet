@@ -19,9 +19,13 @@ import ./vat { Vat }
 
 // Cloth gets dye only from the vat, and the vat is tended only after a vote.
 claim never uses Cloth.soaked except [Vat.dip]
+claim never uses Vat.dip except [State.dip, State.take_first_turn]
 claim never uses Vat.feed except [State.settle_motion]
 claim never uses Vat.rest except [State.settle_motion]
 claim never uses Motion.cast except [actions.run]
+
+// A place in the queue is made in just one way.
+claim never uses Cloth.book except [State.join_queue]
 
 // Dyers come in and act only through the functions whose claims check who they are.
 claim never uses State.enroll except [talk.Session.enroll]

@@ -1,4 +1,5 @@
-// Every change to the saved yard is made here, and has to be proved to spare other dyers' banners.
+// Every change to the saved yard is made here, and has to be proved to spare other dyers' banners,
+// and to pass nobody in the queue.
 import server/rules
 import server/saved_state { Edit, Tx }
 import ./actions
@@ -19,6 +20,7 @@ spec fn works_only_for(dyer: Name?, before: State, after: State, now: Moment) ->
 pub fn command(dyer: Name, action: Action) -> Text {
   database.change(rules.no_caller(), (state, tx) => {
     claim if succeeds { works_only_for(dyer, old state, state, tx.now) }
+    claim if succeeds { state.passes_nobody(old state) }
 
     actions.run(edit state, dyer, action, tx.now)
   })
@@ -32,6 +34,7 @@ pub fn housekeeping<T: Copy + Owned, E: Copy + Owned>(change: Edit<State, T, E>)
 // The claim is proved afresh for each closure that's passed, whatever that calls.
 fn sparing_banners<T, E>(edit state: State, edit tx: Tx, change: Edit<State, T, E>) -> T {
   claim if succeeds { works_only_for(none, old state, state, tx.now) }
+  claim if succeeds { state.passes_nobody(old state) }
 
   change(edit state, edit tx)
 }

@@ -393,6 +393,7 @@ pub fn State.latest_finished(self, count: Size) -> List<(BannerKey, Banner)> {
 // Returns how much dye the banner took.
 pub fn State.dip(edit self, key: BannerKey, depth: Row) -> Measures {
   claim if succeeds { @accounts_for_dye(old self) }
+  claim if succeeds { (old self).nobody_waits() }
 
   var banner = @banner(key)
   banner.cloth.check_dry()
@@ -568,6 +569,7 @@ spec fn has_only_aired(before: Banner?, after: Banner?, now: Moment) -> Bool {
 // Does all that has come due.
 pub fn State.catch_up(edit self, now: Moment) {
   claim @accounts_for_dye(old self)
+  claim @served_in_order(old self) and @passes_nobody(old self) and @has_no_turn_due()
   claim @vat.airing_time() >= airing_needed(old @vat, now)
   claim identical(@motion, old @motion) or has_reached_verdict()
   claim every key: BannerKey {
