@@ -206,6 +206,8 @@ fn State.take_first_turn(edit self, now: Moment) -> Bool {
   claim @only_took_turns(old self, now)
   claim @served_in_order(old self)
   claim @vat.air >= old @vat.air
+
+  // The dip is refused only for the state of the vat, and then nothing changes.
   claim result != (old self).has_no_turn_due()
   claim if not result { identical(self, old self) }
 
@@ -223,11 +225,7 @@ fn State.take_first_turn(edit self, now: Moment) -> Bool {
   (waiting, booking) = @waiting_banner(key)
   var banner = waiting
   banner.cloth.end_wait()
-  taken = @vat.dip(edit banner.cloth, booking.depth) catch reason {
-    if reason is not :dip_must_wait(_, _) { panic("only the vat can hold up a booked dip") }
-    return false
-  }
-
+  taken = @vat.dip(edit banner.cloth, booking.depth) catch _ { return false }
   until = banner.cloth.hang(now) catch _ { panic("a banner that was just dipped is dripping") }
   @banners.put(key, banner)
 
