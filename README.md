@@ -37,20 +37,23 @@ Carry on with `next`, and then `finish` to hang it in the `gallery`. `help` list
 - **By hand:** `paste c4 a1-d3` blocks squares, and `scrape all` frees them. `dip 3` gives one layer to the bare squares in the bottom three rows, up to four layers each. Then `hang` it, or `rinse` the layer off while it's still green.
 - **Targets:** `patterns` shows six, and `sketch 2 a1-m3` draws your own.
 - **The vat:** `vat` shows its dye and air. The more air it has, the longer a layer takes to set, and at 60 it won't dye at all. `feed` fills it but stirs in more air. `rest` clears the air but shuts everyone out for a while.
+- **Queueing:** `queue 3` books a `dip 3` and its `hang` for the banner on your bench, whatever state the vat is in. The yard does both in your turn, even if you've left, and meanwhile you can work on your other banners. `queue` alone shows who is waiting and what for, and `unqueue` gives up your place. While anyone waits, nobody can dip by hand.
 - **Agreeing:** `feed` and `rest` open a vote, and the others have 20 seconds to answer, as in `yes feed` or `no rest`. A bare `yes` or `no` goes to the open vote. It takes more yeses than noes. Use `say` to make your case.
 
-An empty line ends each reply. A refusal begins with `! `. News begins with `* `, and comes between replies.
+An empty line ends each reply. A refusal begins with `! `, and a dip's may have a second line. News begins with `* `, and comes between replies.
 
 ## Limits
 - A layer that hasn't aired for long enough stays green, and can be rinsed off. Until it has set or been rinsed, the banner can't be pasted or dipped.
+- The queue has 100 places, and a name may hold one. A waiting banner can be given another target, but can't be worked on or discarded.
+- Nobody is passed over, even for a smaller dip that would fit. If the first in the queue needs dye or a rest, everyone waits until the yard votes for it or that dyer gives up the place.
 - The yard agrees only with more yeses than noes. A tie does nothing, so in a yard of two either can block the other.
 - For 10 seconds after a vote ends, a bare `yes` or `no` to the next is refused, even across a restart. After that it counts for the open vote, whichever you meant, so name the chore to be sure.
-- A new name votes at once, so one person with several names has several votes.
+- A new name votes at once, so one person with several names has several votes, and can hold several places.
 - Names are never freed, and keys can't be recovered. A name stays taken even if a crash or a dropped connection loses its welcome, and the yard's 100,000 can run out.
 
 ## What's proved
 **Dye**
-- In a dip, your saved banner gains exactly the dye that the vat loses. Pasted squares, and those above the surface, gain none, and every other square gains one layer if it has room. Only `dip` and `next` add dye to a banner.
+- In a dip, your saved banner gains exactly the dye that the vat loses. Pasted squares, and those above the surface, gain none, and every other square gains one layer if it has room. Only `dip`, `next` and a booked turn add dye to a banner.
 - No command makes or loses dye, apart from what's counted as fed, rinsed or thrown away.
 
 **Airing**
@@ -59,10 +62,17 @@ An empty line ends each reply. A refusal begins with `! `. News begins with `* `
 - Once its time is up, the next accepted action sets it. That it also sets when nobody acts is only tested.
 
 **The notebook**
-- It gives no plan if a blue square would have to become lighter. It gives one whenever the target has some blue and no square has too much dye, and no plan could have fewer dips.
-- If you type a plan's steps in order, and change nothing else, your saved banner's blue is exactly the target once it's dry, whatever other dyers do meanwhile. Only a layer on the line, or a vat that's resting, spoiled or low, can hold up a step. Writing the steps as text and reading them back is only tested.
+- It gives no plan if a blue square would have to become lighter. It gives one whenever the target has some blue and no square has too much dye, counting a booked layer, and no plan could have fewer dips.
+- If you type a plan's steps in order, and change nothing else, your saved banner's blue is exactly the target once it's dry, whatever other dyers do meanwhile. That holds too if you `queue` in place of a `dip` and its `hang`. Only a layer on the line, the queue, or a vat that's resting, spoiled or low, can hold up a step. Writing the steps as text and reading them back is only tested.
 - `next` takes the first step of the plan, never makes a square darker than the target, and says that the banner matches only if it does, and `finish` would take it. It plans afresh each time, and that repeating it gets to the end is only tested.
-- Where there's no plan, `next` gives the notebook's reason. It never tells you to wait for a layer that's too dark.
+- `next` refuses a waiting banner. For any other that has no plan, it gives the notebook's reason. It never tells you to wait for a layer that's too dark.
+
+**The queue**
+- A booking is for the depth that you gave, and for a dry banner that would take dye. It goes behind all the others, and you can't have two. That a fair booking is accepted, and the limit of 100, are only tested.
+- While you wait, no banner gains dye unless it was booked before yours. That's proved of every change that's saved.
+- A turn goes to the first banner and ends its booking. It gives exactly the layer that was booked, which is what the vat loses, and hangs it for as long as after any dip. It changes no dyer's bench, and puts nobody at work.
+- After a command, or the timekeeper's work, nobody is left first in the queue whose dip the vat could take. That the timekeeper runs when the lid is due off, and as the server starts, is only tested.
+- The list, the numbers of places and the queue's news are only tested, and so is that your own commands, apart from `unqueue`, leave your place alone.
 
 **Votes**
 - The vat is fed or rested only after a vote with more yeses than noes, and once for each vote. What's carried is done. How long a rest lasts is only tested.
@@ -74,9 +84,9 @@ An empty line ends each reply. A refusal begins with `! `. News begins with `* `
 **Names and keys**
 - A new name's key is 16 bytes drawn at random for it, and is never replaced or removed. That you're shown the right key is only tested.
 - A connection acts only under a name that it has just been given, or whose key it has shown.
-- A command changes at most one banner, which is your own. All that happens to the others is that aired layers set. It leaves other dyers' benches and settings alone too.
-- Joining, leaving and the passing of time change no banner, except that aired layers set. That's proved of every change that's saved apart from a command, including any that's added later.
-- What's saved of a key makes no difference to `look`, `banners`, `plan`, `vat`, `patterns` or `gallery`. For other replies and the news, and that the key itself isn't on disk, it's only tested. Nothing checks how long a reply takes.
+- A command changes at most one banner, which is your own. All that happens to the others is that aired layers set and turns are taken, so nobody else can end or change your booking in any other way. It leaves other dyers' benches and settings alone too.
+- Joining, leaving and the passing of time change no banner, except that aired layers set and turns are taken. That's proved of every change that's saved apart from a command, including any that's added later.
+- What's saved of a key makes no difference to `look`, `banners`, `plan`, `queue`, `vat`, `patterns` or `gallery`. For other replies and the news, and that the key itself isn't on disk, it's only tested. Nothing checks how long a reply takes.
 
 The proofs take the store's library, the clock and the system's random bytes on trust. They don't rule out a command that's refused for sending too fast, that can't be saved, or that panics. The rules about a name's key, the total of dye, blue and airing time are also checked on every change, and nothing is saved if one is broken.
 
