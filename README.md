@@ -71,7 +71,7 @@ An empty line ends each reply. A refusal begins with `! `, and a dip's may have 
 - A booking is for the depth that you gave, and for a dry banner that would take dye. It goes behind all the others, and you can't have two. That a fair booking is accepted, and the limit of 100, are only tested.
 - While you wait, no banner gains dye unless it was booked before yours. That's proved of every change that's saved.
 - A turn goes to the first banner and ends its booking. It gives exactly the layer that was booked, which is what the vat loses, and hangs it for as long as after any dip. It changes no dyer's bench, and puts nobody at work.
-- After a command, or the timekeeper's work, nobody is left first in the queue whose dip the vat could take. That the timekeeper runs when the lid is due off, and as the server starts, is only tested.
+- After an accepted command, or the timekeeper's work, nobody is left first in the queue whose dip the vat could take. That the timekeeper runs when the lid is due off, and as the server starts, is only tested.
 - The list, the numbers of places and the queue's news are only tested, and so is that your own commands, apart from `unqueue`, leave your place alone.
 
 **Votes**

@@ -299,6 +299,9 @@ fn take_next_step(edit state: State, dyer: Name, now: Moment) -> Text {
     notebook.after_steps(square, at, plan[..1]) == after_step(mark_of(square), at, step)
   }
 
+  // Only the queue or the vat could hold it up.
+  prove if state.nobody_waits() and state.vat.is_in_good_order() { is_ready_for(state, dyer, step) }
+
   "The notebook says: {protocol.write_step(step)}\n{take_step(edit state, dyer, step, now)}"
 }
 

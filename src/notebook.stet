@@ -62,12 +62,6 @@ pub fn plan(banner: Cloth, target: Picture) -> List<Round> fails Refusal {
         and marks[at].shade == min(square.dye() + rounds.size, target[at])
     }
 
-    invariant every done in 0..=rounds.size {
-      every at, square in banner.planned_squares() {
-        followed(square, at, rounds[..done]).shade == min(square.dye() + done, target[at])
-      }
-    }
-
     invariant rounds.is_empty()
       or any at, square in banner.planned_squares() { target[at] - square.dye() >= rounds.size }
 

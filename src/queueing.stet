@@ -248,6 +248,7 @@ pub proof fn a_command_passes_nobody(
   require ready.passes_nobody(start), acted.passes_nobody(ready), moved.passes_nobody(acted)
   claim moved.passes_nobody(start)
 
+  // A banner that's waiting at both ends has had the same booking all along.
   prove every key: BannerKey {
     if start.booking(key) is not none and moved.booking(key) is not none {
       ready.booking(key) == start.booking(key) and acted.booking(key) == start.booking(key)
