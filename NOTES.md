@@ -1,7 +1,7 @@
 # Notes
 
 ## Open questions about the spec
-None.
+- What should `undo` do once the banner has been dipped, hung, rinsed or queued since the step? The ticket says to put it back as it was, with no time limit. Taken whole, that could take off blue (rule 3), bring back rinsed dye that the vat never gave again (rule 1), or bring back a booking that has had its turn (rule 7). So `undo` changes only the paste or the target. It refuses to change the paste of a green or waiting banner, as `paste` does (rules 2 and 8).
 
 ## Rules that must always hold
 1. The dye that my cloth gains in a dip is exactly the dye that the vat loses.
@@ -12,6 +12,8 @@ None.
 6. Others may bring my turn on, but can't otherwise touch my banners or take my place, by a command or by coming and going. Nobody can learn my key from the server or its files, and work that the server has confirmed survives a crash.
 7. Turns are taken in the order booked, once each, and nobody dips ahead of a dyer who's waiting.
 8. A turn gives my banner exactly the layer that I booked, from the vat's dye, with its whole airing time.
+9. A slip followed at once by `undo` leaves my banner exactly as it was before the slip.
+10. `undo` takes back only my own work, on the banner that's on my bench.
 
 ## Other rules
 - The vat holds 600 dye, and a layer on one square takes 1. A dip that needs more than is left, or that would dye nothing, is refused.
@@ -26,6 +28,8 @@ None.
 - While anyone waits, a dip of another dry banner is refused for the queue, whatever else is wrong with it or with the vat. That refusal, and a dip's for a resting, spoiled or low vat, says how to queue, even to a dyer who has a place.
 - A turn changes nobody's bench, and puts nobody at work. One that falls due while the server is down is taken when it starts, and airs from then.
 - Everyone hears that the queue needs dye or a rest when that's newly so, after any turns. It isn't said again after a restart, or for a new first banner with the same need.
+- `undo` is refused first for an empty bench, then for having nothing to take back, and then for a green or waiting banner. A refused `undo` keeps the step, to be taken back once the banner is dry.
+- A first `target` or `sketch` counts as a step even if it's all white, since the banner had no target before.
 - There's one vote at a time, and none during a rest, on feeding a full vat or on resting a clear one. Whoever asks votes yes, and dipping goes on meanwhile.
 - A vote that runs out of time ends at its close, even if the server is down. The 10 seconds in which an answer has to name its chore start then, and apply even if the new vote is on the same chore.
 - A vote ends early once the dyers at work who haven't voted couldn't change it. A dyer is at work for 3 minutes after joining, speaking or changing something, or until `quit`.
