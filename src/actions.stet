@@ -16,7 +16,7 @@ import ./wording { time_left }
 spec fn worked_on(state: State, dyer: Name, action: Action) -> BannerKey? {
   match action {
     :new(title) | :discard(title) => (dyer, title)
-    :step(_) | :rinse | :queue(_) | :target(_) | :sketch(_, _) | :next | :finish =>
+    :step(_) | :rinse | :queue(_) | :target(_) | :sketch(_, _) | :next | :undo | :finish =>
       state.bench(dyer)
     :unqueue => state.queued_by(dyer)
     :use(_) | :propose(_) | :vote(_, _) | :say(_) | :set_ink(_) => none
@@ -213,6 +213,11 @@ fn perform(edit state: State, dyer: Name, action: Action, now: Moment) -> Text {
       views.banner(state, key, ink, now)
     }
     :next => take_next_step(edit state, dyer, now)
+    :undo => {
+      key = state.bench_of(dyer)
+      step = state.undo(key)
+      "You take back your {step.verb()}.\n{views.banner(state, key, ink, now)}"
+    }
     :finish => {
       key = state.bench_of(dyer)
       state.finish(key, now)

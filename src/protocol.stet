@@ -33,6 +33,7 @@ pub type Action =
   | target(Picture)
   | sketch(Shade, Area)
   | next
+  | undo
   | finish
   | propose(Chore)
   | vote(Vote, Chore?)
@@ -58,6 +59,7 @@ pub table Verb | form: Str              | purpose: Str {
   sketch       | "sketch SHADE SQUARES" | "draw on the target, in a shade from 0 to 4"
   plan         | "plan"                 | "ask the notebook how to reach the target"
   next         | "next"                 | "do the first step of that plan"
+  undo         | "undo"                 | "take back your last paste or scrape on this banner"
   finish       | "finish"               | "wash off the paste, and hang the banner in the gallery"
   gallery      | "gallery"              | "see the latest finished banners"
   vat          | "vat"                  | "see how the vat is doing"
@@ -101,6 +103,7 @@ pub fn parse(line: Str) -> Request fails Refusal {
     (:sketch, [shade, _, ..]) => :action(:sketch(parse_shade(shade), parse_area(words[2..])))
     (:plan, []) => :view(:plan)
     (:next, []) => :action(:next)
+    (:undo, []) => :action(:undo)
     (:finish, []) => :action(:finish)
     (:gallery, []) => :view(:gallery)
     (:vat, []) => :view(:vat)

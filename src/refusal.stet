@@ -45,6 +45,7 @@ pub type Refusal =
   | has_place(title: Name)
   | no_place
   | queue_full
+  | nothing_to_undo
 
 // What's in the way of a dip that could be booked instead.
 pub type Obstacle = queue | lid | spoiled | short(needed: Int, left: Int)
@@ -97,6 +98,7 @@ pub fn Refusal.explain(self) -> Text {
     :has_place(title) => "You already have a place, for {title}. Try: unqueue"
     :no_place => "You aren't in the queue."
     :queue_full => "The queue is full."
+    :nothing_to_undo => "There's nothing to undo."
   }
 }
 

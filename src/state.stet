@@ -1,5 +1,5 @@
 // The saved yard, and the rules that every change to it has to follow.
-part queueing, secrecy
+part queueing, secrecy, undoing
 
 import sha256
 import server/saved_state
@@ -37,7 +37,12 @@ DyerIndexes is store.Indexes<Name, Dyer> {
   }
 }
 
-pub data Banner { cloth: Cloth, target: Picture? = none, finished_at: Moment? = none }
+pub data Banner {
+  cloth: Cloth,
+  target: Picture? = none,
+  finished_at: Moment? = none,
+  last_step: LastStep? = none,
+}
 
 pub fn Banner.steps_left(self) -> List<notebook.Step> {
   // The steps never run out on a banner that's too white to finish.
@@ -355,7 +360,7 @@ pub fn State.set_paste(edit self, key: BannerKey, area: Area, is_pasted: Bool) {
   claim if succeeds { @accounts_for_dye(old self) }
 
   var banner = @banner(key)
-  banner.cloth.set_paste(area, is_pasted)
+  banner.set_paste(area, is_pasted)
   @banners.put(key, banner)
 }
 
@@ -379,7 +384,7 @@ pub fn State.finish(edit self, key: BannerKey, now: Moment) {
   @set_paste(key, grid.everywhere, false)
   banner = @banner(key)
   if banner.cloth.dye() == 0 { fail Refusal.undyed }
-  @banners.put(key, Banner { ..banner, finished_at: now })
+  @banners.put(key, Banner { ..banner, finished_at: now, last_step: none })
   @edit_dyer(key.0, dyer => { dyer.bench = none })
 }
 

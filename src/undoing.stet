@@ -1,0 +1,35 @@
+// Taking back a slip at the bench. A banner remembers just what its last step changed, and not a
+// copy of itself, since putting that back would undo any dip, airing or booking that came after.
+part of state
+
+// Each holds the squares that it changed, which may be fewer than it named.
+pub type LastStep = paste(Area) | scrape(Area)
+
+pub table LastStep.verb(self) -> Str {
+  :paste(_)  => "paste"
+  :scrape(_) => "scrape"
+}
+
+fn Banner.set_paste(edit self, area: Area, is_pasted: Bool) {
+  changed: Area = grid.map(at => area[at] and @cloth.squares[at].is_pasted != is_pasted)
+  @cloth.set_paste(area, is_pasted)
+  if changed.has(true) {
+    @last_step = if is_pasted { :paste(changed) } else { :scrape(changed) }
+  }
+}
+
+// Returns the step that was taken back.
+pub fn State.undo(edit self, key: BannerKey) -> LastStep {
+  claim if succeeds { @accounts_for_dye(old self) }
+  claim if succeeds { @adds_no_layer(old self) }
+
+  var banner = @banner(key)
+  step = banner.last_step.take() else fail Refusal.nothing_to_undo
+  match step {
+    :paste(area) => banner.cloth.set_paste(area, false)
+    :scrape(area) => banner.cloth.set_paste(area, true)
+  }
+
+  @banners.put(key, banner)
+  step
+}

@@ -1,0 +1,104 @@
+import ./playing { Yard }
+
+const nothing_to_undo = "! There's nothing to undo."
+
+// Ann and Bob each have a white banner called x.
+fn two_benches() -> Yard {
+  var yard = Yard(["ann", "bob"])
+  for dyer in ["ann", "bob"] { yard.play(dyer, ["new x"]) }
+  yard
+}
+
+// The pasted squares of the banner on a dyer's bench.
+fn Yard.pasted(self, dyer: Name) -> Text {
+  squares = @state.banner(@state.bench_of(dyer)).cloth.squares
+  grid.write_area(grid.map(at => squares[at].is_pasted))
+}
+
+test "undo takes back the last pasting, and no more" {
+  var yard = two_benches()
+  shown = yard.send("ann", "paste a1-c2")
+  yard.play("ann", ["paste b2-d3"])
+  expect yard.send("ann", "undo") == "You take back your paste.\n{shown}"
+  expect yard.pasted("ann") == "a1-c2"
+  expect yard.send("ann", "undo") == nothing_to_undo
+  expect yard.send("ann", "dip 3").starts_with("It comes up green, with 33 dye.")
+}
+
+test "a command that's refused or changes nothing isn't a step, and others hear of none" {
+  var yard = two_benches()
+  heard = yard.state.news.latest()
+  yard.play("ann", ["paste a1-m1 c4", "scrape all", "scrape all"])
+  expect yard.send("ann", "paste z9").starts_with("! Name squares")
+  expect yard.send("ann", "undo").starts_with("You take back your scrape.\n")
+  expect yard.pasted("ann") == "a1-m1 c4"
+  expect yard.state.news.since(heard, "bob").lines == ""
+  expect yard.send("ann", "dip 4").starts_with("It comes up green, with 38 dye.")
+}
+
+test "a pasting or scraping by next can be taken back" {
+  var yard = two_benches()
+  shown = yard.send("ann", "target boat")
+  plan = yard.send("ann", "plan")
+  yard.play("ann", ["next"])
+  expect yard.state.banner(("ann", "x")).cloth.squares.count(square => square.is_pasted) == 22
+  expect yard.send("ann", "undo") == "You take back your paste.\n{shown}"
+  expect yard.send("ann", "plan") == plan
+
+  yard.play("ann", ["paste all", "next"])
+  expect yard.send("ann", "undo").starts_with("You take back your scrape.\n")
+  expect yard.pasted("ann") == "a1-m9"
+}
+
+test "a step is discarded with its banner" {
+  var yard = two_benches()
+  yard.play("ann", ["paste a1", "discard x"])
+  expect yard.send("ann", "undo") == "! There's no banner on your bench. Try: new TITLE"
+  yard.play("ann", ["new x"])
+  expect yard.send("ann", "undo") == nothing_to_undo
+  expect yard.send("ann", "undo 2") == "! Write it as: undo"
+}
+
+test "undo has no time limit, and puts a dyer at work" {
+  var yard = two_benches()
+  yard.play("ann", ["paste a1"])
+  yard.wait(24h * 10_000)
+  expect yard.send("bob", "undo") == nothing_to_undo
+  yard.play("ann", ["undo"])
+  expect yard.send("bob", "who") == "At work: ann"
+}
+
+test "paste can't be taken back under a green layer, and taking it back later leaves the blue" {
+  var yard = two_benches()
+  yard.play("ann", ["paste a1"])
+  for line in ["dip 1", "hang"] {
+    yard.play("ann", [line])
+    expect yard.send("ann", "undo").starts_with("! Its last layer is still green.")
+  }
+
+  expect yard.send("ann", "scrape all").starts_with("! Its last layer is still green.")
+  yard.now += 15s  // The timekeeper hasn't got to it yet.
+  reply = yard.send("ann", "undo")
+  expect reply.starts_with("You take back your paste.\n")
+  expect reply.contains("\n1  .{"░░".repeat(12)}\n") and yard.state.vat.dye == 588
+}
+
+test "undo can't change a booked layer" {
+  var yard = two_benches()
+  yard.play("ann", ["paste a1-c1", "scrape b1", "dip 1", "rinse", "rest"])
+  yard.play("bob", ["yes rest"])
+  yard.play("ann", ["queue 1"])
+  expect yard.send("ann", "undo") == "! It's waiting for the vat. Try: unqueue"
+  expect yard.send("ann", "queue").starts_with("1. ann's x, depth 1, 11 dye\n")
+  yard.play("ann", ["unqueue", "undo"])
+  expect yard.pasted("ann") == "a1-c1" and yard.state.vat.dye == 589
+}
+
+test "the paste that finish washes off can't be put back" {
+  var yard = two_benches()
+  yard.play("ann", ["paste a1", "dip 1", "hang"])
+  yard.wait(15s)
+  yard.play("ann", ["finish"])
+  expect yard.send("ann", "undo") == "! There's no banner on your bench. Try: new TITLE"
+  expect yard.state.banner(("ann", "x")).last_step is none
+}
