@@ -206,10 +206,7 @@ fn perform(edit state: State, dyer: Name, action: Action, now: Moment) -> Text {
     }
     :sketch(shade, area) => {
       key = state.bench_of(dyer)
-      state.set_target(
-        key,
-        pictures.painted(state.banner(key).target else pictures.blank, area, shade),
-      )
+      state.sketch(key, area, shade)
       views.banner(state, key, ink, now)
     }
     :next => take_next_step(edit state, dyer, now)

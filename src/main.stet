@@ -39,6 +39,7 @@ claim never uses State.start_banner except [actions.run]
 claim never uses State.discard except [actions.run]
 claim never uses State.set_paste except [actions.run]
 claim never uses State.set_target except [actions.run]
+claim never uses State.sketch except [actions.run]
 claim never uses State.undo except [actions.run]
 claim never uses State.finish except [actions.run]
 claim never uses State.dip except [actions.run]

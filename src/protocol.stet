@@ -59,7 +59,7 @@ pub table Verb | form: Str              | purpose: Str {
   sketch       | "sketch SHADE SQUARES" | "draw on the target, in a shade from 0 to 4"
   plan         | "plan"                 | "ask the notebook how to reach the target"
   next         | "next"                 | "do the first step of that plan"
-  undo         | "undo"                 | "take back your last paste or scrape on this banner"
+  undo         | "undo"                 | "take back your last paste, scrape, target or sketch"
   finish       | "finish"               | "wash off the paste, and hang the banner in the gallery"
   gallery      | "gallery"              | "see the latest finished banners"
   vat          | "vat"                  | "see how the vat is doing"

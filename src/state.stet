@@ -4,7 +4,7 @@ part queueing, secrecy, undoing
 import sha256
 import server/saved_state
 import server/store
-import ./cloth { Cloth }
+import ./cloth { Cloth, Shade }
 import ./drawing { Ink }
 import ./grid { Area, Row }
 import ./motion { Chore, Motion, Vote }
@@ -367,7 +367,18 @@ pub fn State.set_paste(edit self, key: BannerKey, area: Area, is_pasted: Bool) {
 pub fn State.set_target(edit self, key: BannerKey, target: Picture) {
   claim if succeeds { @adds_no_layer(old self) }
 
-  @banners.put(key, Banner { ..@banner(key), target })
+  var banner = @banner(key)
+  banner.set_target(target, :target(banner.target))
+  @banners.put(key, banner)
+}
+
+pub fn State.sketch(edit self, key: BannerKey, area: Area, shade: Shade) {
+  claim if succeeds { @adds_no_layer(old self) }
+
+  var banner = @banner(key)
+  sketched = pictures.painted(banner.target else pictures.blank, area, shade)
+  banner.set_target(sketched, :sketch(banner.target))
+  @banners.put(key, banner)
 }
 
 // ## The gallery

@@ -2,12 +2,15 @@
 // copy of itself, since putting that back would undo any dip, airing or booking that came after.
 part of state
 
-// Each holds the squares that it changed, which may be fewer than it named.
-pub type LastStep = paste(Area) | scrape(Area)
+// An area has just the squares that changed, which may be fewer than were named. A picture is the
+// target from before the step, if there was one.
+pub type LastStep = paste(Area) | scrape(Area) | target(Picture?) | sketch(Picture?)
 
 pub table LastStep.verb(self) -> Str {
   :paste(_)  => "paste"
   :scrape(_) => "scrape"
+  :target(_) => "target"
+  :sketch(_) => "sketch"
 }
 
 fn Banner.set_paste(edit self, area: Area, is_pasted: Bool) {
@@ -16,6 +19,11 @@ fn Banner.set_paste(edit self, area: Area, is_pasted: Bool) {
   if changed.has(true) {
     @last_step = if is_pasted { :paste(changed) } else { :scrape(changed) }
   }
+}
+
+fn Banner.set_target(edit self, target: Picture, step: LastStep) {
+  if @target != target { @last_step = step }
+  @target = target
 }
 
 // Returns the step that was taken back.
@@ -28,6 +36,7 @@ pub fn State.undo(edit self, key: BannerKey) -> LastStep {
   match step {
     :paste(area) => banner.cloth.set_paste(area, false)
     :scrape(area) => banner.cloth.set_paste(area, true)
+    :target(earlier) | :sketch(earlier) => banner.target = earlier
   }
 
   @banners.put(key, banner)

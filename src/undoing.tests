@@ -36,6 +36,31 @@ test "a command that's refused or changes nothing isn't a step, and others hear 
   expect yard.send("ann", "dip 4").starts_with("It comes up green, with 38 dye.")
 }
 
+test "a target or a sketch can be taken back, even the first" {
+  var yard = two_benches()
+  shown = yard.send("ann", "sketch 2 a1-m3")
+  yard.play("ann", ["target boat"])
+  expect yard.send("ann", "undo") == "You take back your target.\n{shown}"
+  expect yard.send("ann", "plan") == """
+    The notebook proposes 2 dips. Wait for the blue after each hang.
+      dip 3
+      hang
+      dip 3
+      hang
+    """
+
+  yard.play("ann", ["new y", each("sketch 1 a1", "sketch 0 a1")])
+  expect yard.send("ann", "undo").starts_with("You take back your sketch.\n")
+  expect yard.send("ann", "plan") == "! It has no target. Try: patterns"
+}
+
+test "a target or a sketch that changes nothing isn't a step" {
+  var yard = two_benches()
+  shown = yard.send("ann", "target tide")
+  yard.play("ann", ["paste a1", "target tide", "sketch 4 a1-m1"])
+  expect yard.send("ann", "undo") == "You take back your paste.\n{shown}"
+}
+
 test "a pasting or scraping by next can be taken back" {
   var yard = two_benches()
   shown = yard.send("ann", "target boat")
@@ -92,6 +117,24 @@ test "undo can't change a booked layer" {
   expect yard.send("ann", "queue").starts_with("1. ann's x, depth 1, 11 dye\n")
   yard.play("ann", ["unqueue", "undo"])
   expect yard.pasted("ann") == "a1-c1" and yard.state.vat.dye == 589
+}
+
+test "taking back a target doesn't bring back a layer that was rinsed off" {
+  var yard = two_benches()
+  white = yard.send("ann", "look")
+  yard.play("ann", ["dip 9", "target boat", "rinse", "undo"])
+  expect yard.send("ann", "look") == white and yard.state.vat.dye == 483
+}
+
+test "a target can be taken back before a turn or after it, and the cloth stays as it is" {
+  var yard = two_benches()
+  yard.play("ann", ["dip 1", "rinse", "rest"])
+  yard.play("bob", ["yes rest"])
+  yard.play("ann", each(["queue 1", "target boat"], ["target boat", "queue 1"]))
+  for _ in 0..each(0..3) { yard.wait(15s) }  // It's waiting, then on the line, and then blue.
+  cloth = yard.state.banner(("ann", "x")).cloth
+  yard.play("ann", ["undo"])
+  expect yard.state.banner(("ann", "x")) == Banner { cloth }
 }
 
 test "the paste that finish washes off can't be put back" {
