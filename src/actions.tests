@@ -193,7 +193,7 @@ data Turn { dyer: Dyer, pause: Pause, command: Int }
 const commands: List<Text> = [
   "new a", "new b", "use a", "use b", "discard a", "paste a1-f9", "scrape c1-m4", "dip 2", "dip 9",
   "hang", "rinse", "target moon", "next", "finish", "feed", "rest", "yes", "no", "yes feed",
-  "no rest", "look", "plan", "vat",
+  "no rest", "look", "plan", "vat", "undo",
 ]
 
 // `Yard.send` also holds each change to the store's rules about dye and airing.

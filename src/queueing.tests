@@ -388,7 +388,7 @@ data Move { player: Player, pause: Pause, command: Int }
 const commands: List<Text> = [
   "queue 9", "queue 9", "queue 5", "queue 1", "unqueue", "dip 9", "dip 1", "hang", "rinse", "next",
   "new y", "use x", "use y", "discard y", "paste a1-f9", "scrape all", "target moon", "finish",
-  "feed", "rest", "yes", "no",
+  "feed", "rest", "yes", "no", "undo",
 ]
 
 test "in any game, the queue goes as its model does" (is_low: Bool, moves: [Move]) {

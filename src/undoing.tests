@@ -145,3 +145,71 @@ test "the paste that finish washes off can't be put back" {
   expect yard.send("ann", "undo") == "! There's no banner on your bench. Try: new TITLE"
   expect yard.state.banner(("ann", "x")).last_step is none
 }
+
+// ## A plain model of undo, from the ticket's words
+
+// A banner's last step, and the whole banner as it was just before that.
+data Slip { verb: Text, before: Banner }
+
+fn paste_on(banner: Banner) -> Area { grid.map(at => banner.cloth.squares[at].is_pasted) }
+
+// Sends `undo` for a banner's owner, and checks what it does. Returns whether it was accepted.
+fn Yard.check_undo(edit self, key: BannerKey, slip: Slip) -> Bool {
+  was = copy @state.banner(key)
+  reply = @send(key.0, "undo")
+  banner = @state.banner(key)
+  if slip.verb is "paste" | "scrape" and was.cloth.stage is not :dry {
+    expect banner == was and reply.starts_with("! ") and reply == @send(key.0, "paste a1")
+    return false
+  }
+
+  expect reply.starts_with("You take back your {slip.verb}.\n")
+  expect banner.target == slip.before.target and paste_on(banner) == paste_on(slip.before)
+  expect banner.cloth.stage == was.cloth.stage
+  for at, square in banner.cloth.squares {
+    expect square == cloth.Square { ..was.cloth.squares[at], is_pasted: square.is_pasted }
+  }
+
+  true
+}
+
+type Player = ann | bob
+type Pause = Int where 0 <= it <= 20
+data Move { player: Player, pause: Pause, command: Int }
+
+const commands: List<Text> = [
+  "undo", "undo", "undo", "undo", "paste a1-f9", "paste d1-m2", "scrape c1-m4", "scrape all",
+  "target moon", "target tide", "sketch 2 a1-m3", "next", "dip 5", "hang", "rinse", "queue 9",
+  "unqueue", "new y", "use x", "use y", "discard y", "finish", "rest",
+]
+
+test "in any game, undo goes as its model does" (moves: [Move]) {
+  var yard = two_benches(), slips = Map<BannerKey, Slip>()
+  for move in moves {
+    yard.wait(move.pause * 1s)
+    (dyer, line) = (move.player.name, commands[move.command.floor_mod(commands.size)])
+    if line == "undo" {
+      key = yard.state.bench_of(dyer) catch _ { continue }
+      match slips.get(key) {
+        some(slip) => if yard.check_undo(key, slip) { slips.swap_remove(key) }
+        none => expect yard.send(dyer, line) == nothing_to_undo
+      }
+
+      continue
+    }
+
+    before = yard.state.banners_of(dyer)
+    reply = yard.send(dyer, line)
+    verb = (reply.strip_prefix("The notebook says: ") else line).cut(' ').0
+    for (key, was) in before {
+      if yard.state.banners.get(key) is some(banner) {
+        has_changed = banner.cloth != was.cloth or banner.target != was.target
+        if has_changed and verb is "paste" | "scrape" | "target" | "sketch" {
+          slips[key] = Slip { verb, before: was }
+        }
+      } else {
+        slips.swap_remove(key)
+      }
+    }
+  }
+}

@@ -90,6 +90,7 @@ try:
     come_back = ann.play("join ann").splitlines()[-1]
     checkers = " ".join(("0101010101010", "1010101010101")[row % 2] for row in range(9))
     ann.play("new check", f"target {checkers}", ("scrape" + " a1-m9" * 169).ljust(MAX_LINE))
+    ann.play(("sketch 4" + " a1-m9" * 169).ljust(MAX_LINE), "undo".ljust(MAX_LINE))
     ann.play(*ann.play("plan").splitlines()[1:])
     blue_at = time.time() + 15
 
