@@ -8,7 +8,10 @@ import ./notebook { after_step, mark_of, Step }
 import ./pictures
 import ./protocol { Action }
 import ./refusal { Refusal }
-import ./state { a_command_passes_nobody, BannerKey, has_only_waited, State }
+import ./state {
+  a_command_passes_nobody, a_command_remembers_any_slip, an_undo_command_undoes, BannerKey,
+  has_only_waited, State,
+}
 import ./views
 import ./wording { time_left }
 
@@ -21,6 +24,10 @@ spec fn worked_on(state: State, dyer: Name, action: Action) -> BannerKey? {
     :unqueue => state.queued_by(dyer)
     :use(_) | :propose(_) | :vote(_, _) | :say(_) | :set_ink(_) => none
   }
+}
+
+spec fn keeps_bench(action: Action) -> Bool {
+  action is not :new(_) | :use(_) | :discard(_) | :finish
 }
 
 // Whether this square may be under the surface. `next` dips as deep as the notebook says.
@@ -100,6 +107,15 @@ pub fn run(edit state: State, dyer: Name, action: Action, now: Moment) -> Text {
   claim if succeeds and action is :step(step) { has_taken(old state, state, dyer, step) }
   claim if succeeds and action is :queue(depth) { has_booked(old state, state, dyer, depth) }
   claim if succeeds and action is :next { is_within_target(state, dyer) }
+  claim if succeeds and keeps_bench(action) { state.bench(dyer) == (old state).bench(dyer) }
+
+  // A slip is remembered, and `undo` takes it back whenever the banner's stage allows.
+  claim if succeeds and action is not :undo | :finish { state.remembers_any_slip(old state, now) }
+
+  claim if succeeds and action is :undo { state.has_undone(old state, dyer, now) }
+  claim if action is :undo and (old state).bench_banner(dyer) is some(was) and was.can_undo() {
+    succeeds
+  }
 
   // Nobody gets dye ahead of a dyer who's waiting, and no turn is left that the vat could take.
   claim if succeeds { state.passes_nobody(old state) and state.has_no_turn_due() }
@@ -152,6 +168,14 @@ pub fn run(edit state: State, dyer: Name, action: Action, now: Moment) -> Text {
     a_command_passes_nobody(old state, ready, acted, state, now)
   }
 
+  prove if action is not :undo | :finish { state.remembers_any_slip(old state, now) } by {
+    a_command_remembers_any_slip(old state, ready, acted, state, now)
+  }
+
+  prove if action is :undo { state.has_undone(old state, dyer, now) } by {
+    an_undo_command_undoes(old state, ready, acted, state, dyer, now)
+  }
+
   reply
 }
 
@@ -167,12 +191,25 @@ fn perform(edit state: State, dyer: Name, action: Action, now: Moment) -> Text {
     state.passes_nobody(old state) and state.books_at_the_back(old state)
   }
 
+  claim if succeeds and keeps_bench(action) { state.bench(dyer) == (old state).bench(dyer) }
   claim state.vat.air >= (old state).vat.air
   claim if action is not :propose(_) | :vote(_, _) { identical(state.motion, old state.motion) }
   claim if succeeds { state.spares_other_dyers(old state, dyer) }
   claim if succeeds {
     state.spares_other_banners(old state, worked_on(old state, dyer, action))
   }
+
+  // `undo` takes back the last step of the banner on the bench, once, and isn't refused without
+  // cause.
+  claim if action is :undo {
+    succeeds == ((old state).bench_banner(dyer) is some(was) and was.can_undo())
+  }
+
+  claim if succeeds and action is :undo {
+    (old state).bench(dyer) is some(key) and state.steps_back(old state, key)
+  }
+
+  claim if succeeds and action is not :undo | :finish { state.notes_every_step(old state) }
 
   ink = state.ink_of(dyer)
   match action {
@@ -245,6 +282,7 @@ fn perform(edit state: State, dyer: Name, action: Action, now: Moment) -> Text {
 fn take_next_step(edit state: State, dyer: Name, now: Moment) -> Text {
   claim if succeeds { state.respects_airing(old state, now) }
   claim if succeeds { dyes_only_bare_squares(old state, state, :next) }
+  claim if succeeds { state.notes_every_step(old state) }
   claim if succeeds { state.spares_other_dyers(old state, dyer) }
   claim if succeeds {
     state.spares_other_banners(old state, (old state).bench(dyer))
@@ -315,6 +353,7 @@ fn take_step(edit state: State, dyer: Name, step: Step, now: Moment) -> Text {
   }
 
   claim if succeeds { dyes_only_bare_squares(old state, state, :step(step)) }
+  claim if succeeds { state.notes_every_step(old state) }
   claim if succeeds { state.spares_other_dyers(old state, dyer) }
 
   // A step does what the notebook expects, and isn't refused without cause.

@@ -333,6 +333,7 @@ pub fn State.put_on_bench(edit self, dyer: Name, title: Name) {
 pub fn State.start_banner(edit self, dyer: Name, title: Name) {
   claim if succeeds { @accounts_for_dye(old self) }
   claim if succeeds { @adds_no_layer(old self) }
+  claim if succeeds { @notes_every_step(old self) }
   claim @spares_other_banners(old self, (dyer, title)) and @spares_other_dyers(old self, dyer)
 
   if @banners.has((dyer, title)) { fail Refusal.title_taken }
@@ -347,6 +348,7 @@ pub fn State.start_banner(edit self, dyer: Name, title: Name) {
 pub fn State.discard(edit self, dyer: Name, title: Name) {
   claim if succeeds { @accounts_for_dye(old self) }
   claim if succeeds { @adds_no_layer(old self) }
+  claim if succeeds { @notes_every_step(old self) }
   claim @spares_other_banners(old self, (dyer, title)) and @spares_other_dyers(old self, dyer)
 
   banner = @banner((dyer, title))
@@ -358,6 +360,7 @@ pub fn State.discard(edit self, dyer: Name, title: Name) {
 
 pub fn State.set_paste(edit self, key: BannerKey, area: Area, is_pasted: Bool) {
   claim if succeeds { @accounts_for_dye(old self) }
+  claim if succeeds { @notes_every_step(old self) }
 
   var banner = @banner(key)
   banner.set_paste(area, is_pasted)
@@ -366,6 +369,7 @@ pub fn State.set_paste(edit self, key: BannerKey, area: Area, is_pasted: Bool) {
 
 pub fn State.set_target(edit self, key: BannerKey, target: Picture) {
   claim if succeeds { @adds_no_layer(old self) }
+  claim if succeeds { @notes_every_step(old self) }
 
   var banner = @banner(key)
   banner.set_target(target, :target(banner.target))
@@ -374,6 +378,7 @@ pub fn State.set_target(edit self, key: BannerKey, target: Picture) {
 
 pub fn State.sketch(edit self, key: BannerKey, area: Area, shade: Shade) {
   claim if succeeds { @adds_no_layer(old self) }
+  claim if succeeds { @notes_every_step(old self) }
 
   var banner = @banner(key)
   sketched = pictures.painted(banner.target else pictures.blank, area, shade)
@@ -433,6 +438,7 @@ pub fn State.hang(edit self, key: BannerKey, now: Moment) -> Moment {
 pub fn State.rinse(edit self, key: BannerKey) -> Int {
   claim if succeeds { @accounts_for_dye(old self) }
   claim if succeeds { @adds_no_layer(old self) }
+  claim if succeeds { @notes_every_step(old self) }
 
   var banner = @banner(key)
   lost = banner.cloth.rinse()
@@ -576,6 +582,7 @@ spec fn has_only_aired(before: Banner?, after: Banner?, now: Moment) -> Bool {
     after is some(banner)
       and banner.target == was.target
       and banner.finished_at == was.finished_at
+      and banner.last_step == was.last_step
       and banner.cloth.is_set_from(was.cloth)
   } else {
     after == before
