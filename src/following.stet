@@ -97,7 +97,7 @@ pub fn undo_takes_back_a_slip(
   is_accepted = attempt(edit state, dyer, :undo, undone_at)
 
   // The banner is as it was, unless its layer set or its turn came during either command. "At once"
-  // is too soon for both of those.
+  // is too soon for a turn to come and its layer to set as well.
   spec is_at_once = undone_at < slipped_at + 15s
   spec restored = Banner { ..start, last_step: none }
   spec is_restored = has_only_waited(restored, state.saved(key), slipped_at)

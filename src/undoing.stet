@@ -118,8 +118,8 @@ spec fn LastStep.accounts_for(self, was: Banner, banner: Banner, now: Moment) ->
   }
 }
 
-// Each banner has the paste, the target and the last step that it had `before`, unless it's on the
-// dyer's bench and has a new step that leads back there.
+// Each banner has the paste, the target and the last step that it had `before`, unless it has a new
+// step that leads back there.
 pub spec fn State.remembers_any_slip(self, before: State, now: Moment) -> Bool {
   opaque
   every key: BannerKey {
