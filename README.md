@@ -54,6 +54,8 @@ An empty line ends each reply. A refusal begins with `! `, and a dip's may have 
 - Names are never freed, and keys can't be recovered. A name stays taken even if a crash or a dropped connection loses its welcome, and the yard's 100,000 can run out.
 
 ## What's proved
+An *action* here is any command that can change the yard, apart from `join` and `quit`.
+
 **Dye**
 - In a dip, your saved banner gains exactly the dye that the vat loses. Pasted squares, and those above the surface, gain none, and every other square gains one layer if it has room. Only `dip`, `next` and a booked turn add dye to a banner.
 - No command makes or loses dye, apart from what's counted as fed, rinsed or thrown away.
@@ -61,19 +63,19 @@ An empty line ends each reply. A refusal begins with `! `, and a dip's may have 
 **Airing**
 - A new layer needs at least the time that the vat's air calls for. That time starts no sooner than it's hung, and nothing shortens it.
 - For as long as you keep a banner, its blue changes only as a layer that has had its whole time sets.
-- Once its time is up, the next accepted action sets it. That it also sets when nobody acts is only tested.
+- Once a layer's time is up, the next accepted action sets it. That's only tested if the action is on that same banner, and so is that it's then too late to `rinse`.
 
 **The notebook**
 - It gives no plan if a blue square would have to become lighter. It gives one whenever the target has some blue and no square has too much dye, counting a booked layer, and no plan could have fewer dips.
 - If you type a plan's steps in order, and change nothing else, your saved banner's blue is exactly the target once it's dry, whatever other dyers do meanwhile. That holds too if you `queue` in place of a `dip` and its `hang`. Only a layer on the line, the queue, or a vat that's resting, spoiled or low, can hold up a step. Writing the steps as text and reading them back is only tested.
-- `next` takes the first step of the plan, never makes a square darker than the target, and says that the banner matches only if it does, and `finish` would take it. It plans afresh each time, and that repeating it gets to the end is only tested.
+- `next` takes the first step of a fresh plan, and never makes a square darker than the target. It tells you to `finish` only if the banner matches its target and can be finished. That repeating `next` gets you there is only tested.
 - `next` refuses a waiting banner. For any other that has no plan, it gives the notebook's reason. It never tells you to wait for a layer that's too dark.
 
 **The queue**
 - A booking is for the depth that you gave, and for a dry banner that would take dye. It goes behind all the others, and you can't have two. That a fair booking is accepted, and the limit of 100, are only tested.
 - While you wait, no banner gains dye unless it was booked before yours. That's proved of every change that's saved.
 - A turn goes to the first banner and ends its booking. It gives exactly the layer that was booked, which is what the vat loses, and hangs it for as long as after any dip. It changes no dyer's bench, and puts nobody at work.
-- After an accepted command, or the timekeeper's work, nobody is left first in the queue whose dip the vat could take. That the timekeeper runs when the lid is due off, and as the server starts, is only tested.
+- After an accepted action, or the end of a rest or a vote, nobody is left first in the queue whose dip the vat could take.
 - The list, the numbers of places and the queue's news are only tested, and so is that your own commands, apart from `unqueue`, leave your place alone.
 
 **Undo**
@@ -86,7 +88,7 @@ An empty line ends each reply. A refusal begins with `! `, and a dip's may have 
 - The vat is fed or rested only after a vote with more yeses than noes, and once for each vote. What's carried is done. How long a rest lasts is only tested.
 - You cast only your own vote, and a `yes` or `no` that's accepted is counted. A second one replaces your first, and asking again doesn't restart the vote.
 - A vote that names a chore never counts for the other one, and a refused vote leaves the count as it was.
-- A bare `yes` or `no` is refused within 10 seconds of the time that's saved as a vote ends. That nothing else changes that time is only tested.
+- The yard notes when each vote ends, and refuses a bare `yes` or `no` for 10 seconds from then. That nothing else changes the noted time is only tested.
 - A vote ends early only if the dyers at work who haven't voted couldn't change it. How long a dyer counts as at work is only tested.
 
 **Names and keys**
@@ -98,4 +100,4 @@ An empty line ends each reply. A refusal begins with `! `, and a dip's may have 
 
 The proofs take the store's library, the clock and the system's random bytes on trust. They don't rule out a command that's refused for sending too fast, that can't be saved, or that panics. The rules about a name's key, the total of dye, blue and airing time are also checked on every change, and nothing is saved if one is broken.
 
-The rest is only tested. That includes reading commands, drawing, the news, the limits, dyers who act at once, and that confirmed work survives a crash or a power failure.
+The rest is only tested. That includes reading commands, drawing, the news, the limits, dyers who act at once, and that confirmed work survives a crash or a power failure. It also includes that layers set, votes close, rests end and turns come on time when nobody is typing, or as the server starts.
