@@ -18,3 +18,27 @@ None of these breaks a stated rule, but each could hurt a player. I left out the
 2. **Should airing and rests follow the machine's clock when it's reset?** Set back an hour during a 14 s rest, it shut the vat for that hour: a minute later, `vat` said `It opens in 3554s`. No command takes the lid off. Set forward, it turned a layer blue within seconds of hanging.
 3. **Should each connection have its own bench?** They share one. Ann types `use x` and `paste m9` in one window, then `use y` and `paste m9` in another. `undo` in the first window takes back the paste on y.
 4. **Does a vote have to work with all 100,000 dyers at work?** With that many at work and a vote open, each change took 5 ms or more. When 3,000 of them answered at once, 1,072 were counted before the close, and the rest got `! There's nothing to vote on.` The machine had some other load, and those clients were behind on the news.
+
+## 2027-01-07, at 33fc588
+One small bug, which loses no work.
+
+### Bug: the gallery can miss one of the latest six
+- **Input:** Seven dyers each do `new x`, `dip 1` and `hang`, and wait for the blue. A script sends `finish` for bob and then for ann, without waiting for bob's reply. The news has bob's first, and then ann's. Cat, dan, eve, fay and gus then `finish`, a second apart. Anyone types `gallery`.
+- **Right answer:** gus, fay, eve, dan, cat and **ann**. NOTES.md says "The gallery shows the latest six."
+- **What it did:** It showed gus, fay, eve, dan, cat and **bob**, in 6 runs of 10. A restart didn't change that.
+- **With one dyer:** Ann has seven dry, dyed banners, and pastes `use g`, `finish`, `use f`, `finish` and so on down to `a` in one go. The right answer is a, b, c, d, e, f. In 4 runs of 10 it showed g in place of f, as in b, a, d, c, e, g, and in all 10 the order was wrong. With 5 ms between banners, all 10 runs were right, so typing by hand is unlikely to show it.
+
+### What I tried
+All of it was on the built server, in real time.
+- Yards saved by four earlier builds, both killed and stopped, with green and finished banners, an open vote, and a queue where the build had one. All came through, with nothing to `undo`. So did two yards that filled memory. The old builds refuse the new data and leave it whole.
+- 100,000 dyers with nearly 4 million banners. That took 2.9 GB, and 16 s to start after a kill. No banner was lost, and a dyer's commands took under 10 ms.
+- 90 random targets on pasted or part-dyed cloth, reached by typing the plan, by `queue` or by `next`, and read back in both inks. All were exact, in the fewest dips.
+- 25 shutdowns among 40 busy dyers. Just the confirmed work was saved. 200 clients that closed their sending side got every reply.
+- 150 flipped bits in the journal, each refused at the start. The data folder removed, moved, replaced and overwritten while in use. Four rounds of filling memory, changing targets and killing the server.
+- Floods of blank lines and of looking, 3,000 strangers at a server with 204 places, both limits on pace, names such as `all` and `-`, and the server's replies sent back as commands.
+
+### For the owner to decide
+1. **Should a late `feed` open a second vote?** The vat has 15 dye and no air, and ann and bob `queue 9`. Everyone hears `The queue needs dye. Try: feed`, so ann, bob and cat each type `feed`, 2 s apart. Bob's carries it, and the two turns leave 366 dye and 44 air. Cat's gets the same reply as theirs, but opens a new vote. Nobody answers, so it's carried 1 to 0, and the second feeding spoils the vat with 64 air. A late `yes feed` would have been refused.
+2. **Should a rest that's carried while the server is down start at the vote's close?** I killed it with 60 air and a vote to rest at 1 to 0, and started it 90 s later. The 20 s vote and the 40 s rest could both have been over, but `vat` said `It opens in 40s`. NOTES.md says that rests and votes carry on while it's down, and says only of turns that they wait for the start.
+3. **Should half a line cut a dyer's two hours to five minutes?** A dyer who had joined sent `say hel` with no line ending, and after 300 s was dropped with `! You have been silent for too long.` This affects only a client that sends each key as it's typed.
+4. **Should the goodbye promise that work is saved when the server knows that its files are gone?** After I removed the data folder, it rightly confirmed no more changes, and logged why. But on SIGTERM it still told ann `Your work is saved.`
