@@ -511,6 +511,26 @@ test "just after a vote is lost, an answer to the next has to name its chore" {
   })
 }
 
+fn wait_until(time: Duration, since: scenarios.Checkpoint) {
+  wait(time - (checkpoint().at - since.at) * 1ms)
+}
+
+test "a restart doesn't let a late feed through" {
+  with_server(() => {
+    come_back = gather_three()
+    for dyer in ["ann", "bob"] { play(dyer, ["feed"]) }
+    fed = checkpoint()
+    play("bob", ["new x", "dip 9"])
+    if each(true, false) { scenarios.kill() } else { power_loss() }
+    start([])
+    play("later", [come_back])
+    wait_until(9s, since: fed)
+    expect reply_to("later", "feed") == "! The vat has just been fed. Try: vat"
+    wait_until(10s, since: fed)
+    expect reply_to("later", "feed") == "You ask to feed the vat, and vote yes."
+  })
+}
+
 // Each of the three has a white x, the vat has 483 dye, and its lid is on for 16 seconds. Returns
 // Cat's way back.
 fn gather_under_the_lid() -> Text {

@@ -105,6 +105,45 @@ test "however a vote ends, a bare answer to the next is refused for just 10 seco
   expect yard.send("cy", answer) == "You vote {answer} on whether to {chore} the vat."
 }
 
+const just_fed = "! The vat has just been fed. Try: vat"
+
+// Bob's `feed` has just carried Ann's, and his dip has left 483 dye and 44 air.
+fn just_after_a_feeding() -> Yard {
+  var yard = yard_of(["ann", "bob", "cat"])
+  for dyer in ["ann", "bob"] { yard.play(dyer, ["feed"]) }
+  expect yard.state.vat.dye == 600 and yard.state.vat.air == 32
+  expect yard.send("cat", "feed") == "! The vat is already full."
+  yard.play("bob", ["dip 9"])
+  yard
+}
+
+test "a late feed doesn't feed the vat twice, and nobody hears of it" {
+  var yard = just_after_a_feeding()
+  heard = yard.state.news.latest()
+  expect yard.send("cat", "feed") == just_fed
+  yard.wait(25s)
+  expect yard.state.news.latest() == heard
+  expect yard.state.vat.dye == 483 and yard.state.vat.air == 44
+}
+
+test "the wait after a feeding outlasts a vote to rest, and a lost vote starts none" {
+  var yard = just_after_a_feeding()
+  yard.play("cat", ["rest"])
+  expect yard.send("ann", "feed")
+    == "! The yard is voting on whether to rest the vat. Say: yes rest, or no rest"
+  yard.wait(5s)
+  for dyer in ["ann", "bob"] { yard.play(dyer, ["no rest"]) }
+  yard.wait(1s)
+  expect yard.send("ann", "feed") == just_fed
+
+  yard.wait(5s)
+  yard.play("ann", ["feed"])
+  for dyer in ["bob", "cat"] { yard.play(dyer, ["no feed"]) }
+  expect yard.state.motion is none
+  yard.play("ann", ["feed"])
+  expect yard.send("cat", "vat").ends_with("Vote to feed the vat: 1 yes, 0 no, closing in 20s.")
+}
+
 type Voter = ann | bo | cy
 type Line = ask(Chore) | bare(Vote) | named(Vote, Chore)
 type Pause = Int where 0 <= it <= 12
