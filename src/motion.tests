@@ -187,3 +187,64 @@ test "in any game, a vote counts only where it's surely meant, and a refused one
     }
   }
 }
+
+// How a vote ends, and how long after that the next is asked for. If the server is down meanwhile,
+// it's the next command that finds what has come due.
+type Ending = carried_early | lost_early | carried_at_close | tied_at_close
+type Nudge = Int where -1 <= it <= 1
+data Round { chore: Chore, ending: Ending, pause: Pause, nudge_ms: Nudge, is_down: Bool }
+
+// Ann has just opened a vote. This leaves the clock at its end.
+fn Yard.end_vote(edit self, chore: Chore, ending: Ending) {
+  match ending {
+    :carried_early => @play("bo", [chore.name])
+    :lost_early => for dyer in ["bo", "cy"] { @play(dyer, ["no {chore.name}"]) }
+    :carried_at_close => @now += 20s
+    :tied_at_close => {
+      @play("bo", ["no {chore.name}"])
+      @now += 20s
+    }
+  }
+}
+
+test "in any run of votes, just a feed within 10 seconds of a feeding is held back" (
+  rounds: [Round],
+) {
+  var yard = yard_of(["ann", "bo", "cy"]), last_fed = Moment.epoch()
+  for round in rounds {
+    for dyer in ["bo", "cy"] { yard.play(dyer, ["say I'm still at work"]) }
+    for line in ["rinse", "dip 1"] { _ = yard.send("ann", line) }  // So the vat needs tending.
+
+    dye_vat = copy yard.state.vat
+    reply = yard.send("ann", round.chore.name)
+    expect reply == match round.chore {
+      _ if dye_vat.resting_until is not none => "! The vat is resting under its lid."
+      :rest if dye_vat.air == 0 => "! The vat has no air in it."
+      :feed if dye_vat.dye == 600 => "! The vat is already full."
+      :feed if yard.now - last_fed < 10s => just_fed
+      else => "You ask to {round.chore.name} the vat, and vote yes."
+    }
+
+    if reply.starts_with("! ") {
+      expect yard.state.motion is none
+    } else {
+      yard.end_vote(round.chore, round.ending)
+      is_carried = round.ending is :carried_early | :carried_at_close
+      if round.chore is :feed and is_carried { last_fed = yard.now }
+    }
+
+    pause = max(round.pause * 1s + round.nudge_ms * 1ms, 0s)
+    if round.is_down { yard.now += pause } else { yard.wait(pause) }
+  }
+}
+
+test "the wait after a feeding is just 10 seconds from the end of its vote" {
+  var yard = yard_of(["ann", "bo", "cy"])
+  yard.play("ann", ["feed"])
+  yard.end_vote(:feed, each(:carried_early, :carried_at_close))
+  yard.now += 10s - 1ms
+  yard.play("bo", ["dip 1"])
+  expect yard.send("cy", "feed") == just_fed
+  yard.wait(1ms)
+  yard.play("cy", ["feed"])
+}
