@@ -14,6 +14,7 @@
 8. A turn gives my banner exactly the layer that I booked, from the vat's dye, with its whole airing time.
 9. A slip followed at once by `undo` leaves my banner exactly as it was before the slip.
 10. `undo` takes back only my own work, on the banner that's on my bench.
+11. No vote to feed opens within 10 seconds after one was carried.
 
 ## Other rules
 - The vat holds 600 dye, and a layer on one square takes 1. A dip that needs more than is left, or that would dye nothing, is refused.
@@ -32,6 +33,7 @@
 - A first `target` or `sketch` counts as a step even if it's all white, since the banner had no target before.
 - There's one vote at a time, and none during a rest, on feeding a full vat or on resting a clear one. Whoever asks votes yes, and dipping goes on meanwhile.
 - A vote that runs out of time ends at its close, even if the server is down. The 10 seconds in which an answer has to name its chore start then, and apply even if the new vote is on the same chore.
+- The wait after a feeding starts at its vote's end too. It's the last reason to refuse `feed`, after a vote to rest, the lid and a full vat. A lost vote starts no wait, and `rest` has none.
 - A vote ends early once the dyers at work who haven't voted couldn't change it. A dyer is at work for 3 minutes after joining, speaking or changing something, or until `quit`.
 - `who` names at most 1,000 dyers, who are those that acted last, and counts the rest.
 - A finished banner can be looked at or discarded, but not worked on. The gallery shows the latest six.

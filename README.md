@@ -50,6 +50,7 @@ An empty line ends each reply. A refusal begins with `! `, and a dip's may have 
 - Nobody is passed over, even for a smaller dip that would fit. If the first in the queue needs dye or a rest, everyone waits until the yard votes for it or that dyer gives up the place.
 - The yard agrees only with more yeses than noes. A tie does nothing, so in a yard of two either can block the other.
 - For 10 seconds after a vote ends, a bare `yes` or `no` to the next is refused, even across a restart. After that it counts for the open vote, whichever you meant, so name the chore to be sure.
+- For 10 seconds after a vote to feed is carried, a `feed` that would open another is refused, even across a restart. After that it's taken as meant, and can pass 1 to 0 and stir in more air, so look at the `vat` first.
 - A new name votes at once, so one person with several names has several votes, and can hold several places.
 - Names are never freed, and keys can't be recovered. A name stays taken even if a crash or a dropped connection loses its welcome, and the yard's 100,000 can run out.
 

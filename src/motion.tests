@@ -1,5 +1,7 @@
 import ./playing { Yard }
 
+const just_fed = "! The vat has just been fed. Try: vat"
+
 // Everyone is at work, and Ann has just dipped.
 fn yard_of(dyers: [Name]) -> Yard {
   var yard = Yard(dyers)
@@ -85,18 +87,25 @@ test "a vat that needs nothing isn't voted on" {
 test "however a vote ends, a bare answer to the next is refused for just 10 seconds" {
   var yard = yard_of(["ann", "bo", "cy"])
   yard.play("ann", ["feed"])
+  is_carried = each(true, false)
   var ended = yard.now
   if each(true, false) {
     yard.play("bo", ["no"])
-    yard.play("cy", [each("yes", "no")])
+    yard.play("cy", [if is_carried { "yes" } else { "no" }])
   } else {
-    if each(true, false) { yard.play("bo", ["no"]) }
+    if not is_carried { yard.play("bo", ["no"]) }
     ended += 20s
     yard.now = ended + each(0s, 7s)  // Nothing is settled yet, as if the server had been down.
   }
 
   chore = each("feed", "rest")
-  yard.play("ann", ["rinse", "dip 1", chore])
+  yard.play("ann", ["rinse", "dip 1"])
+  if is_carried and chore == "feed" {
+    expect yard.send("ann", chore) == just_fed
+    return
+  }
+
+  yard.play("ann", [chore])
   yard.wait(ended + 10s - 1ms - yard.now)
   answer = each("yes", "no")
   expect yard.send("cy", answer)
@@ -104,8 +113,6 @@ test "however a vote ends, a bare answer to the next is refused for just 10 seco
   yard.wait(1ms)
   expect yard.send("cy", answer) == "You vote {answer} on whether to {chore} the vat."
 }
-
-const just_fed = "! The vat has just been fed. Try: vat"
 
 // Bob's `feed` has just carried Ann's, and his dip has left 483 dye and 44 air.
 fn just_after_a_feeding() -> Yard {

@@ -27,6 +27,7 @@ pub type Refusal =
   | bad_depth
   | unspeakable
   | vat_full
+  | just_fed
   | vat_clear
   | other_motion(Chore)
   | no_motion
@@ -76,6 +77,7 @@ pub fn Refusal.explain(self) -> Text {
     :bad_depth => "A depth is 1 to 9 rows, counted from the bottom."
     :unspeakable => "You can only say what can be printed on one line."
     :vat_full => "The vat is already full."
+    :just_fed => "The vat has just been fed. Try: vat"
     :vat_clear => "The vat has no air in it."
     :other_motion(chore) =>
       "The yard is voting on whether to {chore.name} the vat. Say: {ways_to_vote(chore)}"

@@ -84,6 +84,7 @@ pub type State {
   pub readonly vat: Vat = Vat(),
   pub readonly motion: Motion? = none,
   last_vote_ended: Moment? = none,
+  last_fed: Moment? = none,     // When the last vote to feed that was carried ended.
   last_holdup: Holdup? = none,  // As of the last change, so that each is announced just once.
   pub news: News = News(),
   dye_fed: Int = 0,   // All that feeding has added.
@@ -467,7 +468,12 @@ pub fn State.propose(edit self, dyer: Name, chore: Chore, now: Moment) {
 
   @vat.check_open()
   match chore {
-    :feed => if @vat.dye == vat.capacity { fail Refusal.vat_full }
+    :feed => {
+      if @vat.dye == vat.capacity { fail Refusal.vat_full }
+
+      // It may have been meant for the vote that has just been carried.
+      if @last_fed is some(fed) and now < fed + late_answer_time { fail Refusal.just_fed }
+    }
     :rest => if @vat.air == 0 { fail Refusal.vat_clear }
   }
 
@@ -535,19 +541,21 @@ fn State.settle_motion(edit self, now: Moment) {
   claim if old @motion is some(was) and @motion is none { @last_vote_ended == min(now, was.closes) }
 
   open = @motion else return
+  ended = min(now, open.closes)
   outcome: Text = match open.verdict(@dyers_at_work(now), now) {
     :undecided => return
     :lost => "The yard doesn't agree to {open.chore.name} the vat."
     :carried(:feed) => {
       added = @vat.feed()
       @dye_fed += added
+      @last_fed = ended
       "The yard agrees, and stirs {added} dye into the vat. It has {@vat.air} air."
     }
     :carried(:rest) =>
       "The yard agrees, and the lid goes on the vat for {time_left(@vat.rest(now), now)}."
   }
 
-  @last_vote_ended = min(now, open.closes)
+  @last_vote_ended = ended
   @motion = none
   @news.announce(outcome)
 }
