@@ -1,6 +1,7 @@
 import ./playing { Yard }
 
 const nothing_to_undo = "! There's nothing to undo."
+const dipped_since = "! It has been dipped since. Rinse it before it sets, and then undo."
 
 // Ann and Bob each have a white banner called x.
 fn two_benches() -> Yard {
@@ -106,6 +107,17 @@ test "paste can't be taken back under a green layer, and taking it back later le
   reply = yard.send("ann", "undo")
   expect reply.starts_with("You take back your paste.\n")
   expect reply.contains("\n1  .{"░░".repeat(12)}\n") and yard.state.vat.dye == 588
+}
+
+test "undo says to rinse a slip that has been dipped, and other commands keep their words" {
+  var yard = two_benches()
+  yard.play("ann", ["paste a1-c2", "scrape all", each("queue 2", "dip 2")])
+  expect yard.send("ann", "undo") == dipped_since
+  expect yard.send("ann", "paste a1")
+    == "! Its last layer is still green. Hang it and wait, or rinse it off."
+  yard.play("ann", ["rinse"])
+  expect yard.send("ann", "undo").starts_with("You take back your scrape.\n")
+  expect yard.send("ann", "dip 2").starts_with("It comes up green, with 20 dye.")
 }
 
 test "undo can't change a booked layer" {
