@@ -158,6 +158,57 @@ test "the paste that finish washes off can't be put back" {
   expect yard.state.banner(("ann", "x")).last_step is none
 }
 
+// ## Taking undo's advice
+
+// All that a refusal might tell a dyer to do with a banner that isn't dry.
+type Advice = hang | wait | rinse | unqueue
+
+fn Yard.follow_advice(edit self, dyer: Name, advice: Advice) {
+  match advice {
+    :rinse | :unqueue => @play(dyer, [advice.name])
+    :hang | :wait => {
+      _ = @send(dyer, "hang")  // It may be on the line already, or in the queue.
+      for _ in 0..2 { @wait(1m) }
+    }
+  }
+}
+
+type Sequel = dripping | hung | had_turn | waiting
+
+test "whatever a refused undo says to do, doing it saves the banner" (
+  is_pasting: Bool,
+  slipped: Area,
+  depth: Row,
+  sequel: Sequel,
+) {
+  var yard = two_benches()
+  if sequel is :waiting {
+    yard.play("bob", ["dip 1", "rest"])
+    yard.play("ann", ["yes rest"])
+  }
+
+  // The slip always changes a1 or b1, and leaves c1 bare to take dye.
+  yard.play("ann", ["paste a1 a2-f9"])
+  meant = copy yard.state.banner(("ann", "x")).cloth
+  area: Area = grid.map(at => at < 2 or (at > 2 and slipped[at]))
+  yard.play("ann", [protocol.write_step(if is_pasting { :paste(area) } else { :scrape(area) })])
+  match sequel {
+    :dripping => yard.play("ann", ["dip {depth}"])
+    :hung => yard.play("ann", ["dip {depth}", "hang"])
+    :had_turn | :waiting => yard.play("ann", ["queue {depth}"])
+  }
+
+  refusal = yard.send("ann", "undo").lower_ascii()
+  offered = refusal.words().filter_map(word => Advice.from_name(word.trim_chars(ascii_set(".,"))))
+  expect refusal.starts_with("! ") and not offered.is_empty()
+  for advice in offered {
+    var advised = copy yard
+    advised.follow_advice("ann", advice)
+    advised.play("ann", ["undo"])
+    expect advised.state.banner(("ann", "x")).cloth == meant
+  }
+}
+
 // ## A plain model of undo, from the ticket's words
 
 // A banner's last step, and the whole banner as it was just before that.
