@@ -47,6 +47,7 @@ pub type Refusal =
   | no_place
   | queue_full
   | nothing_to_undo
+  | dipped_since
 
 // What's in the way of a dip that could be booked instead.
 pub type Obstacle = queue | lid | spoiled | short(needed: Int, left: Int)
@@ -101,6 +102,7 @@ pub fn Refusal.explain(self) -> Text {
     :no_place => "You aren't in the queue."
     :queue_full => "The queue is full."
     :nothing_to_undo => "There's nothing to undo."
+    :dipped_since => "It has been dipped since. Rinse it before it sets, and then undo."
   }
 }
 

@@ -34,6 +34,10 @@ pub fn State.undo(edit self, key: BannerKey) -> LastStep {
 
   var banner = @banner(key)
   step = banner.last_step.take() else fail Refusal.nothing_to_undo
+  if step is :paste(_) | :scrape(_) and banner.cloth.stage is :dripping(_) | :airing(_) {
+    fail Refusal.dipped_since
+  }
+
   match step {
     :paste(area) => banner.cloth.set_paste(area, false)
     :scrape(area) => banner.cloth.set_paste(area, true)

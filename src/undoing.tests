@@ -99,7 +99,7 @@ test "paste can't be taken back under a green layer, and taking it back later le
   yard.play("ann", ["paste a1"])
   for line in ["dip 1", "hang"] {
     yard.play("ann", [line])
-    expect yard.send("ann", "undo").starts_with("! Its last layer is still green.")
+    expect yard.send("ann", "undo") == dipped_since
   }
 
   expect yard.send("ann", "scrape all").starts_with("! Its last layer is still green.")
@@ -222,7 +222,9 @@ fn Yard.check_undo(edit self, key: BannerKey, slip: Slip) -> Bool {
   reply = @send(key.0, "undo")
   banner = @state.banner(key)
   if slip.verb is "paste" | "scrape" and was.cloth.stage is not :dry {
-    expect banner == was and reply.starts_with("! ") and reply == @send(key.0, "paste a1")
+    expect banner == was and reply.starts_with("! ")
+    expect reply
+      == if was.cloth.stage is :waiting(_) { @send(key.0, "paste a1") } else { dipped_since }
     return false
   }
 
