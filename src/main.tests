@@ -1,6 +1,7 @@
 // These tests run the real main on a simulated network, disk and clock.
 import tasks
 import server/scenarios { checkpoint, power_loss, send_sigterm, start, wait, write_bytes }
+import ./playing { captions_in }
 import ./protocol
 
 with scenarios
@@ -714,6 +715,28 @@ test "whatever fails, a step is either taken back or still there to take back" {
 
     expect corner_of("later", "ann x") == pasted_a1
     expect reply_to("later", "undo") == "! There's nothing to undo."
+  })
+}
+
+test "banners that are finished by pasted lines keep their order, even after a crash" {
+  with_server(() => {
+    come_back = join("ann")
+    titles = ["a", "b", "c", "d", "e", "f", "g"]
+    for title in titles { play("ann", ["new {title}", "dip 1", "hang"]) }
+    play("ann", ["new x", "dip 1", "hang"])
+    wait(30s)
+    play("ann", [titles.reversed().map(title => "use {title}\nfinish").join("\n")])
+    shown = reply_to("ann", "gallery")
+    expect captions_in(shown) == "ann's a ann's b ann's c ann's d ann's e ann's f"
+
+    if each(true, false) { scenarios.kill() } else { power_loss() }
+    scenarios.move_clock(each(0s, -1h))
+    start([])
+    play("later", [come_back])
+    expect reply_to("later", "gallery") == shown
+    play("later", ["use x", "finish"])
+    expect captions_in(reply_to("later", "gallery"))
+      == "ann's x ann's a ann's b ann's c ann's d ann's e"
   })
 }
 

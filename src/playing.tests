@@ -56,3 +56,8 @@ pub fn Yard.wait(edit self, time: Duration) {
   draft.catch_up(@now)
   @save(draft)
 }
+
+// The captions of the banners that a reply draws, in order, as in "ann's x bob's y".
+pub fn captions_in(reply: Str) -> Text {
+  reply.lines().filter(line => line.contains("'s ")).flat_map(line => line.words().list()).join(" ")
+}
