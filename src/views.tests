@@ -21,3 +21,44 @@ test "a dyer's name makes no difference to a banner's place in the gallery" {
   for dyer in ["bob", "cat", "ann"] { yard.play(dyer, ["finish"]) }
   expect captions_in(yard.send("ann", "gallery")) == "ann's x cat's x bob's x"
 }
+
+type Dyer = ann | bob | cat
+type Title = a | b | c
+type Command = finish | use | discard
+
+// How far the clock moves before a command. It may have been set back.
+table Tick  | length: Duration {
+  still     | 0s
+  instant   | 1ms
+  decades   | 24h * 10_000
+  slip_back | -1ms
+  hour_back | -1h
+}
+
+data Move { dyer: Dyer, title: Title, command: Command, tick: Tick }
+
+test "whatever the clock does, the gallery shows the six that were finished last" (moves: [Move]) {
+  var yard = Yard(["ann", "bob", "cat"]), finishing_all = List<Move>()
+  for title in Title.all {
+    for dyer in Dyer.all {
+      yard.play(dyer.name, ["new {title.name}", "dip 1", "hang"])
+      finishing_all.push(Move { dyer, title, command: :finish, tick: :still })
+    }
+  }
+
+  yard.wait(1m)
+  var newest_first = List<Text>()
+  for move in moves + finishing_all {
+    yard.now += move.tick.length
+    (dyer, title) = (move.dyer.name, move.title.name)
+    if move.command is :discard {
+      _ = yard.send(dyer, "discard {title}")
+      newest_first.retain(caption => caption != "{dyer}'s {title}")
+    } else if not yard.send(dyer, "use {title}").starts_with("! ") and move.command is :finish {
+      yard.play(dyer, ["finish"])
+      newest_first.insert(0, "{dyer}'s {title}")
+    }
+
+    expect captions_in(yard.send(dyer, "gallery")) == newest_first.first_items(6).join(" ")
+  }
+}
