@@ -15,6 +15,7 @@
 9. A slip followed at once by `undo` leaves my banner exactly as it was before the slip.
 10. `undo` takes back only my own work, on the banner that's on my bench.
 11. No vote to feed opens within 10 seconds after one was carried.
+12. The gallery never shows a banner ahead of, or in place of, one that was finished later.
 
 ## Other rules
 - The vat holds 600 dye, and a layer on one square takes 1. A dip that needs more than is left, or that would dye nothing, is refused.
@@ -36,7 +37,7 @@
 - The wait after a feeding starts at its vote's end too. It's the last reason to refuse `feed`, after a vote to rest, the lid and a full vat. A lost vote starts no wait, and `rest` has none.
 - A vote ends early once the dyers at work who haven't voted couldn't change it. A dyer is at work for 3 minutes after joining, speaking or changing something, or until `quit`.
 - `who` names at most 1,000 dyers, who are those that acted last, and counts the rest.
-- A finished banner can be looked at or discarded, but not worked on. The gallery shows the latest six.
+- A finished banner can be looked at or discarded, but not worked on. The gallery shows the latest six, newest first, whatever the clock says. Those that an earlier build saved with only a time keep the order that it gave them.
 - A name or a title is 1 to 16 letters, digits or hyphens, and case is ignored.
 - If the server can't tell whether a new name was saved, it says so, and shows the key anyway.
 - `quit` always says goodbye and closes the connection. If leaving couldn't be saved, or may not have been, the goodbye says that it may not have been noted.

@@ -144,6 +144,7 @@ pub spec fn has_had_turn(before: Banner?, after: Banner?, now: Moment) -> Bool {
     and after is some(banner)
     and banner.target == was.target
     and banner.finished_at == was.finished_at
+    and banner.finish_number == was.finish_number
     and banner.last_step == was.last_step
     and banner.cloth.squares == was.cloth.planned_squares()
     and banner.cloth.stage is :airing(until)

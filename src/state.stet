@@ -37,10 +37,13 @@ DyerIndexes is store.Indexes<Name, Dyer> {
   }
 }
 
+// The gallery goes by `finish_number`, since the clock can stand still or be set back. Banners that
+// were finished before there were numbers all have 0, and go by `finished_at`.
 pub data Banner {
   cloth: Cloth,
   target: Picture? = none,
   finished_at: Moment? = none,
+  finish_number: Int = 0,
   last_step: LastStep? = none,
 }
 
@@ -68,14 +71,14 @@ pub fn full_title(key: BannerKey) -> Text { "{key.0}'s {key.1}" }
 
 data BannerIndexes {
   sets_at: store.Index<Moment>,
-  finished_at: store.Index<Moment>,
+  finish_order: store.Index<(Int, Moment)>,
   booking_number: store.Index<Int>,
 }
 
 BannerIndexes is store.Indexes<BannerKey, Banner> {
   fn add_keys(edit self, _key: BannerKey, banner: Banner) {
     if banner.cloth.stage is :airing(until) { @sets_at.add(until) }
-    if banner.finished_at is some(moment) { @finished_at.add(moment) }
+    if banner.finished_at is some(moment) { @finish_order.add((banner.finish_number, moment)) }
     if banner.cloth.stage is :waiting(booking) { @booking_number.add(booking.number) }
   }
 }
@@ -401,13 +404,14 @@ pub fn State.finish(edit self, key: BannerKey, now: Moment) {
   @set_paste(key, grid.everywhere, false)
   banner = @banner(key)
   if banner.cloth.dye() == 0 { fail Refusal.undyed }
-  @banners.put(key, Banner { ..banner, finished_at: now, last_step: none })
+  finish_number = if @latest_finished(1) is [(_, latest)] { latest.finish_number + 1 } else { 1 }
+  @banners.put(key, Banner { ..banner, finished_at: now, finish_number, last_step: none })
   @edit_dyer(key.0, dyer => { dyer.bench = none })
 }
 
 // The newest comes first.
 pub fn State.latest_finished(self, count: Size) -> List<(BannerKey, Banner)> {
-  @banners.all_by(it => it.finished_at).reversed().limit(count).to_list()
+  @banners.all_by(it => it.finish_order).reversed().limit(count).to_list()
 }
 
 // ## Dyeing
@@ -590,6 +594,7 @@ spec fn has_only_aired(before: Banner?, after: Banner?, now: Moment) -> Bool {
     after is some(banner)
       and banner.target == was.target
       and banner.finished_at == was.finished_at
+      and banner.finish_number == was.finish_number
       and banner.last_step == was.last_step
       and banner.cloth.is_set_from(was.cloth)
   } else {

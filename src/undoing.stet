@@ -77,6 +77,7 @@ spec fn Banner.is_one_step_from(self, earlier: Banner) -> Bool {
   @leads_back_to(earlier)
     and @can_undo()
     and @finished_at == earlier.finished_at
+    and @finish_number == earlier.finish_number
     and @cloth.stage == earlier.cloth.stage
     and every at, was in earlier.cloth.squares {
       @cloth.squares[at].blue == was.blue and @cloth.squares[at].is_green == was.is_green
@@ -117,6 +118,7 @@ spec fn LastStep.accounts_for(self, was: Banner, banner: Banner, now: Moment) ->
     :paste(_) | :scrape(_) => (was.cloth.stage is :dry
         or (was.cloth.stage is :airing(until) and until <= now))
       and banner.finished_at == was.finished_at
+      and banner.finish_number == was.finish_number
       and banner.cloth.stage is :dry
       and every at, square in was.cloth.squares { banner.cloth.squares[at].blue == square.dye() }
   }
