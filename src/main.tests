@@ -603,6 +603,37 @@ test "turns that fell due while the server was down are taken as it starts, and 
   })
 }
 
+// The vat has 15 dye and 60 air, Bob is waiting, and the server dies just after Ann's `rest`.
+fn crash_during_a_vote_to_rest() {
+  _ = gather_three()
+  for _ in 0..4 { play("ann", ["rinse", "dip 9"]) }
+  play("bob", ["new x", "queue 1"])
+  play("ann", ["rinse", "rest"])
+  scenarios.kill()
+}
+
+test "a rest that's carried while the server is down runs from the close of its vote" {
+  with_server(() => {
+    crash_during_a_vote_to_rest()
+    wait(30s)
+    start([])
+    _ = join("di")
+    expect reply_to("di", "vat").starts_with("The vat is resting under its lid. It opens in 30s.")
+    expect reply_to("di", "banners bob") == "x: waiting for the vat, in place 1"
+  })
+}
+
+test "a whole rest can pass while the server is down, but a turn waits for the start" {
+  with_server(() => {
+    crash_during_a_vote_to_rest()
+    wait(90s)
+    start([])
+    _ = join("di")
+    expect reply_to("di", "banners bob") == "x: on the line, blue in 15s"
+    expect_vat("di", 2, 4)
+  })
+}
+
 test "a place outlasts a power failure, and the queue's need isn't announced again" {
   with_server(() => {
     come_back = gather_three()
