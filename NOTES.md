@@ -21,7 +21,7 @@
 - The vat holds 600 dye, and a layer on one square takes 1. A dip that needs more than is left, or that would dye nothing, is refused.
 - A dip adds 3 air plus its depth, and feeding adds 20. Air stops at 100, and only a rest lowers it.
 - A layer needs 15 s on the line, and a rest takes 10 s. Each takes a second more for every 2 air that the vat had.
-- Airing, rests and votes go by the machine's clock, and carry on while the server is down.
+- Airing, rests and votes go by the machine's clock, and carry on while the server is down. A rest runs from the end of its vote, even if the server is down then.
 - Dye that's rinsed off, or discarded with a banner, doesn't go back to the vat.
 - The notebook counts a green layer as if it had set. If that would be too dark, it gives no plan and says to rinse, even while the layer is on the line.
 - `plan` counts a booked layer as if it had set too. If that would be too dark, it says to leave the queue. Blue that's already too dark comes before either.

@@ -129,7 +129,7 @@ pub State is saved_state.Stored {
     proved require kept_blue
 
     // The rule above trusts the saved deadline, so this one says where a deadline comes from.
-    needed = airing_needed(before.vat, now)
+    needed = airing_needed(before, now)
     airing_is_whole = after.banners.all_changes(before.banners, (_, was, banner) => {
       banner is not some(kept) or has_whole_airing(was?.cloth else Cloth(), kept.cloth, needed, now)
     })
@@ -156,11 +156,19 @@ fn has_earned_blue(before: Cloth, after: Cloth, now: Moment) -> Bool {
   }
 }
 
-// The least that a layer dipped now may need. This doesn't call `Vat.airing_time`, or a slip there
-// would change the rule too.
-fn airing_needed(dye_vat: Vat, now: Moment) -> Duration {
-  has_rested = dye_vat.resting_until is some(until) and until <= now
-  if has_rested { 15s } else { 15s + (dye_vat.air / 2) * 1s }
+// The least that a layer dipped now may need. This doesn't call `Vat.airing_time`, `Vat.rest` or
+// `Motion.verdict`, or a slip there would change the rule too.
+fn airing_needed(yard: State, now: Moment) -> Duration {
+  time_for_air = (yard.vat.air / 2) * 1s
+  has_rested = yard.vat.resting_until is some(until) and until <= now
+
+  // A vote can close, and its whole rest go by, with nothing saved in between.
+  has_rested_since_vote = yard.motion is some(open)
+    and open.chore is :rest
+    and open.closes + 10s + time_for_air <= now
+    and open.count(:yes) > open.count(:no)
+
+  if has_rested or has_rested_since_vote { 15s } else { 15s + time_for_air }
 }
 
 // A new layer needs its full time, which starts when it's hung. Nothing shortens that later, or
@@ -184,7 +192,7 @@ pub spec fn State.keeps_airing_rules(self, before: State, now: Moment) -> Bool {
     if @banners.row(key) is some(banner) {
       was = before.banners.row(key)?.cloth else Cloth()
       has_earned_blue(was, banner.cloth, now)
-        and has_whole_airing(was, banner.cloth, airing_needed(before.vat, now), now)
+        and has_whole_airing(was, banner.cloth, airing_needed(before, now), now)
     }
   }
 }
@@ -556,7 +564,7 @@ fn State.settle_motion(edit self, now: Moment) {
       "The yard agrees, and stirs {added} dye into the vat. It has {@vat.air} air."
     }
     :carried(:rest) =>
-      "The yard agrees, and the lid goes on the vat for {time_left(@vat.rest(now), now)}."
+      "The yard agrees, and the lid goes on the vat for {time_left(@vat.rest(ended), now)}."
   }
 
   @last_vote_ended = ended
@@ -606,7 +614,7 @@ spec fn has_only_aired(before: Banner?, after: Banner?, now: Moment) -> Bool {
 pub fn State.catch_up(edit self, now: Moment) {
   claim @accounts_for_dye(old self)
   claim @served_in_order(old self) and @passes_nobody(old self) and @has_no_turn_due()
-  claim @vat.airing_time() >= airing_needed(old @vat, now)
+  claim @vat.airing_time() >= airing_needed(old self, now)
   claim identical(@motion, old @motion) or has_reached_verdict()
   claim every key: BannerKey {
     has_only_waited((old @banners).row(key), @banners.row(key), now)
@@ -615,13 +623,15 @@ pub fn State.catch_up(edit self, now: Moment) {
   claim every key: BannerKey {
     if has_had_turn((old self).saved(key), @saved(key), now) {
       @saved(key)?.cloth.stage is some(:airing(until))
-        and until >= now + airing_needed(old @vat, now)
+        and until >= now + airing_needed(old self, now)
     }
   }
 
   @set_aired_layers(now)
-  if @vat.open_if_rested(now) { @news.announce("The lid comes off. The vat is clear again.") }
+
+  // This comes before the lid, since a rest that it starts may be over already.
   @settle_motion(now)
+  if @vat.open_if_rested(now) { @news.announce("The lid comes off. The vat is clear again.") }
   @move_queue(now)
 }
 

@@ -59,6 +59,28 @@ test "a new layer can't be given less time than the vat's air calls for" {
   expect broken_rule(state => state.dip_for(21s - 1ms)) == "a layer gets its whole airing time"
 }
 
+test "an unsettled vote shortens a layer's airing only if it has carried a rest that's over" {
+  chore: Chore = each(:feed, :rest)
+  (is_tied, time_to_go) = (each(true, false), each(0s, 1ms))
+  var before = State()
+  asked_at = noon + time_to_go - 20s - 16s  // A rest for 12 air takes 16 s.
+  for dyer in ["ann", "bob", "cat"] {
+    before.enroll(dyer, "key")
+    before.mark_at_work(dyer, asked_at)
+  }
+
+  before.start_banner("ann", "flag")
+  _ = before.dip(flag, 9)
+  before.propose("ann", chore, asked_at)
+  _ = before.vote("ann", :yes, chore, asked_at)
+  if is_tied { _ = before.vote("bob", :no, chore, asked_at) }
+
+  var after = copy before, tx = saved_state.fake_tx("", noon)
+  after.dip_for(15s)
+  saved_state.run_rules(before, after, edit tx)
+  expect (tx.broken_rule is none) == (chore is :rest and not is_tied and time_to_go == 0s)
+}
+
 test "a second layer can't go on the line under the first one's deadline" {
   rule = broken_rule(state => {
     _ = state.rinse(flag)

@@ -118,11 +118,11 @@ pub fn Vat.feed(edit self) -> Measures {
   added
 }
 
-// Puts the lid on, and returns when it will come off.
-pub fn Vat.rest(edit self, now: Moment) -> Moment {
+// Puts the lid on as of `start`, which may be past, and returns when the rest ends.
+pub fn Vat.rest(edit self, start: Moment) -> Moment {
   claim @dye == old @dye and @resting_until == result
 
-  until = now + 10s + (@air / 2) * 1s
+  until = start + 10s + (@air / 2) * 1s
   @resting_until = until
   until
 }
