@@ -173,6 +173,8 @@ test "a stranger can't work in the yard" {
   })
 }
 
+const closing = "! The yard is closing. Come back later."
+
 test "a shutdown doesn't wait for an idle player" {
   with_server(() => {
     _ = join("ann")
@@ -181,7 +183,23 @@ test "a shutdown doesn't wait for an idle player" {
     expect since.exit_codes() == [0]
     elapsed_ms = checkpoint().at - since.at
     expect elapsed_ms < 1000
-    expect send("ann", "") == "! The yard is closing. Your work is saved."
+    expect send("ann", "") == closing
+  })
+}
+
+test "a shutdown tells everyone to come back later, and their work is there when they do" {
+  with_server(() => {
+    dyers = ["ann", "bob", "cat"]
+    ways_back = dyers.map(dyer => join(dyer))
+    for dyer in dyers { play(dyer, ["new x"]) }
+    send_sigterm()
+    for dyer in dyers { expect reply_to(dyer, "") == closing }
+
+    start([])
+    for number, come_back in ways_back {
+      play("later-{number}", [come_back])
+      expect reply_to("later-{number}", "banners") == "x: dry"
+    }
   })
 }
 

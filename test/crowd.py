@@ -113,7 +113,7 @@ try:
     assert f"] {600 - 58 - 12 * 13} of 600" in ann.play("vat")
 
     server.terminate()
-    assert ann.reply() == "! The yard is closing. Your work is saved."
+    assert ann.reply() == "! The yard is closing. Come back later."
     assert server.wait(10) == 0
 
     check_only_hash_is_saved(read_files("data"), come_back.split()[-1])
