@@ -203,6 +203,17 @@ test "a shutdown tells everyone to come back later, and their work is there when
   })
 }
 
+test "however the disk fails, a shutdown promises nothing to a dyer or a stranger" {
+  with_server(() => {
+    _ = join("ann")
+    _ = send("stranger", "help")
+    scenarios.set_disk_fault(each(:full, :error, :slow(6s), :slow(1m), :ok))
+    _ = write_bytes("ann", "new x\n", 2m)
+    send_sigterm()
+    for connection in ["ann", "stranger"] { expect send(connection, "") == closing }
+  })
+}
+
 test "a layer on the line turns blue by itself, even across a restart" {
   with_server(() => {
     come_back = join("ann")
