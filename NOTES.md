@@ -41,6 +41,7 @@
 - A name or a title is 1 to 16 letters, digits or hyphens, and case is ignored.
 - If the server can't tell whether a new name was saved, it says so, and shows the key anyway.
 - `quit` always says goodbye and closes the connection. If leaving couldn't be saved, or may not have been, the goodbye says that it may not have been noted.
+- A server that's stopping says just `! The yard is closing. Come back later.`, since it can't always know that work is saved.
 - The yard takes 100,000 dyers, with 40 banners each, finished or not.
 - A dyer may make 100 changes in a burst, and then 2 a second. An address may take 250 new names, and then one a minute. A try that the yard refuses counts too, and looking isn't limited.
 - Before `join`, a wrong key or a line that isn't a command closes the connection. A line over 1,024 bytes always does, and so does silence for 5 minutes, or for 2 hours after joining.

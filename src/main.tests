@@ -208,7 +208,7 @@ test "however the disk fails, a shutdown promises nothing to a dyer or a strange
     _ = join("ann")
     _ = send("stranger", "help")
     scenarios.set_disk_fault(each(:full, :error, :slow(6s), :slow(1m), :ok))
-    _ = write_bytes("ann", "new x\n", 2m)
+    _ = write_bytes("ann", "new x\n", 4m)
     send_sigterm()
     for connection in ["ann", "stranger"] { expect send(connection, "") == closing }
   })

@@ -87,7 +87,7 @@ fn send_reply(edit connection: listener.Connection, reply: Str) { connection.sen
 pub fn send_goodbye(socket: net.Conn, reason: listener.EndReason) {
   match reason {
     :full => _ = Net.write(socket, "! The yard is too crowded. Come back later.\n\n")
-    :draining => _ = Net.write(socket, "! The yard is closing. Your work is saved.\n\n")
+    :draining => _ = Net.write(socket, "! The yard is closing. Come back later.\n\n")
     :idle => _ = Net.write(socket, "! You have been silent for too long.\n\n")
     :too_long => _ = Net.write(socket, "! That line is too long.\n\n")
     :stopped(_) | :closed | :aborted => {}
