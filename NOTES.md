@@ -1,7 +1,7 @@
 # Notes
 
 ## Open questions about the spec
-- What should `undo` do once the banner has been dipped, hung, rinsed or queued since the step? The ticket says to put it back as it was, with no time limit. Taken whole, that could take off blue (rule 3), bring back rinsed dye that the vat never gave again (rule 1), or bring back a booking that has had its turn (rule 7). So `undo` changes only the paste or the target. It refuses to change the paste of a green or waiting banner, as `paste` does (rules 2 and 8).
+None.
 
 ## Rules that must always hold
 1. The dye that my cloth gains in a dip is exactly the dye that the vat loses.
@@ -30,7 +30,7 @@
 - While anyone waits, a dip of another dry banner is refused for the queue, whatever else is wrong with it or with the vat. That refusal, and a dip's for a resting, spoiled or low vat, says how to queue, even to a dyer who has a place.
 - A turn changes nobody's bench, and puts nobody at work. One that falls due while the server is down is taken when it starts, and airs from then.
 - Everyone hears that the queue needs dye or a rest when that's newly so, after any turns. It isn't said again after a restart, or for a new first banner with the same need.
-- `undo` is refused first for an empty bench, then for having nothing to take back, and then for a green or waiting banner. For a green one it says to rinse, and never to wait. A refused `undo` keeps the step, to be taken back once the banner is dry.
+- `undo` is refused first for an empty bench, then for having nothing to take back, and then for a green or waiting banner. For a green one it says to rinse, and never to wait.
 - A first `target` or `sketch` counts as a step even if it's all white, since the banner had no target before.
 - There's one vote at a time, and none during a rest, on feeding a full vat or on resting a clear one. Whoever asks votes yes, and dipping goes on meanwhile.
 - A vote that runs out of time ends at its close, even if the server is down. The 10 seconds in which an answer has to name its chore start then, and apply even if the new vote is on the same chore.

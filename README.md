@@ -45,14 +45,18 @@ An empty line ends each reply. A refusal begins with `! `, and a dip's may have 
 
 ## Limits
 - A layer that hasn't aired for long enough stays green, and can be rinsed off. Until it has set or been rinsed, the banner can't be pasted or dipped.
-- `undo` goes back one step, and can't itself be undone. It changes only paste or a target, so a dip, rinse or booking that came after the step stands. To take back a `paste` or `scrape`, the banner has to be dry and out of the queue.
+- `undo` goes back one step, and can't itself be undone. It changes only paste or a target, so a dip, rinse or booking that came after the step stands. Taking back a `paste` or `scrape` is refused while the banner is green or waiting. The step is kept, so `rinse` or `unqueue`, and then `undo`.
+- Connections under one name share a bench, so a `use` in one window changes what the others work on.
 - The queue has 100 places, and a name may hold one. A waiting banner can be given another target, but can't be worked on or discarded.
 - Nobody is passed over, even for a smaller dip that would fit. If the first in the queue needs dye or a rest, everyone waits until the yard votes for it or that dyer gives up the place.
 - The yard agrees only with more yeses than noes. A tie does nothing, so in a yard of two either can block the other.
+- A vote closes on time. In a yard with tens of thousands at work, some answers may be reached too late.
 - For 10 seconds after a vote ends, a bare `yes` or `no` to the next is refused, even across a restart. After that it counts for the open vote, whichever you meant, so name the chore to be sure.
 - For 10 seconds after a vote to feed is carried, a `feed` that would open another is refused, even across a restart. After that it's taken as meant, and can pass 1 to 0 and stir in more air, so look at the `vat` first.
 - A new name votes at once, so one person with several names has several votes, and can hold several places.
 - Names are never freed, and keys can't be recovered. A name stays taken even if a crash or a dropped connection loses its welcome, and the yard's 100,000 can run out.
+- Times follow the machine's clock, so setting it lengthens or shortens an airing, a rest, a vote or the 10 seconds after one.
+- A line that's begun has to be ended within 5 minutes, even after joining, or the connection is closed.
 
 ## What's proved
 An *action* here is any command that can change the yard, apart from `join` and `quit`.

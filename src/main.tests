@@ -165,6 +165,19 @@ test "nonsense ends a stranger's connection, but a dyer may mistype" {
   })
 }
 
+test "a line that's begun has to be ended within 5 minutes, even after joining" {
+  with_server(() => {
+    for dyer in ["ann", "bob", "cat"] { _ = join(dyer) }
+    _ = write_bytes("ann", "say hel", 10ms)
+    wait(290s)
+    if each(false, true) { play("bob", ["say Anyone there?"]) }
+    expect not write_bytes("ann", "", 1s).is_closed()
+    wait(10s)
+    expect write_bytes("ann", "", 1s).is_closed()
+    expect reply_to("cat", "banners") == "No banners."
+  })
+}
+
 test "a stranger can't work in the yard" {
   with_server(() => {
     expect send("stranger", "new flag").ends_with("! Come in first: join NAME")
