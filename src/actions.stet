@@ -210,6 +210,7 @@ fn perform(edit state: State, dyer: Name, action: Action, now: Moment) -> Text {
   }
 
   claim if succeeds and action is not :undo | :finish { state.notes_every_step(old state) }
+  claim if succeeds and action is not :finish { state.keeps_gallery_order(old state) }
 
   ink = state.ink_of(dyer)
   match action {
@@ -283,6 +284,7 @@ fn take_next_step(edit state: State, dyer: Name, now: Moment) -> Text {
   claim if succeeds { state.respects_airing(old state, now) }
   claim if succeeds { dyes_only_bare_squares(old state, state, :next) }
   claim if succeeds { state.notes_every_step(old state) }
+  claim if succeeds { state.keeps_gallery_order(old state) }
   claim if succeeds { state.spares_other_dyers(old state, dyer) }
   claim if succeeds {
     state.spares_other_banners(old state, (old state).bench(dyer))
@@ -354,6 +356,7 @@ fn take_step(edit state: State, dyer: Name, step: Step, now: Moment) -> Text {
 
   claim if succeeds { dyes_only_bare_squares(old state, state, :step(step)) }
   claim if succeeds { state.notes_every_step(old state) }
+  claim if succeeds { state.keeps_gallery_order(old state) }
   claim if succeeds { state.spares_other_dyers(old state, dyer) }
 
   // A step does what the notebook expects, and isn't refused without cause.

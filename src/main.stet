@@ -24,8 +24,9 @@ claim never uses Vat.feed except [State.settle_motion]
 claim never uses Vat.rest except [State.settle_motion]
 claim never uses Motion.cast except [actions.run]
 
-// A place in the queue is made in just one way.
+// A place in the queue is made in just one way, and so is a vote.
 claim never uses Cloth.book except [State.join_queue]
+claim never uses Motion.new except [State.propose]
 
 // Dyers come in and act only through the functions whose claims check who they are.
 claim never uses State.enroll except [talk.Session.enroll]

@@ -96,7 +96,10 @@ pub spec fn State.books_at_the_back(self, before: State) -> Bool {
 // Books a dip for the banner on a dyer's bench, and returns its place.
 pub fn State.join_queue(edit self, dyer: Name, depth: Row) -> Int {
   claim if succeeds { @accounts_for_dye(old self) }
-  claim if succeeds { @notes_every_step(old self) }
+  claim if succeeds {
+    @notes_every_step(old self) and @keeps_gallery_order(old self)
+  }
+
   claim @spares_other_banners(old self, (old self).bench(dyer)) and identical(@dyers, old @dyers)
   claim if succeeds {
     (old self).bench_banner(dyer) is some(was)
@@ -125,7 +128,9 @@ pub fn State.join_queue(edit self, dyer: Name, depth: Row) -> Int {
 pub fn State.leave_queue(edit self, dyer: Name) {
   claim if succeeds { @accounts_for_dye(old self) }
   claim if succeeds { @adds_no_layer(old self) }
-  claim if succeeds { @notes_every_step(old self) }
+  claim if succeeds {
+    @notes_every_step(old self) and @keeps_gallery_order(old self)
+  }
 
   key = @queued_by(dyer) else fail Refusal.no_place
   var banner = @waiting_banner(key).0

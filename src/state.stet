@@ -345,7 +345,10 @@ pub fn State.put_on_bench(edit self, dyer: Name, title: Name) {
 pub fn State.start_banner(edit self, dyer: Name, title: Name) {
   claim if succeeds { @accounts_for_dye(old self) }
   claim if succeeds { @adds_no_layer(old self) }
-  claim if succeeds { @notes_every_step(old self) }
+  claim if succeeds {
+    @notes_every_step(old self) and @keeps_gallery_order(old self)
+  }
+
   claim @spares_other_banners(old self, (dyer, title)) and @spares_other_dyers(old self, dyer)
 
   if @banners.has((dyer, title)) { fail Refusal.title_taken }
@@ -360,7 +363,10 @@ pub fn State.start_banner(edit self, dyer: Name, title: Name) {
 pub fn State.discard(edit self, dyer: Name, title: Name) {
   claim if succeeds { @accounts_for_dye(old self) }
   claim if succeeds { @adds_no_layer(old self) }
-  claim if succeeds { @notes_every_step(old self) }
+  claim if succeeds {
+    @notes_every_step(old self) and @keeps_gallery_order(old self)
+  }
+
   claim @spares_other_banners(old self, (dyer, title)) and @spares_other_dyers(old self, dyer)
 
   banner = @banner((dyer, title))
@@ -372,7 +378,9 @@ pub fn State.discard(edit self, dyer: Name, title: Name) {
 
 pub fn State.set_paste(edit self, key: BannerKey, area: Area, is_pasted: Bool) {
   claim if succeeds { @accounts_for_dye(old self) }
-  claim if succeeds { @notes_every_step(old self) }
+  claim if succeeds {
+    @notes_every_step(old self) and @keeps_gallery_order(old self)
+  }
 
   var banner = @banner(key)
   banner.set_paste(area, is_pasted)
@@ -381,7 +389,9 @@ pub fn State.set_paste(edit self, key: BannerKey, area: Area, is_pasted: Bool) {
 
 pub fn State.set_target(edit self, key: BannerKey, target: Picture) {
   claim if succeeds { @adds_no_layer(old self) }
-  claim if succeeds { @notes_every_step(old self) }
+  claim if succeeds {
+    @notes_every_step(old self) and @keeps_gallery_order(old self)
+  }
 
   var banner = @banner(key)
   banner.set_target(target, :target(banner.target))
@@ -390,7 +400,9 @@ pub fn State.set_target(edit self, key: BannerKey, target: Picture) {
 
 pub fn State.sketch(edit self, key: BannerKey, area: Area, shade: Shade) {
   claim if succeeds { @adds_no_layer(old self) }
-  claim if succeeds { @notes_every_step(old self) }
+  claim if succeeds {
+    @notes_every_step(old self) and @keeps_gallery_order(old self)
+  }
 
   var banner = @banner(key)
   sketched = pictures.painted(banner.target else pictures.blank, area, shade)
@@ -402,12 +414,40 @@ pub fn State.sketch(edit self, key: BannerKey, area: Area, shade: Shade) {
 
 pub spec fn Banner.can_be_finished(self) -> Bool { @cloth.stage is :dry and @cloth.dye() > 0 }
 
+// Both are finished, and this one comes first in the gallery.
+spec fn Banner.hangs_ahead_of(self, other: Banner) -> Bool {
+  @finished_at is some(mine)
+    and other.finished_at is some(theirs)
+    and (@finish_number > other.finish_number
+      or (@finish_number == other.finish_number and mine > theirs))
+}
+
+// No banner has been hung in the gallery since `before`, and none that's kept has moved in it.
+pub spec fn State.keeps_gallery_order(self, before: State) -> Bool {
+  opaque
+  every key: BannerKey {
+    if @saved(key) is some(banner) {
+      banner.finished_at == before.saved(key)?.finished_at
+        and banner.finish_number == (before.saved(key)?.finish_number else 0)
+    }
+  }
+}
+
 // Washes off the paste, and moves the banner from its owner's bench to the gallery.
 pub fn State.finish(edit self, key: BannerKey, now: Moment) {
   claim if succeeds { @accounts_for_dye(old self) }
   claim if succeeds { @adds_no_layer(old self) }
   claim @spares_other_banners(old self, key) and @spares_other_dyers(old self, key.0)
   claim succeeds == ((old self).saved(key) is some(banner) and banner.can_be_finished())
+
+  // It goes ahead of all that were finished before it, whatever the time is.
+  claim if succeeds {
+    every other: BannerKey {
+      if other != key and @saved(other) is some(earlier) and earlier.finished_at is not none {
+        @saved(key) is some(newest) and newest.hangs_ahead_of(earlier)
+      }
+    }
+  }
 
   @set_paste(key, grid.everywhere, false)
   banner = @banner(key)
@@ -419,6 +459,23 @@ pub fn State.finish(edit self, key: BannerKey, now: Moment) {
 
 // The newest comes first.
 pub fn State.latest_finished(self, count: Size) -> List<(BannerKey, Banner)> {
+  claim every shown in result {
+    @saved(shown.0) == shown.1 and shown.1.finished_at is not none
+  }
+
+  claim every i in 0..result.size {
+    every j in i..result.size { not result[j].1.hangs_ahead_of(result[i].1) }
+  }
+
+  // A banner is left out only for want of room, and never for one that hangs behind it.
+  claim every key: BannerKey {
+    if @saved(key) is some(banner)
+        and banner.finished_at is not none
+        and not result.has((key, banner)) {
+      result.size == count and every shown in result { not banner.hangs_ahead_of(shown.1) }
+    }
+  }
+
   @banners.all_by(it => it.finish_order).reversed().limit(count).to_list()
 }
 
@@ -451,7 +508,9 @@ pub fn State.hang(edit self, key: BannerKey, now: Moment) -> Moment {
 pub fn State.rinse(edit self, key: BannerKey) -> Int {
   claim if succeeds { @accounts_for_dye(old self) }
   claim if succeeds { @adds_no_layer(old self) }
-  claim if succeeds { @notes_every_step(old self) }
+  claim if succeeds {
+    @notes_every_step(old self) and @keeps_gallery_order(old self)
+  }
 
   var banner = @banner(key)
   lost = banner.cloth.rinse()
@@ -472,6 +531,17 @@ pub fn State.propose(edit self, dyer: Name, chore: Chore, now: Moment) {
   // Asking again doesn't wipe out the votes so far, or put off the close.
   claim if old @motion is not none { identical(@motion, old @motion) }
   claim if succeeds { @motion?.chore == chore }
+
+  // No vote to feed opens within 10 seconds of a feeding. Otherwise only the vat can stop a vote.
+  spec is_just_fed = old @last_fed is some(fed) and now < fed + 10s
+  spec is_called_for = match chore {
+    :feed => old @vat.dye < 600 and not is_just_fed
+    :rest => old @vat.air > 0
+  }
+
+  claim if old @motion is none {
+    succeeds == (old @vat.resting_until is none and is_called_for)
+  }
 
   if @motion is some(open) {
     if open.chore != chore { fail Refusal.other_motion(open.chore) }
@@ -551,6 +621,13 @@ fn State.settle_motion(edit self, now: Moment) {
 
   // A vote that runs out of time ends at its close, even if the server is down then.
   claim if old @motion is some(was) and @motion is none { @last_vote_ended == min(now, was.closes) }
+
+  // The wait after a feeding starts then, and so does a rest. No other verdict starts a wait.
+  claim @last_fed
+    == if Motion.verdict returned :carried(:feed) { @last_vote_ended } else { old @last_fed }
+  claim if Motion.verdict returned :carried(:rest) {
+    @last_vote_ended is some(start) and @vat.resting_until == start + 10s + (old @vat.air / 2) * 1s
+  }
 
   open = @motion else return
   ended = min(now, open.closes)

@@ -30,7 +30,9 @@ fn Banner.set_target(edit self, target: Picture, step: LastStep) {
 pub fn State.undo(edit self, key: BannerKey) -> LastStep {
   claim if succeeds { @accounts_for_dye(old self) }
   claim if succeeds { @adds_no_layer(old self) }
-  claim if succeeds { @steps_back(old self, key) }
+  claim if succeeds {
+    @steps_back(old self, key) and @keeps_gallery_order(old self)
+  }
 
   var banner = @banner(key)
   step = banner.last_step.take() else fail Refusal.nothing_to_undo
