@@ -87,14 +87,20 @@ An *action* here is any command that can change the yard, apart from `join` and 
 - If a command changes your banner's paste or target, an `undo` that follows at once is accepted, and leaves the banner exactly as it was, with nothing more to undo. A layer that's due still sets, and a turn that's due is still taken.
 - However much later it comes, `undo` puts back the paste and the target from just before the last step, and adds or removes no dye or booking. It's accepted whenever there's a step, unless that's a `paste` or `scrape` and the banner is green or waiting.
 - It works only on the banner on your bench. What a banner remembers changes only when you change its paste or target, `undo`, or `finish` it, so nobody else can put a step there or take one away.
-- The reply's words, that others hear nothing, and that a new banner has nothing to undo are only tested.
+- The reply's words, that a refusal's advice saves the banner, that others hear nothing, and that a new banner has nothing to undo are only tested.
 
 **Votes**
-- The vat is fed or rested only after a vote with more yeses than noes, and once for each vote. What's carried is done. How long a rest lasts is only tested.
+- The vat is fed or rested only after a vote with more yeses than noes, and once for each vote. What's carried is done.
+- A rest is timed from the end of its vote, which is no later than the close, however late the yard gets to it. It's set for 10 s, and a second more for every 2 air.
+- The yard notes when a carried vote to feed ends, and opens no other for 10 seconds from then. A lost vote starts no wait, and `rest` has none. That nothing but a vote changes the noted time is only tested, and so are the refusal's words.
 - You cast only your own vote, and a `yes` or `no` that's accepted is counted. A second one replaces your first, and asking again doesn't restart the vote.
 - A vote that names a chore never counts for the other one, and a refused vote leaves the count as it was.
 - The yard notes when each vote ends, and refuses a bare `yes` or `no` for 10 seconds from then. That nothing else changes the noted time is only tested.
 - A vote ends early only if the dyers at work who haven't voted couldn't change it. How long a dyer counts as at work is only tested.
+
+**The gallery**
+- `finish` puts a banner ahead of all that were finished before it, whatever the clock says. No other command hangs a banner there or changes the order, and nor does the passing of time.
+- The banners to show are picked in that order, and one is left out only for want of room. That there's room for six, and that they're drawn in the order picked, are only tested.
 
 **Names and keys**
 - A new name's key is 16 bytes drawn at random for it, and is never replaced or removed. That you're shown the right key is only tested.
