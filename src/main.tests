@@ -813,6 +813,19 @@ test "banners that are finished by pasted lines keep their order, even after a c
   })
 }
 
+test "when dyers finish at once, the gallery agrees with the news on who was last" {
+  with_server(() => {
+    for i in 0..3 { play("dyer-{i}", ["join dyer-{i}\nnew x\ndip 1\nhang"]) }
+    wait(30s)
+    _ = join("watcher")
+    _ = simulate(only: [], () => tasks.map_index(3, i => send("dyer-{i}", "finish")))
+    news = send("watcher", "").lines()
+    finished = news.map(line => "{line.trim_prefix("* ").cut(' ').0}'s x")
+    expect finished.size == 3
+    expect captions_in(send("watcher", "gallery")) == finished.reversed().join(" ")
+  })
+}
+
 test "a dyer who floods the yard is slowed down, and the others aren't" {
   with_server(() => {
     _ = join("ann")
