@@ -165,6 +165,33 @@ test "nonsense ends a stranger's connection, but a dyer may mistype" {
   })
 }
 
+const silent_too_long = "! You have been silent for too long.\n\n"
+
+test "a silent stranger is cut off after 5 minutes, but a dyer isn't" {
+  with_server(() => {
+    _ = join("ann")
+    expect write_bytes("stranger", "", 1s).contains("To come in: join NAME")
+    wait(295s)
+    expect not write_bytes("stranger", "", 1s).is_closed()
+    wait(5s)
+    goodbye = write_bytes("stranger", "", 10ms)
+    expect goodbye.bytes() == silent_too_long and goodbye.is_closed()
+    expect send("ann", "who") == "Nobody is at work."
+  })
+}
+
+test "a silent dyer is cut off after 2 hours" {
+  with_server(() => {
+    _ = join("ann")
+    wait(119m)
+    silence = write_bytes("ann", "", 10ms)
+    expect silence.bytes().is_empty() and not silence.is_closed()
+    wait(2m)
+    goodbye = write_bytes("ann", "", 10ms)
+    expect goodbye.bytes() == silent_too_long and goodbye.is_closed()
+  })
+}
+
 test "a line that's begun has to be ended within 5 minutes, even after joining" {
   with_server(() => {
     for dyer in ["ann", "bob", "cat"] { _ = join(dyer) }

@@ -156,3 +156,18 @@ test "an all-white target has nothing to dye, unless the banner is too dark for 
   yard.play("ann", ["rinse", "paste a1"])
   expect yard.send("ann", command) == all_white
 }
+
+test "once the last layer is hung, a banner only needs to air, and then to be finished" {
+  var yard = Yard(["ann", "bob"])
+  yard.play("ann", ["new x", "sketch 1 a1-m1", "dip 1", "hang"])
+  expect yard.send("ann", "plan") == "It only needs to air."
+  yard.wait(16s)
+  expect yard.send("ann", "plan") == "It matches its target. Try: finish"
+  expect yard.send("ann", "next") == "! It matches its target. Try: finish"
+
+  heard = yard.state.news.latest()
+  yard.play("ann", ["finish"])
+  expect yard.state.news.since(heard, "bob").lines
+    == "* ann hangs x in the gallery, true to its target.\n"
+  expect yard.send("bob", "banners ann") == "x: in the gallery"
+}
