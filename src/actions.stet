@@ -1,4 +1,5 @@
 // The commands that change the yard. Each edits a draft, which is discarded if it's refused.
+import ./banner { has_only_waited }
 import ./cloth { Cloth }
 import ./drawing
 import ./grid
@@ -9,8 +10,7 @@ import ./pictures
 import ./protocol { Action }
 import ./refusal { Refusal }
 import ./state {
-  a_command_passes_nobody, a_command_remembers_any_slip, an_undo_command_undoes, BannerKey,
-  has_only_waited, State,
+  a_command_passes_nobody, a_command_remembers_any_slip, an_undo_command_undoes, BannerKey, State,
 }
 import ./views
 import ./wording { time_left }

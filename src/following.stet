@@ -1,10 +1,11 @@
 // Proves that a dyer who types a plan's steps ends up with its target, whatever the rest of the
 // yard does meanwhile, and that `undo` takes back a slip. Nothing calls this code.
 import ./actions
+import ./banner { Banner, has_only_waited }
 import ./names { Name }
 import ./notebook { after_steps, drips_after, mark_of, Step }
 import ./protocol { Action }
-import ./state { Banner, has_only_waited, State }
+import ./state { State }
 
 // Something that happens in the yard. In place of an action of their own, the dyer who has the plan
 // types its next step. If that's a dip and the action is `queue`, they book the dip and its `hang`.

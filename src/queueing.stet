@@ -141,21 +141,6 @@ pub fn State.leave_queue(edit self, dyer: Name) {
 
 // ## Turns
 
-// A waiting banner has gained exactly the layer that was booked, and is on the line for at least
-// the shortest airing. Nothing else about it has changed.
-pub spec fn has_had_turn(before: Banner?, after: Banner?, now: Moment) -> Bool {
-  before is some(was)
-    and was.cloth.stage is :waiting(_)
-    and after is some(banner)
-    and banner.target == was.target
-    and banner.finished_at == was.finished_at
-    and banner.finish_number == was.finish_number
-    and banner.last_step == was.last_step
-    and banner.cloth.squares == was.cloth.planned_squares()
-    and banner.cloth.stage is :airing(until)
-    and until >= now + 15s
-}
-
 // Every banner is as it was `before`, or has had its turn and hangs for as long as that vat called
 // for.
 spec fn State.only_took_turns(self, before: State, now: Moment) -> Bool {

@@ -3,9 +3,10 @@
 import server/rules
 import server/saved_state { Edit, Tx }
 import ./actions
+import ./banner { has_only_waited }
 import ./names { Name }
 import ./protocol { Action }
-import ./state { BannerKey, database, has_only_waited, State }
+import ./state { BannerKey, database, State }
 
 // Each banner that isn't this dyer's is as it was, unless its layer has set or its turn has come.
 spec fn works_only_for(dyer: Name?, before: State, after: State, now: Moment) -> Bool {

@@ -4,13 +4,13 @@ part queueing, secrecy, undoing
 import sha256
 import server/saved_state
 import server/store
+import ./banner { Banner, has_had_turn, has_only_aired, has_only_waited, LastStep }
 import ./cloth { Cloth, Shade }
 import ./drawing { Ink }
 import ./grid { Area, Row }
 import ./motion { Chore, Motion, Vote }
 import ./names { Name }
 import ./news { News }
-import ./notebook
 import ./pictures { Picture }
 import ./refusal { Refusal }
 import ./vat { Measures, Vat }
@@ -36,33 +36,6 @@ DyerIndexes is store.Indexes<Name, Dyer> {
     if dyer.at_work_until is some(until) { @at_work_until.add(until) }
   }
 }
-
-// The gallery goes by `finish_number`, since the clock can stand still or be set back. Banners that
-// were finished before there were numbers all have 0, and go by `finished_at`.
-pub data Banner {
-  cloth: Cloth,
-  target: Picture? = none,
-  finished_at: Moment? = none,
-  finish_number: Int = 0,
-  last_step: LastStep? = none,
-}
-
-pub fn Banner.steps_left(self) -> List<notebook.Step> {
-  // The steps never run out on a banner that's too white to finish.
-  claim if succeeds and result.is_empty() { @cloth.dye() > 0 or @cloth.stage is :waiting(_) }
-
-  // Any target that has some blue gets a plan, unless a square is already too dark for it.
-  claim if @target is some(picture) and picture != pictures.blank {
-    succeeds == every at, square in @cloth.planned_squares() { square.dye() <= picture[at] }
-  }
-
-  target = @target else fail Refusal.no_target
-  is_white = @cloth.dye() == 0 and @cloth.stage is not :waiting(_)
-  if target == pictures.blank and is_white { fail Refusal.white_target }
-  notebook.steps(@cloth, target)
-}
-
-pub fn Banner.matches_target(self) -> Bool { @target == grid.map(at => @cloth.squares[at].blue) }
 
 // The owner, and the title.
 pub type BannerKey = (Name, Name)
@@ -412,16 +385,6 @@ pub fn State.sketch(edit self, key: BannerKey, area: Area, shade: Shade) {
 
 // ## The gallery
 
-pub spec fn Banner.can_be_finished(self) -> Bool { @cloth.stage is :dry and @cloth.dye() > 0 }
-
-// Both are finished, and this one comes first in the gallery.
-spec fn Banner.hangs_ahead_of(self, other: Banner) -> Bool {
-  @finished_at is some(mine)
-    and other.finished_at is some(theirs)
-    and (@finish_number > other.finish_number
-      or (@finish_number == other.finish_number and mine > theirs))
-}
-
 // No banner has been hung in the gallery since `before`, and none that's kept has moved in it.
 pub spec fn State.keeps_gallery_order(self, before: State) -> Bool {
   opaque
@@ -666,25 +629,6 @@ pub fn State.has_anything_due(self, now: Moment) -> Bool {
   not @aired_banners(now).is_empty()
     or (@vat.resting_until is some(until) and until <= now)
     or (@motion is some(open) and open.verdict(@dyers_at_work(now), now) is not :undecided)
-}
-
-// Just two things happen to a banner by themselves: an aired layer sets, or its turn comes.
-pub spec fn has_only_waited(before: Banner?, after: Banner?, now: Moment) -> Bool {
-  has_only_aired(before, after, now) or has_had_turn(before, after, now)
-}
-
-// If its layer's airing is over, that has set, and otherwise it's as it was.
-spec fn has_only_aired(before: Banner?, after: Banner?, now: Moment) -> Bool {
-  if before is some(was) and was.cloth.stage is :airing(until) and until <= now {
-    after is some(banner)
-      and banner.target == was.target
-      and banner.finished_at == was.finished_at
-      and banner.finish_number == was.finish_number
-      and banner.last_step == was.last_step
-      and banner.cloth.is_set_from(was.cloth)
-  } else {
-    after == before
-  }
 }
 
 // Does all that has come due.

@@ -1,10 +1,11 @@
 // The commands that only look.
+import ./banner { Banner }
 import ./drawing { Ink, Panel }
 import ./motion { Motion }
 import ./names { Name }
 import ./patterns { Pattern }
 import ./protocol { View }
-import ./state { Banner, BannerKey, full_title, State }
+import ./state { BannerKey, full_title, State }
 import ./vat { Vat }
 import ./wording { time_left }
 
