@@ -1,24 +1,21 @@
 // The saved yard, and the rules that every change to it has to follow.
-part catching_up, queueing, secrecy, undoing, voting
+part benches, catching_up, dyers, queueing, secrecy, undoing, voting
 
-import sha256
 import server/saved_state
 import server/store
 import ./banner { Banner, has_had_turn, has_only_aired, has_only_waited, LastStep }
-import ./cloth { Cloth, Shade }
+import ./cloth { Cloth }
 import ./drawing { Ink }
-import ./grid { Area, Row }
+import ./grid { Row }
 import ./motion { Motion }
 import ./names { Name }
 import ./news { News }
-import ./pictures { Picture }
 import ./refusal { Refusal }
 import ./vat { Measures, Vat }
 import ./wording { time_left }
 
 const max_dyers = 100_000
 const max_banners_each = 40
-const at_work_for = 3m  // How long a dyer counts as being in the yard after doing something.
 
 // `bench` is the title of the banner that the dyer's commands work on.
 data Dyer {
@@ -219,167 +216,6 @@ pub spec fn State.spares_other_dyers(self, before: State, dyer: Name) -> Bool {
 // Every banner but this one is as it was `before`.
 pub spec fn State.spares_other_banners(self, before: State, touched: BannerKey?) -> Bool {
   every key: BannerKey { touched == key or @saved(key) == before.saved(key) }
-}
-
-// ## Dyers
-
-pub fn State.enroll(edit self, name: Name, key: Str) {
-  claim succeeds == ((old @dyers).row(name) is none and (old @dyers).size() < max_dyers)
-  claim if succeeds {
-    @dyers.row(name) is some(dyer) and dyer.key_hash == sha256.sha256(key)
-  }
-
-  claim @spares_other_banners(old self, none) and @spares_other_dyers(old self, name)
-  claim identical(@motion, old @motion) and @vat == old @vat
-
-  if @dyers.has(name) { fail Refusal.name_taken }
-  if @dyers.size() >= max_dyers { fail Refusal.yard_full }
-  @dyers.insert(name, Dyer { key_hash: sha256.sha256(key) })
-}
-
-pub fn State.is_key_of(self, name: Name, key: Str) -> Bool {
-  claim result == (@dyers.row(name) is some(dyer) and dyer.key_hash == sha256.sha256(key))
-
-  @dyers.get(name) is some(dyer) and sha256.constant_time_eq(dyer.key_hash, sha256.sha256(key))
-}
-
-fn State.edit_dyer(edit self, name: Name, make_edit: fn(edit Dyer)) {
-  if not @dyers.update(name, dyer => make_edit(edit dyer)) {
-    panic("only a dyer who has joined can act")
-  }
-}
-
-pub fn State.ink_of(self, name: Name) -> Ink {
-  @dyers.get(name)?.ink else panic("only a dyer who has joined can look")
-}
-
-pub fn State.set_ink(edit self, name: Name, ink: Ink) {
-  claim identical(@banners, old @banners) and @spares_other_dyers(old self, name)
-
-  @edit_dyer(name, dyer => { dyer.ink = ink })
-}
-
-pub fn State.mark_at_work(edit self, name: Name, now: Moment) {
-  @edit_dyer(name, dyer => { dyer.at_work_until = now + at_work_for })
-}
-
-fn State.dyers_at_work(self, now: Moment) -> List<Name> {
-  claim every name: Name {
-    result.has(name) == (@dyers.row(name)?.at_work_until is some(until) and now < until)
-  }
-
-  @dyers.all_by(it => it.at_work_until).after(now).keys()
-}
-
-// Returns the dyers at work who acted last, and how many others there are, without reading those.
-pub fn State.latest_at_work(self, count: Size, now: Moment) -> (List<Name>, Int) {
-  names = @dyers.all_by(it => it.at_work_until).after(now).reversed().limit(count).keys()
-  (names, @dyers.all_by(it => it.at_work_until).after(now).count() - names.size)
-}
-
-pub fn State.arrive(edit self, name: Name, now: Moment) {
-  claim @spares_other_banners(old self, none) and @spares_other_dyers(old self, name)
-  claim identical(@motion, old @motion) and @vat == old @vat
-
-  @mark_at_work(name, now)
-  @news.announce("{name} comes into the yard.", by: name)
-}
-
-pub fn State.leave(edit self, name: Name) {
-  claim @spares_other_banners(old self, none) and @spares_other_dyers(old self, name)
-  claim identical(@motion, old @motion) and @vat == old @vat
-
-  @edit_dyer(name, dyer => { dyer.at_work_until = none })
-  @news.announce("{name} leaves the yard.", by: name)
-}
-
-// ## Banners
-
-pub fn State.banner(self, key: BannerKey) -> Banner {
-  @banners.get(key) else fail Refusal.no_such_banner
-}
-
-pub fn State.banners_of(self, dyer: Name) -> List<(BannerKey, Banner)> {
-  @banners.all().under(dyer).to_list()
-}
-
-pub fn State.bench_of(self, dyer: Name) -> BannerKey {
-  (dyer, @dyers.get(dyer)?.bench else fail Refusal.empty_bench)
-}
-
-pub fn State.put_on_bench(edit self, dyer: Name, title: Name) {
-  claim identical(@banners, old @banners) and @spares_other_dyers(old self, dyer)
-
-  if @banner((dyer, title)).finished_at is not none { fail Refusal.finished }
-  @edit_dyer(dyer, row => { row.bench = title })
-}
-
-pub fn State.start_banner(edit self, dyer: Name, title: Name) {
-  claim if succeeds { @accounts_for_dye(old self) }
-  claim if succeeds { @adds_no_layer(old self) }
-  claim if succeeds {
-    @notes_every_step(old self) and @keeps_gallery_order(old self)
-  }
-
-  claim @spares_other_banners(old self, (dyer, title)) and @spares_other_dyers(old self, dyer)
-
-  if @banners.has((dyer, title)) { fail Refusal.title_taken }
-  if @banners.count_under(dyer) >= max_banners_each {
-    fail Refusal.too_many_banners(max_banners_each)
-  }
-
-  @banners.insert((dyer, title), Banner { cloth: Cloth() })
-  @put_on_bench(dyer, title)
-}
-
-pub fn State.discard(edit self, dyer: Name, title: Name) {
-  claim if succeeds { @accounts_for_dye(old self) }
-  claim if succeeds { @adds_no_layer(old self) }
-  claim if succeeds {
-    @notes_every_step(old self) and @keeps_gallery_order(old self)
-  }
-
-  claim @spares_other_banners(old self, (dyer, title)) and @spares_other_dyers(old self, dyer)
-
-  banner = @banner((dyer, title))
-  banner.cloth.check_not_waiting()
-  @dye_lost += banner.cloth.dye()
-  @banners.remove((dyer, title))
-  @edit_dyer(dyer, row => if row.bench == title { row.bench = none })
-}
-
-pub fn State.set_paste(edit self, key: BannerKey, area: Area, is_pasted: Bool) {
-  claim if succeeds { @accounts_for_dye(old self) }
-  claim if succeeds {
-    @notes_every_step(old self) and @keeps_gallery_order(old self)
-  }
-
-  var banner = @banner(key)
-  banner.set_paste(area, is_pasted)
-  @banners.put(key, banner)
-}
-
-pub fn State.set_target(edit self, key: BannerKey, target: Picture) {
-  claim if succeeds { @adds_no_layer(old self) }
-  claim if succeeds {
-    @notes_every_step(old self) and @keeps_gallery_order(old self)
-  }
-
-  var banner = @banner(key)
-  banner.set_target(target, :target(banner.target))
-  @banners.put(key, banner)
-}
-
-pub fn State.sketch(edit self, key: BannerKey, area: Area, shade: Shade) {
-  claim if succeeds { @adds_no_layer(old self) }
-  claim if succeeds {
-    @notes_every_step(old self) and @keeps_gallery_order(old self)
-  }
-
-  var banner = @banner(key)
-  sketched = pictures.painted(banner.target else pictures.blank, area, shade)
-  banner.set_target(sketched, :sketch(banner.target))
-  @banners.put(key, banner)
 }
 
 // ## The gallery
