@@ -1,5 +1,5 @@
 // The saved yard, and the rules that every change to it has to follow.
-part benches, catching_up, dyers, queueing, secrecy, undoing, voting
+part benches, catching_up, dyeing, dyers, gallery, queueing, secrecy, undoing, voting
 
 import server/saved_state
 import server/store
@@ -11,7 +11,7 @@ import ./motion { Motion }
 import ./names { Name }
 import ./news { News }
 import ./refusal { Refusal }
-import ./vat { Measures, Vat }
+import ./vat { Vat }
 import ./wording { time_left }
 
 const max_dyers = 100_000
@@ -216,103 +216,4 @@ pub spec fn State.spares_other_dyers(self, before: State, dyer: Name) -> Bool {
 // Every banner but this one is as it was `before`.
 pub spec fn State.spares_other_banners(self, before: State, touched: BannerKey?) -> Bool {
   every key: BannerKey { touched == key or @saved(key) == before.saved(key) }
-}
-
-// ## The gallery
-
-// No banner has been hung in the gallery since `before`, and none that's kept has moved in it.
-pub spec fn State.keeps_gallery_order(self, before: State) -> Bool {
-  opaque
-  every key: BannerKey {
-    if @saved(key) is some(banner) {
-      banner.finished_at == before.saved(key)?.finished_at
-        and banner.finish_number == (before.saved(key)?.finish_number else 0)
-    }
-  }
-}
-
-// Washes off the paste, and moves the banner from its owner's bench to the gallery.
-pub fn State.finish(edit self, key: BannerKey, now: Moment) {
-  claim if succeeds { @accounts_for_dye(old self) }
-  claim if succeeds { @adds_no_layer(old self) }
-  claim @spares_other_banners(old self, key) and @spares_other_dyers(old self, key.0)
-  claim succeeds == ((old self).saved(key) is some(banner) and banner.can_be_finished())
-
-  // It goes ahead of all that were finished before it, whatever the time is.
-  claim if succeeds {
-    every other: BannerKey {
-      if other != key and @saved(other) is some(earlier) and earlier.finished_at is not none {
-        @saved(key) is some(newest) and newest.hangs_ahead_of(earlier)
-      }
-    }
-  }
-
-  @set_paste(key, grid.everywhere, false)
-  banner = @banner(key)
-  if banner.cloth.dye() == 0 { fail Refusal.undyed }
-  finish_number = if @latest_finished(1) is [(_, latest)] { latest.finish_number + 1 } else { 1 }
-  @banners.put(key, Banner { ..banner, finished_at: now, finish_number, last_step: none })
-  @edit_dyer(key.0, dyer => { dyer.bench = none })
-}
-
-// The newest comes first.
-pub fn State.latest_finished(self, count: Size) -> List<(BannerKey, Banner)> {
-  claim every shown in result {
-    @saved(shown.0) == shown.1 and shown.1.finished_at is not none
-  }
-
-  claim every i in 0..result.size {
-    every j in i..result.size { not result[j].1.hangs_ahead_of(result[i].1) }
-  }
-
-  // A banner is left out only for want of room, and never for one that hangs behind it.
-  claim every key: BannerKey {
-    if @saved(key) is some(banner)
-        and banner.finished_at is not none
-        and not result.has((key, banner)) {
-      result.size == count and every shown in result { not banner.hangs_ahead_of(shown.1) }
-    }
-  }
-
-  @banners.all_by(it => it.finish_order).reversed().limit(count).to_list()
-}
-
-// ## Dyeing
-
-// Returns how much dye the banner took.
-pub fn State.dip(edit self, key: BannerKey, depth: Row) -> Measures {
-  claim if succeeds { @accounts_for_dye(old self) }
-  claim if succeeds { (old self).nobody_waits() }
-
-  var banner = @banner(key)
-  banner.cloth.check_dry()
-  if not @queue().is_empty() { fail Refusal.dip_must_wait(depth, :queue) }
-  taken = @vat.dip(edit banner.cloth, depth)
-  @banners.put(key, banner)
-  taken
-}
-
-// Returns when the layer will set.
-pub fn State.hang(edit self, key: BannerKey, now: Moment) -> Moment {
-  claim if succeeds { @accounts_for_dye(old self) }
-
-  var banner = @banner(key)
-  until = banner.cloth.hang(now)
-  @banners.put(key, banner)
-  until
-}
-
-// Returns how much dye went down the drain.
-pub fn State.rinse(edit self, key: BannerKey) -> Int {
-  claim if succeeds { @accounts_for_dye(old self) }
-  claim if succeeds { @adds_no_layer(old self) }
-  claim if succeeds {
-    @notes_every_step(old self) and @keeps_gallery_order(old self)
-  }
-
-  var banner = @banner(key)
-  lost = banner.cloth.rinse()
-  @dye_lost += lost
-  @banners.put(key, banner)
-  lost
 }
