@@ -1,0 +1,63 @@
+// What a change to the yard may promise in its claims.
+part of state
+
+// How claims in other modules read a banner.
+pub spec fn State.saved(self, key: BannerKey) -> Banner? { @banners.row(key) }
+
+// The key of the banner on a dyer's bench.
+pub spec fn State.bench(self, dyer: Name) -> BannerKey? {
+  title = @dyers.row(dyer)?.bench else return none
+  (dyer, title)
+}
+
+pub spec fn State.bench_banner(self, dyer: Name) -> Banner? {
+  key = @bench(dyer) else return none
+  @saved(key)
+}
+
+// ## Dye
+
+// No dye has appeared from nowhere since `before`, and none has vanished.
+pub spec fn State.accounts_for_dye(self, before: State) -> Bool {
+  taken_from_vat = before.vat.dye + (@dye_fed - before.dye_fed) - @vat.dye
+  lost = @dye_lost - before.dye_lost
+  @banners.sum_change(before.banners, dye_in) == taken_from_vat - lost
+}
+
+// No banner's blue has changed since `before`, and no layer has been cheated of its airing.
+pub spec fn State.respects_airing(self, before: State, now: Moment) -> Bool {
+  every key: BannerKey {
+    if @banners.row(key) is some(banner) {
+      was = before.banners.row(key)?.cloth else Cloth()
+      has_whole_airing(was, banner.cloth, before.vat.airing_time(), now)
+        and every at, square in was.squares { banner.cloth.squares[at].blue == square.blue }
+    }
+  }
+}
+
+// Every cloth is dry or untouched, with the blue that it had `before` and no new green.
+spec fn State.adds_no_layer(self, before: State) -> Bool {
+  every key: BannerKey {
+    if @banners.row(key) is some(banner) {
+      was = before.banners.row(key)?.cloth else Cloth()
+      banner.cloth == was
+        or (banner.cloth.stage is :dry and every at, square in was.squares {
+          banner.cloth.squares[at].blue == square.blue and not banner.cloth.squares[at].is_green
+        })
+    }
+  }
+}
+
+// ## Who is affected
+
+// Everyone but this dyer has the same key, bench and settings as `before`, and is as much at work.
+pub spec fn State.spares_other_dyers(self, before: State, dyer: Name) -> Bool {
+  every other: Name {
+    other == dyer or @dyers.row(other) == before.dyers.row(other)
+  }
+}
+
+// Every banner but this one is as it was `before`.
+pub spec fn State.spares_other_banners(self, before: State, touched: BannerKey?) -> Bool {
+  every key: BannerKey { touched == key or @saved(key) == before.saved(key) }
+}
