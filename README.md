@@ -36,7 +36,7 @@ Carry on with `next`, and then `finish` to hang it in the `gallery`. `help` list
 
 - **By hand:** `paste c4 a1-d3` blocks squares, and `scrape all` frees them. `dip 3` gives one layer to the bare squares in the bottom three rows, up to four layers each. Then `hang` it, or `rinse` the layer off while it's still green.
 - **Targets:** `patterns` shows six, and `sketch 2 a1-m3` draws your own.
-- **Slips:** `undo` takes back your last `paste`, `scrape`, `target` or `sketch` on the banner on your bench, including a pasting or scraping by `next`. A command that was refused or changed nothing doesn't count. Each banner remembers its own last step, with no time limit, even after `use`, `quit` or a crash.
+- **Slips:** `undo` takes back your last `paste`, `scrape`, `target` or `sketch` on the banner on your bench, including a pasting or scraping by `next`. A command that was refused or changed nothing doesn't count. Each banner remembers its own last slip, with no time limit, even after `use`, `quit` or a crash.
 - **The vat:** `vat` shows its dye and air. The more air it has, the longer a layer takes to set, and at 60 it won't dye at all. `feed` fills it but stirs in more air. `rest` clears the air but shuts everyone out for a while.
 - **Queueing:** `queue 3` books a `dip 3` and its `hang` for the banner on your bench, whatever state the vat is in. The yard does both in your turn, even if you've left, and meanwhile you can work on your other banners. `queue` alone shows who is waiting and what for, and `unqueue` gives up your place. While anyone waits, nobody can dip by hand.
 - **Agreeing:** `feed` and `rest` open a vote, and the others have 20 seconds to answer, as in `yes feed` or `no rest`. A bare `yes` or `no` goes to the open vote. It takes more yeses than noes. Use `say` to make your case.
@@ -45,7 +45,7 @@ An empty line ends each reply. A refusal begins with `! `, and a dip's may have 
 
 ## Limits
 - A layer that hasn't aired for long enough stays green, and can be rinsed off. Until it has set or been rinsed, the banner can't be pasted or dipped.
-- `undo` goes back one step, and can't itself be undone. It changes only paste or a target, so a dip, rinse or booking that came after the step stands. Taking back a `paste` or `scrape` is refused while the banner is green or waiting. The step is kept, so `rinse` or `unqueue`, and then `undo`.
+- `undo` goes back one slip, and can't itself be undone. It changes only paste or a target, so a dip, rinse or booking that came after the slip stands. Taking back a `paste` or `scrape` is refused while the banner is green or waiting. The slip is remembered, so `rinse` or `unqueue`, and then `undo`.
 - Connections under one name share a bench, so a `use` in one window changes what the others work on.
 - The queue has 100 places, and a name may hold one. A waiting banner can be given another target, but can't be worked on or discarded.
 - Nobody is passed over, even for a smaller dip that would fit. If the first in the queue needs dye or a rest, everyone waits until the yard votes for it or that dyer gives up the place.
@@ -85,8 +85,8 @@ An *action* here is any command that can change the yard, apart from `join` and 
 
 **Undo**
 - If a command changes your banner's paste or target, an `undo` that follows at once is accepted, and leaves the banner exactly as it was, with nothing more to undo. A layer that's due still sets, and a turn that's due is still taken.
-- However much later it comes, `undo` puts back the paste and the target from just before the last step, and adds or removes no dye or booking. It's accepted whenever there's a step, unless that's a `paste` or `scrape` and the banner is green or waiting.
-- It works only on the banner on your bench. What a banner remembers changes only when you change its paste or target, `undo`, or `finish` it, so nobody else can put a step there or take one away.
+- However much later it comes, `undo` puts back the paste and the target from just before the last slip, and adds or removes no dye or booking. It's accepted whenever there's a slip, unless that's a `paste` or `scrape` and the banner is green or waiting.
+- It works only on the banner on your bench. What a banner remembers changes only when you change its paste or target, `undo`, or `finish` it, so nobody else can put a slip there or take one away.
 - The reply's words, that a refusal's advice saves the banner, that others hear nothing, and that a new banner has nothing to undo are only tested.
 
 **Votes**

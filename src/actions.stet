@@ -199,17 +199,17 @@ fn perform(edit state: State, dyer: Name, action: Action, now: Moment) -> Text {
     state.spares_other_banners(old state, worked_on(old state, dyer, action))
   }
 
-  // `undo` takes back the last step of the banner on the bench, once, and isn't refused without
+  // `undo` takes back the last slip of the banner on the bench, once, and isn't refused without
   // cause.
   claim if action is :undo {
     succeeds == ((old state).bench_banner(dyer) is some(was) and was.can_undo())
   }
 
   claim if succeeds and action is :undo {
-    (old state).bench(dyer) is some(key) and state.steps_back(old state, key)
+    (old state).bench(dyer) is some(key) and state.takes_back_slip(old state, key)
   }
 
-  claim if succeeds and action is not :undo | :finish { state.notes_every_step(old state) }
+  claim if succeeds and action is not :undo | :finish { state.notes_every_slip(old state) }
   claim if succeeds and action is not :finish { state.keeps_gallery_order(old state) }
 
   ink = state.ink_of(dyer)
@@ -250,8 +250,8 @@ fn perform(edit state: State, dyer: Name, action: Action, now: Moment) -> Text {
     :next => take_next_step(edit state, dyer, now)
     :undo => {
       key = state.bench_of(dyer)
-      step = state.undo(key)
-      "You take back your {step.verb()}.\n{views.banner(state, key, ink, now)}"
+      slip = state.undo(key)
+      "You take back your {slip.verb()}.\n{views.banner(state, key, ink, now)}"
     }
     :finish => {
       key = state.bench_of(dyer)
@@ -283,7 +283,7 @@ fn perform(edit state: State, dyer: Name, action: Action, now: Moment) -> Text {
 fn take_next_step(edit state: State, dyer: Name, now: Moment) -> Text {
   claim if succeeds { state.respects_airing(old state, now) }
   claim if succeeds { dyes_only_bare_squares(old state, state, :next) }
-  claim if succeeds { state.notes_every_step(old state) }
+  claim if succeeds { state.notes_every_slip(old state) }
   claim if succeeds { state.keeps_gallery_order(old state) }
   claim if succeeds { state.spares_other_dyers(old state, dyer) }
   claim if succeeds {
@@ -355,7 +355,7 @@ fn take_step(edit state: State, dyer: Name, step: Step, now: Moment) -> Text {
   }
 
   claim if succeeds { dyes_only_bare_squares(old state, state, :step(step)) }
-  claim if succeeds { state.notes_every_step(old state) }
+  claim if succeeds { state.notes_every_slip(old state) }
   claim if succeeds { state.keeps_gallery_order(old state) }
   claim if succeeds { state.spares_other_dyers(old state, dyer) }
 

@@ -1,4 +1,5 @@
 // One banner: its cloth, its target, what `undo` would take back, and its place in the gallery.
+import server/store
 import ./cloth { Cloth }
 import ./grid { Area }
 import ./notebook
@@ -12,8 +13,11 @@ pub data Banner {
   target: Picture? = none,
   finished_at: Moment? = none,
   finish_number: Int = 0,
-  last_step: LastStep? = none,
+  last_slip: Slip? = none,
 }
+
+// That's its name in the yards that are saved.
+pub Banner is store.Row { last_slip as "last_step" }
 
 // ## The target
 
@@ -48,7 +52,7 @@ pub spec fn has_only_aired(before: Banner?, after: Banner?, now: Moment) -> Bool
       and banner.target == was.target
       and banner.finished_at == was.finished_at
       and banner.finish_number == was.finish_number
-      and banner.last_step == was.last_step
+      and banner.last_slip == was.last_slip
       and banner.cloth.is_set_from(was.cloth)
   } else {
     after == before
@@ -64,21 +68,21 @@ pub spec fn has_had_turn(before: Banner?, after: Banner?, now: Moment) -> Bool {
     and banner.target == was.target
     and banner.finished_at == was.finished_at
     and banner.finish_number == was.finish_number
-    and banner.last_step == was.last_step
+    and banner.last_slip == was.last_slip
     and banner.cloth.squares == was.cloth.planned_squares()
     and banner.cloth.stage is :airing(until)
     and until >= now + 15s
 }
 
-// ## Work that can be undone
+// ## Slips
 
-// A banner remembers just what its last step changed, and not a copy of itself, since putting that
-// back would undo any dip, airing or booking that came after.
+// A change to a banner's paste or target, which `undo` can take back. It holds just what changed,
+// since a copy of the whole banner would also take back any dip, airing or booking that came after.
 // - An area has just the squares that changed, which may be fewer than were named.
-// - A picture is the target from before the step, if there was one.
-pub type LastStep = paste(Area) | scrape(Area) | target(Picture?) | sketch(Picture?)
+// - A picture is the target from before the slip, if there was one.
+pub type Slip = paste(Area) | scrape(Area) | target(Picture?) | sketch(Picture?)
 
-pub table LastStep.verb(self) -> Str {
+pub table Slip.verb(self) -> Str {
   :paste(_)  => "paste"
   :scrape(_) => "scrape"
   :target(_) => "target"
@@ -89,17 +93,17 @@ pub fn Banner.set_paste(edit self, area: Area, is_pasted: Bool) {
   changed: Area = grid.map(at => area[at] and @cloth.squares[at].is_pasted != is_pasted)
   @cloth.set_paste(area, is_pasted)
   if changed.has(true) {
-    @last_step = if is_pasted { :paste(changed) } else { :scrape(changed) }
+    @last_slip = if is_pasted { :paste(changed) } else { :scrape(changed) }
   }
 }
 
-pub fn Banner.set_target(edit self, target: Picture, step: LastStep) {
-  if @target != target { @last_step = step }
+pub fn Banner.set_target(edit self, target: Picture, slip: Slip) {
+  if @target != target { @last_slip = slip }
   @target = target
 }
 
 pub spec fn Banner.can_undo(self) -> Bool {
-  @last_step is some(step) and (step is :target(_) | :sketch(_) or @cloth.stage is :dry)
+  @last_slip is some(slip) and (slip is :target(_) | :sketch(_) or @cloth.stage is :dry)
 }
 
 pub spec fn Banner.has_paste_and_target_of(self, other: Banner) -> Bool {
@@ -107,21 +111,21 @@ pub spec fn Banner.has_paste_and_target_of(self, other: Banner) -> Bool {
     and every at, square in @cloth.squares { square.is_pasted == other.cloth.squares[at].is_pasted }
 }
 
-// Without its last step, this banner would have the paste and the target of `earlier`.
+// Without its last slip, this banner would have the paste and the target of `earlier`.
 pub spec fn Banner.leads_back_to(self, earlier: Banner) -> Bool {
-  step = @last_step else return false
-  match step {
+  slip = @last_slip else return false
+  match slip {
     :target(target) | :sketch(target) => Banner { ..self, target }.has_paste_and_target_of(earlier)
     :paste(area) | :scrape(area) => earlier.target == @target
       and every at, square in @cloth.squares {
-        was_pasted = if area[at] { step is :scrape(_) } else { square.is_pasted }
+        was_pasted = if area[at] { slip is :scrape(_) } else { square.is_pasted }
         earlier.cloth.squares[at].is_pasted == was_pasted
       }
   }
 }
 
-// This banner differs from `earlier` by just its last step.
-pub spec fn Banner.is_one_step_from(self, earlier: Banner) -> Bool {
+// This banner differs from `earlier` by just its last slip.
+pub spec fn Banner.is_one_slip_from(self, earlier: Banner) -> Bool {
   @leads_back_to(earlier)
     and @can_undo()
     and @finished_at == earlier.finished_at
@@ -132,11 +136,11 @@ pub spec fn Banner.is_one_step_from(self, earlier: Banner) -> Bool {
     }
 }
 
-// Apart from what time does, just the paste has changed, or just the target, as suits the step.
-pub spec fn LastStep.accounts_for(self, was: Banner, banner: Banner, now: Moment) -> Bool {
+// Apart from what time does, just the paste has changed, or just the target, as suits the slip.
+pub spec fn Slip.accounts_for(self, was: Banner, banner: Banner, now: Moment) -> Bool {
   match self {
     :target(_) | :sketch(_) =>
-      has_only_waited(was, Banner { ..banner, target: was.target, last_step: was.last_step }, now)
+      has_only_waited(was, Banner { ..banner, target: was.target, last_slip: was.last_slip }, now)
     :paste(_) | :scrape(_) => (was.cloth.stage is :dry
         or (was.cloth.stage is :airing(until) and until <= now))
       and banner.finished_at == was.finished_at

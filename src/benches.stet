@@ -28,7 +28,7 @@ pub fn State.start_banner(edit self, dyer: Name, title: Name) {
   claim if succeeds { @accounts_for_dye(old self) }
   claim if succeeds { @adds_no_layer(old self) }
   claim if succeeds {
-    @notes_every_step(old self) and @keeps_gallery_order(old self)
+    @notes_every_slip(old self) and @keeps_gallery_order(old self)
   }
 
   claim @spares_other_banners(old self, (dyer, title)) and @spares_other_dyers(old self, dyer)
@@ -46,7 +46,7 @@ pub fn State.discard(edit self, dyer: Name, title: Name) {
   claim if succeeds { @accounts_for_dye(old self) }
   claim if succeeds { @adds_no_layer(old self) }
   claim if succeeds {
-    @notes_every_step(old self) and @keeps_gallery_order(old self)
+    @notes_every_slip(old self) and @keeps_gallery_order(old self)
   }
 
   claim @spares_other_banners(old self, (dyer, title)) and @spares_other_dyers(old self, dyer)
@@ -61,7 +61,7 @@ pub fn State.discard(edit self, dyer: Name, title: Name) {
 pub fn State.set_paste(edit self, key: BannerKey, area: Area, is_pasted: Bool) {
   claim if succeeds { @accounts_for_dye(old self) }
   claim if succeeds {
-    @notes_every_step(old self) and @keeps_gallery_order(old self)
+    @notes_every_slip(old self) and @keeps_gallery_order(old self)
   }
 
   var banner = @banner(key)
@@ -72,7 +72,7 @@ pub fn State.set_paste(edit self, key: BannerKey, area: Area, is_pasted: Bool) {
 pub fn State.set_target(edit self, key: BannerKey, target: Picture) {
   claim if succeeds { @adds_no_layer(old self) }
   claim if succeeds {
-    @notes_every_step(old self) and @keeps_gallery_order(old self)
+    @notes_every_slip(old self) and @keeps_gallery_order(old self)
   }
 
   var banner = @banner(key)
@@ -83,7 +83,7 @@ pub fn State.set_target(edit self, key: BannerKey, target: Picture) {
 pub fn State.sketch(edit self, key: BannerKey, area: Area, shade: Shade) {
   claim if succeeds { @adds_no_layer(old self) }
   claim if succeeds {
-    @notes_every_step(old self) and @keeps_gallery_order(old self)
+    @notes_every_slip(old self) and @keeps_gallery_order(old self)
   }
 
   var banner = @banner(key)

@@ -31,7 +31,7 @@ pub fn State.rinse(edit self, key: BannerKey) -> Int {
   claim if succeeds { @accounts_for_dye(old self) }
   claim if succeeds { @adds_no_layer(old self) }
   claim if succeeds {
-    @notes_every_step(old self) and @keeps_gallery_order(old self)
+    @notes_every_slip(old self) and @keeps_gallery_order(old self)
   }
 
   var banner = @banner(key)

@@ -100,7 +100,7 @@ pub fn undo_takes_back_a_slip(
   // The banner is as it was, unless its layer set or its turn came during either command. "At once"
   // is too soon for a turn to come and its layer to set as well.
   spec is_at_once = undone_at < slipped_at + 15s
-  spec restored = Banner { ..start, last_step: none }
+  spec restored = Banner { ..start, last_slip: none }
   spec is_restored = has_only_waited(restored, state.saved(key), slipped_at)
     or has_only_waited(restored, state.saved(key), undone_at)
 

@@ -32,7 +32,7 @@ pub fn State.finish(edit self, key: BannerKey, now: Moment) {
   banner = @banner(key)
   if banner.cloth.dye() == 0 { fail Refusal.undyed }
   finish_number = if @latest_finished(1) is [(_, latest)] { latest.finish_number + 1 } else { 1 }
-  @banners.put(key, Banner { ..banner, finished_at: now, finish_number, last_step: none })
+  @banners.put(key, Banner { ..banner, finished_at: now, finish_number, last_slip: none })
   @edit_dyer(key.0, dyer => { dyer.bench = none })
 }
 

@@ -763,7 +763,7 @@ fn corner_of(connection: Str, banner: Str) -> Text {
 const bare_corner = "3  . . .\n2  . . .\n1  . . ."
 const pasted_a1 = "3  . . .\n2  . . .\n1  x . ."
 
-test "each banner remembers its own last step, even after quit and a crash" {
+test "each banner remembers its own last slip, even after quit and a crash" {
   with_server(() => {
     come_back = join("ann")
     _ = join("bob")
@@ -782,7 +782,7 @@ test "each banner remembers its own last step, even after quit and a crash" {
   })
 }
 
-test "when several undo at once, each dyer's own step is taken back, and just once" {
+test "when several undo at once, each dyer's own slip is taken back, and just once" {
   with_server(() => {
     come_back = join("ann")
     _ = join("bob")
@@ -799,7 +799,7 @@ test "when several undo at once, each dyer's own step is taken back, and just on
 }
 
 // This runs many times, with a crash, a power loss or a bad disk at each write and sync in turn.
-test "whatever fails, a step is either taken back or still there to take back" {
+test "whatever fails, a slip is either taken back or still there to take back" {
   with_server(() => {
     come_back = join("ann")
     play("ann", ["new x", "paste a1", "scrape all"])

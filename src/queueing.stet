@@ -97,7 +97,7 @@ pub spec fn State.books_at_the_back(self, before: State) -> Bool {
 pub fn State.join_queue(edit self, dyer: Name, depth: Row) -> Int {
   claim if succeeds { @accounts_for_dye(old self) }
   claim if succeeds {
-    @notes_every_step(old self) and @keeps_gallery_order(old self)
+    @notes_every_slip(old self) and @keeps_gallery_order(old self)
   }
 
   claim @spares_other_banners(old self, (old self).bench(dyer)) and identical(@dyers, old @dyers)
@@ -129,7 +129,7 @@ pub fn State.leave_queue(edit self, dyer: Name) {
   claim if succeeds { @accounts_for_dye(old self) }
   claim if succeeds { @adds_no_layer(old self) }
   claim if succeeds {
-    @notes_every_step(old self) and @keeps_gallery_order(old self)
+    @notes_every_slip(old self) and @keeps_gallery_order(old self)
   }
 
   key = @queued_by(dyer) else fail Refusal.no_place

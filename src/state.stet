@@ -13,7 +13,7 @@ part voting
 
 import server/saved_state
 import server/store
-import ./banner { Banner, has_had_turn, has_only_aired, has_only_waited, LastStep }
+import ./banner { Banner, has_had_turn, has_only_aired, has_only_waited, Slip }
 import ./cloth { Cloth }
 import ./drawing { Ink }
 import ./grid { Row }

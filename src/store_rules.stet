@@ -48,7 +48,7 @@ fn has_earned_blue(before: Cloth, after: Cloth, now: Moment) -> Bool {
 }
 
 // The least that a layer dipped now may need. This doesn't call `Vat.airing_time`, `Vat.rest` or
-// `Motion.verdict`, or a slip there would change the rule too.
+// `Motion.verdict`, or a mistake there would change the rule too.
 fn airing_needed(yard: State, now: Moment) -> Duration {
   time_for_air = (yard.vat.air / 2) * 1s
   has_rested = yard.vat.resting_until is some(until) and until <= now

@@ -26,7 +26,7 @@ test "undo takes back the last pasting, and no more" {
   expect yard.send("ann", "dip 3").starts_with("It comes up green, with 33 dye.")
 }
 
-test "a command that's refused or changes nothing isn't a step, and others hear of none" {
+test "a command that's refused or changes nothing isn't a slip, and others hear of none" {
   var yard = two_benches()
   heard = yard.state.news.latest()
   yard.play("ann", ["paste a1-m1 c4", "scrape all", "scrape all"])
@@ -55,7 +55,7 @@ test "a target or a sketch can be taken back, even the first" {
   expect yard.send("ann", "plan") == "! It has no target. Try: patterns"
 }
 
-test "a target or a sketch that changes nothing isn't a step" {
+test "a target or a sketch that changes nothing isn't a slip" {
   var yard = two_benches()
   shown = yard.send("ann", "target tide")
   yard.play("ann", ["paste a1", "target tide", "sketch 4 a1-m1"])
@@ -76,7 +76,7 @@ test "a pasting or scraping by next can be taken back" {
   expect yard.pasted("ann") == "a1-m9"
 }
 
-test "a step is discarded with its banner" {
+test "a slip is discarded with its banner" {
   var yard = two_benches()
   yard.play("ann", ["paste a1", "discard x"])
   expect yard.send("ann", "undo") == "! There's no banner on your bench. Try: new TITLE"
@@ -155,7 +155,7 @@ test "the paste that finish washes off can't be put back" {
   yard.wait(15s)
   yard.play("ann", ["finish"])
   expect yard.send("ann", "undo") == "! There's no banner on your bench. Try: new TITLE"
-  expect yard.state.banner(("ann", "x")).last_step is none
+  expect yard.state.banner(("ann", "x")).last_slip is none
 }
 
 // ## Taking undo's advice
@@ -211,13 +211,13 @@ test "whatever a refused undo says to do, doing it saves the banner" (
 
 // ## A plain model of undo, from the ticket's words
 
-// A banner's last step, and the whole banner as it was just before that.
-data Slip { verb: Text, before: Banner }
+// A banner's last slip, and the whole banner as it was just before that.
+data Remembered { verb: Text, before: Banner }
 
 fn paste_on(banner: Banner) -> Area { grid.map(at => banner.cloth.squares[at].is_pasted) }
 
 // Sends `undo` for a banner's owner, and checks what it does. Returns whether it was accepted.
-fn Yard.check_undo(edit self, key: BannerKey, slip: Slip) -> Bool {
+fn Yard.check_undo(edit self, key: BannerKey, slip: Remembered) -> Bool {
   was = copy @state.banner(key)
   reply = @send(key.0, "undo")
   banner = @state.banner(key)
@@ -249,7 +249,7 @@ const commands: List<Text> = [
 ]
 
 test "in any game, undo goes as its model does" (moves: [Move]) {
-  var yard = two_benches(), slips = Map<BannerKey, Slip>()
+  var yard = two_benches(), slips = Map<BannerKey, Remembered>()
   for move in moves {
     yard.wait(move.pause * 1s)
     (dyer, line) = (move.player.name, commands[move.command.floor_mod(commands.size)])
@@ -270,7 +270,7 @@ test "in any game, undo goes as its model does" (moves: [Move]) {
       if yard.state.banners.get(key) is some(banner) {
         has_changed = banner.cloth != was.cloth or banner.target != was.target
         if has_changed and verb is "paste" | "scrape" | "target" | "sketch" {
-          slips[key] = Slip { verb, before: was }
+          slips[key] = Remembered { verb, before: was }
         }
       } else {
         slips.swap_remove(key)

@@ -64,7 +64,7 @@ table Tick  | length: Duration {
   still     | 0s
   instant   | 1ms
   decades   | 24h * 10_000
-  slip_back | -1ms
+  just_back | -1ms
   hour_back | -1h
 }
 
