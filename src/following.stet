@@ -1,7 +1,8 @@
 // Proves that a dyer who types a plan's steps ends up with its target, whatever the rest of the
-// yard does meanwhile, and that `undo` takes back a slip. Nothing calls this code.
+// yard does meanwhile. Nothing calls this code.
 import ./actions
-import ./banner { Banner, has_only_waited }
+import ./attempts { attempt }
+import ./banner { Banner }
 import ./names { Name }
 import ./notebook { after_steps, drips_after, mark_of, Step }
 import ./protocol { Action }
@@ -10,14 +11,6 @@ import ./state { State }
 // Something that happens in the yard. In place of an action of their own, the dyer who has the plan
 // types its next step. If that's a dip and the action is `queue`, they book the dip and its `hang`.
 pub type Event = tick(now: Moment) | command(by: Name, action: Action, now: Moment)
-
-// As in the store, a refused command changes nothing. Returns whether it was accepted.
-fn attempt(edit state: State, dyer: Name, action: Action, now: Moment) -> Bool {
-  var draft = copy state
-  _ = actions.run(edit draft, dyer, action, now) catch _ { return false }
-  state = draft
-  true
-}
 
 // The banner on the bench is what the notebook expects `start` to be after these steps.
 spec fn is_on_course(state: State, dyer: Name, start: Banner, taken: [Step]) -> Bool {
@@ -78,37 +71,4 @@ pub fn a_typed_plan_gives_its_target(
 
   prove if done < plan.size { notebook.is_workable(start.cloth, plan[..done + 1]) }
   proof_only(if done == plan.size { is_on_target } else { can_go_on })
-}
-
-// A slip is a command that changes the paste or the target of the banner on the bench.
-pub fn undo_takes_back_a_slip(
-  edit state: State,
-  dyer: Name,
-  slip: Action,
-  slipped_at: Moment,
-  undone_at: Moment,
-) -> ProofOnly<Bool> fails nothing {
-  claim result
-
-  if slip is not :step(_) | :target(_) | :sketch(_, _) | :next { return proof_only(true) }
-  key = state.bench_of(dyer) catch _ { return proof_only(true) }
-  start = state.banner(key) catch _ { return proof_only(true) }
-  if not attempt(edit state, dyer, slip, slipped_at) { return proof_only(true) }
-  slipped = state.banner(key) catch _ { return proof_only(true) }
-  is_accepted = attempt(edit state, dyer, :undo, undone_at)
-
-  // The banner is as it was, unless its layer set or its turn came during either command. "At once"
-  // is too soon for a turn to come and its layer to set as well.
-  spec is_at_once = undone_at < slipped_at + 15s
-  spec restored = Banner { ..start, last_slip: none }
-  spec is_restored = has_only_waited(restored, state.saved(key), slipped_at)
-    or has_only_waited(restored, state.saved(key), undone_at)
-
-  proof_only(
-    if is_at_once and not slipped.has_paste_and_target_of(start) {
-      is_accepted and is_restored
-    } else {
-      true
-    }
-  )
 }

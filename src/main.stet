@@ -13,6 +13,7 @@ import ./following
 import ./motion { Motion }
 import ./saving
 import ./state { database, State }
+import ./taking_back
 import ./talk
 import ./timekeeper
 import ./vat { Vat }
