@@ -333,7 +333,7 @@ test "blue that's already too dark comes before a booked layer that would be" {
     == "! Blue never gets lighter, and these are darker than the target: a1"
 }
 
-// ## A plain model of the queue, from the ticket's words
+// ## A plain model of the queue, as README.md and NOTES.md describe it
 
 data Booked { key: BannerKey, depth: Row, layer: Area }
 

@@ -29,7 +29,7 @@ pub type Refusal =
   | vat_full
   | just_fed
   | vat_clear
-  | other_motion(Chore)
+  | voting_on(Chore)  // The line was, or may have been, meant for a vote other than the open one.
   | no_motion
   | bad_shade
   | bad_picture
@@ -80,7 +80,7 @@ pub fn Refusal.explain(self) -> Text {
     :vat_full => "The vat is already full."
     :just_fed => "The vat has just been fed. Try: vat"
     :vat_clear => "The vat has no air in it."
-    :other_motion(chore) =>
+    :voting_on(chore) =>
       "The yard is voting on whether to {chore.name} the vat. Say: {ways_to_vote(chore)}"
     :no_motion => "There's nothing to vote on."
     :bad_shade => "A shade is 0 (white) to 4 (darkest)."

@@ -209,7 +209,7 @@ test "whatever a refused undo says to do, doing it saves the banner" (
   }
 }
 
-// ## A plain model of undo, from the ticket's words
+// ## A plain model of undo, as README.md and NOTES.md describe it
 
 // A banner's last slip, and the whole banner as it was just before that.
 data Remembered { verb: Text, before: Banner }

@@ -4,7 +4,9 @@ part of state
 import ./motion { Chore, Vote }
 import ./wording { ways_to_vote }
 
-const late_answer_time = 10s  // How long answers to a vote may still arrive after it has ended.
+// How long a line that was meant for a vote may still arrive after its end. For that long, a bare
+// `yes` or `no` is refused, and if the vote fed the vat, so is a `feed` that would open another.
+const late_answer_time = 10s
 
 // A vote has been counted, and found to be over.
 spec fn has_reached_verdict() -> Bool {
@@ -29,7 +31,7 @@ pub fn State.propose(edit self, dyer: Name, chore: Chore, now: Moment) {
   }
 
   if @motion is some(open) {
-    if open.chore != chore { fail Refusal.other_motion(open.chore) }
+    if open.chore != chore { fail Refusal.voting_on(open.chore) }
     return
   }
 
@@ -77,7 +79,7 @@ pub fn State.vote(edit self, dyer: Name, vote: Vote, named: Chore?, now: Moment)
     none => @last_vote_ended is not some(ended) or now >= ended + late_answer_time
   }
 
-  if not is_meant { fail Refusal.other_motion(chore) }
+  if not is_meant { fail Refusal.voting_on(chore) }
   open.cast(dyer, vote)
   @news.announce("{dyer} votes {vote.name}.", by: dyer)
   @settle_motion(now)
