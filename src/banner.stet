@@ -1,6 +1,6 @@
 // One banner: its cloth, its target, what `undo` would take back, and its place in the gallery.
 import server/store
-import ./cloth { Cloth }
+import ./cloth { Cloth, Shade }
 import ./grid { Area }
 import ./notebook
 import ./pictures { Picture }
@@ -97,9 +97,32 @@ pub fn Banner.set_paste(edit self, area: Area, is_pasted: Bool) {
   }
 }
 
-pub fn Banner.set_target(edit self, target: Picture, slip: Slip) {
-  if @target != target { @last_slip = slip }
+pub fn Banner.set_target(edit self, target: Picture) {
+  if @target != target { @last_slip = :target(@target) }
   @target = target
+}
+
+pub fn Banner.sketch(edit self, area: Area, shade: Shade) {
+  sketched = pictures.painted(@target else pictures.blank, area, shade)
+  if @target != sketched { @last_slip = :sketch(@target) }
+  @target = sketched
+}
+
+// Returns the slip that was taken back.
+pub fn Banner.undo(edit self) -> Slip {
+  slip = @last_slip else fail Refusal.nothing_to_undo
+  if slip is :paste(_) | :scrape(_) and @cloth.stage is :dripping(_) | :airing(_) {
+    fail Refusal.dipped_since
+  }
+
+  match slip {
+    :paste(area) => @cloth.set_paste(area, false)
+    :scrape(area) => @cloth.set_paste(area, true)
+    :target(earlier) | :sketch(earlier) => @target = earlier
+  }
+
+  @last_slip = none
+  slip
 }
 
 pub spec fn Banner.can_undo(self) -> Bool {

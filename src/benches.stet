@@ -76,7 +76,7 @@ pub fn State.set_target(edit self, key: BannerKey, target: Picture) {
   }
 
   var banner = @banner(key)
-  banner.set_target(target, :target(banner.target))
+  banner.set_target(target)
   @banners.put(key, banner)
 }
 
@@ -87,7 +87,6 @@ pub fn State.sketch(edit self, key: BannerKey, area: Area, shade: Shade) {
   }
 
   var banner = @banner(key)
-  sketched = pictures.painted(banner.target else pictures.blank, area, shade)
-  banner.set_target(sketched, :sketch(banner.target))
+  banner.sketch(area, shade)
   @banners.put(key, banner)
 }

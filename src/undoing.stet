@@ -10,17 +10,7 @@ pub fn State.undo(edit self, key: BannerKey) -> Slip {
   }
 
   var banner = @banner(key)
-  slip = banner.last_slip.take() else fail Refusal.nothing_to_undo
-  if slip is :paste(_) | :scrape(_) and banner.cloth.stage is :dripping(_) | :airing(_) {
-    fail Refusal.dipped_since
-  }
-
-  match slip {
-    :paste(area) => banner.cloth.set_paste(area, false)
-    :scrape(area) => banner.cloth.set_paste(area, true)
-    :target(earlier) | :sketch(earlier) => banner.target = earlier
-  }
-
+  slip = banner.undo()
   @banners.put(key, banner)
   slip
 }
