@@ -82,6 +82,11 @@ pub fn Cloth.takes_dye(self, at: grid.Spot, depth: Row) -> Bool {
   grid.row_of(at) <= depth and not @squares[at].is_pasted and @squares[at].blue < darkest
 }
 
+// The squares, with the green layer that a dip to this depth would leave.
+fn Cloth.dipped_squares(self, depth: Row) -> [Square; grid.size] {
+  grid.map(at => Square { ..@squares[at], is_green: @takes_dye(at, depth) })
+}
+
 // Returns the cloth as it would come out of a dip. Only `Vat.dip` has the dye to make that real.
 pub fn Cloth.soaked(self, depth: Row, airing_time: Duration) -> Cloth {
   require @stage is :dry
@@ -92,9 +97,7 @@ pub fn Cloth.soaked(self, depth: Row, airing_time: Duration) -> Cloth {
 
   claim result.dye() - @dye() == result.squares.count(square => square.is_green)
 
-  squares: [Square; grid.size] =
-    grid.map(at => Square { ..@squares[at], is_green: @takes_dye(at, depth) })
-  Cloth { squares, stage: :dripping(airing_time) }
+  Cloth { squares: @dipped_squares(depth), stage: :dripping(airing_time) }
 }
 
 // Only the time on the line counts as airing. Returns when the layer will set.
@@ -183,5 +186,5 @@ pub fn Cloth.planned_squares(self) -> [Square; grid.size] {
   }
 
   :waiting(booking) = @stage else return @squares
-  grid.map(at => Square { ..@squares[at], is_green: @takes_dye(at, booking.depth) })
+  @dipped_squares(booking.depth)
 }

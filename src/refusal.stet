@@ -2,7 +2,7 @@
 import ./grid { Area, Row }
 import ./motion { Chore }
 import ./names { Name }
-import ./wording { ways_to_vote }
+import ./wording { ready_to_finish, under_the_lid, ways_to_vote }
 
 pub type Refusal =
   | unknown_command
@@ -52,8 +52,6 @@ pub type Refusal =
 // What's in the way of a dip that could be booked instead.
 pub type Obstacle = queue | lid | spoiled | short(needed: Int, left: Int)
 
-const under_the_lid = "The vat is resting under its lid."
-
 pub fn Refusal.explain(self) -> Text {
   match self {
     :unknown_command => "That isn't a command. Try: help"
@@ -93,7 +91,7 @@ pub fn Refusal.explain(self) -> Text {
       "Leave the queue, or these will be darker than the target: {grid.write_area(area)}"
     :no_target => "It has no target. Try: patterns"
     :white_target => "The target is all white, so there's nothing to dye. Try: patterns"
-    :plan_done => "It matches its target. Try: finish"
+    :plan_done => ready_to_finish
     :undyed => "It's still white. Dye it first."
     :finished => "That banner is finished, and hangs in the gallery."
     :too_fast => "That's too fast. Wait a little."

@@ -11,6 +11,12 @@ pub const capacity = 600
 pub const spoiling_air = 60  // With this much air, the dye turns blue in the vat and won't take.
 const saturated_air = 100
 const air_from_feeding = 20
+const air_from_dipping = 3  // A dip stirs in this much, and 1 more for each row that goes under.
+
+// An airing or a rest takes its shortest time in a clear vat, and longer as the vat gains air.
+const shortest_airing = 15s
+const shortest_rest = 10s
+const air_per_extra_second = 2
 
 pub type Measures = Int where 0 <= it <= capacity
 pub type Air = Int where 0 <= it <= saturated_air  // As a percentage of all that it can hold.
@@ -33,6 +39,8 @@ pub fn Vat.check_open(self) {
 
 fn Vat.stir(edit self, air: Air) { @air = min(@air + air, saturated_air) }
 
+fn Vat.time_for_air(self) -> Duration { (@air / air_per_extra_second) * 1s }
+
 // ## Dipping
 
 // It's open, it isn't spoiled, and it has enough dye for a whole banner.
@@ -44,7 +52,7 @@ pub spec fn Vat.is_in_good_order(self) -> Bool {
 pub fn Vat.airing_time(self) -> Duration {
   claim result >= 15s
 
-  15s + (@air / 2) * 1s
+  shortest_airing + @time_for_air()
 }
 
 // Lowers the bottom `depth` rows into the vat, and returns how much dye they took.
@@ -102,7 +110,7 @@ pub fn Vat.dip(edit self, edit banner: Cloth, depth: Row) -> Measures {
 
   banner = soaked
   @dye -= taken
-  @stir(3 + depth)
+  @stir(air_from_dipping + depth)
   taken
 }
 
@@ -122,7 +130,7 @@ pub fn Vat.feed(edit self) -> Measures {
 pub fn Vat.rest(edit self, start: Moment) -> Moment {
   claim @dye == old @dye and @resting_until == result
 
-  until = start + 10s + (@air / 2) * 1s
+  until = start + shortest_rest + @time_for_air()
   @resting_until = until
   until
 }

@@ -7,7 +7,7 @@ import ./patterns { Pattern }
 import ./protocol { View }
 import ./state { BannerKey, full_title, State }
 import ./vat { Vat }
-import ./wording { time_left }
+import ./wording { ready_to_finish, time_left, under_the_lid }
 
 const gallery_size = 6
 const max_names_listed = 1_000
@@ -73,7 +73,7 @@ fn describe_plan(banner: Banner) -> Text {
   steps = banner.steps_left()
   if steps.is_empty() {
     return match banner.cloth.stage {
-      :dry => "It matches its target. Try: finish"
+      :dry => ready_to_finish
       :dripping(_) | :airing(_) => "It only needs to air."
       :waiting(_) => "It only needs its turn."
     }
@@ -96,7 +96,7 @@ fn status(state: State, key: BannerKey, banner: Banner, now: Moment) -> Text {
 
 fn describe_vat(shared_vat: Vat, now: Moment) -> Text {
   condition: Text = if shared_vat.resting_until is some(until) {
-    "The vat is resting under its lid. It opens in {time_left(until, now)}."
+    "{under_the_lid} It opens in {time_left(until, now)}."
   } else if shared_vat.air >= vat.spoiling_air {
     "The vat has turned blue with air, and won't dye until it has rested."
   } else {

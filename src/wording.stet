@@ -1,6 +1,9 @@
 // Phrases that replies share.
 import ./motion { Chore }
 
+pub const under_the_lid = "The vat is resting under its lid."
+pub const ready_to_finish = "It matches its target. Try: finish"
+
 // The time that's left is rounded up, so a player who waits that long isn't early.
 pub fn time_left(until: Moment, now: Moment) -> Text {
   if until <= now { "a moment" } else { "{(until - now).round_up(1s)}" }
