@@ -19,6 +19,15 @@ pub data Banner {
 // That's its name in the yards that are saved.
 pub Banner is store.Row { last_slip as "last_step" }
 
+// These two name the fields that may differ, so one that's added later has to stay the same.
+pub spec fn Banner.differs_only_in_cloth(self, other: Banner) -> Bool {
+  self == Banner { ..other, cloth: @cloth }
+}
+
+spec fn Banner.differs_only_in_what_slips_touch(self, other: Banner) -> Bool {
+  self == Banner { ..other, cloth: @cloth, target: @target, last_slip: @last_slip }
+}
+
 // ## The target
 
 pub fn Banner.steps_left(self) -> List<notebook.Step> {
@@ -49,10 +58,7 @@ pub spec fn has_only_waited(before: Banner?, after: Banner?, now: Moment) -> Boo
 pub spec fn has_only_aired(before: Banner?, after: Banner?, now: Moment) -> Bool {
   if before is some(was) and was.cloth.stage is :airing(until) and until <= now {
     after is some(banner)
-      and banner.target == was.target
-      and banner.finished_at == was.finished_at
-      and banner.finish_number == was.finish_number
-      and banner.last_slip == was.last_slip
+      and banner.differs_only_in_cloth(was)
       and banner.cloth.is_set_from(was.cloth)
   } else {
     after == before
@@ -65,10 +71,7 @@ pub spec fn has_had_turn(before: Banner?, after: Banner?, now: Moment) -> Bool {
   before is some(was)
     and was.cloth.stage is :waiting(_)
     and after is some(banner)
-    and banner.target == was.target
-    and banner.finished_at == was.finished_at
-    and banner.finish_number == was.finish_number
-    and banner.last_slip == was.last_slip
+    and banner.differs_only_in_cloth(was)
     and banner.cloth.squares == was.cloth.planned_squares()
     and banner.cloth.stage is :airing(until)
     and until >= now + 15s
@@ -151,8 +154,7 @@ pub spec fn Banner.leads_back_to(self, earlier: Banner) -> Bool {
 pub spec fn Banner.is_one_slip_from(self, earlier: Banner) -> Bool {
   @leads_back_to(earlier)
     and @can_undo()
-    and @finished_at == earlier.finished_at
-    and @finish_number == earlier.finish_number
+    and @differs_only_in_what_slips_touch(earlier)
     and @cloth.stage == earlier.cloth.stage
     and every at, was in earlier.cloth.squares {
       @cloth.squares[at].blue == was.blue and @cloth.squares[at].is_green == was.is_green
@@ -166,8 +168,7 @@ pub spec fn Slip.accounts_for(self, was: Banner, banner: Banner, now: Moment) ->
       has_only_waited(was, Banner { ..banner, target: was.target, last_slip: was.last_slip }, now)
     :paste(_) | :scrape(_) => (was.cloth.stage is :dry
         or (was.cloth.stage is :airing(until) and until <= now))
-      and banner.finished_at == was.finished_at
-      and banner.finish_number == was.finish_number
+      and banner.differs_only_in_what_slips_touch(was)
       and banner.cloth.stage is :dry
       and every at, square in was.cloth.squares { banner.cloth.squares[at].blue == square.dye() }
   }

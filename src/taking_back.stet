@@ -29,11 +29,11 @@ pub fn undo_takes_back_a_slip(
   spec is_restored = has_only_waited(restored, state.saved(key), slipped_at)
     or has_only_waited(restored, state.saved(key), undone_at)
 
-  proof_only(
-    if is_at_once and not slipped.has_paste_and_target_of(start) {
-      is_accepted and is_restored
-    } else {
-      true
-    }
-  )
+  spec must_restore = is_at_once and not slipped.has_paste_and_target_of(start)
+  prove if must_restore { is_accepted }
+  prove if must_restore {
+    state.saved(key) is some(banner) and banner.differs_only_in_cloth(restored)
+  }
+
+  proof_only(if must_restore { is_accepted and is_restored } else { true })
 }
