@@ -25,13 +25,8 @@ pub fn State.put_on_bench(edit self, dyer: Name, title: Name) {
 }
 
 pub fn State.start_banner(edit self, dyer: Name, title: Name) {
-  claim if succeeds { @accounts_for_dye(old self) }
-  claim if succeeds { @adds_no_layer(old self) }
-  claim if succeeds {
-    @notes_every_slip(old self) and @keeps_gallery_order(old self)
-  }
-
-  claim @spares_other_banners(old self, (dyer, title)) and @spares_other_dyers(old self, dyer)
+  claim @keeps_promises(old self, (dyer, title), :plain)
+  claim @spares_other_dyers(old self, dyer)
 
   if @banners.has((dyer, title)) { fail Refusal.title_taken }
   if @banners.count_under(dyer) >= max_banners_each {
@@ -43,13 +38,8 @@ pub fn State.start_banner(edit self, dyer: Name, title: Name) {
 }
 
 pub fn State.discard(edit self, dyer: Name, title: Name) {
-  claim if succeeds { @accounts_for_dye(old self) }
-  claim if succeeds { @adds_no_layer(old self) }
-  claim if succeeds {
-    @notes_every_slip(old self) and @keeps_gallery_order(old self)
-  }
-
-  claim @spares_other_banners(old self, (dyer, title)) and @spares_other_dyers(old self, dyer)
+  claim @keeps_promises(old self, (dyer, title), :plain)
+  claim @spares_other_dyers(old self, dyer)
 
   banner = @banner((dyer, title))
   banner.cloth.check_not_waiting()
@@ -59,10 +49,7 @@ pub fn State.discard(edit self, dyer: Name, title: Name) {
 }
 
 pub fn State.set_paste(edit self, key: BannerKey, area: Area, is_pasted: Bool) {
-  claim if succeeds { @accounts_for_dye(old self) }
-  claim if succeeds {
-    @notes_every_slip(old self) and @keeps_gallery_order(old self)
-  }
+  claim @keeps_promises(old self, key, :plain)
 
   var banner = @banner(key)
   banner.set_paste(area, is_pasted)
@@ -70,10 +57,7 @@ pub fn State.set_paste(edit self, key: BannerKey, area: Area, is_pasted: Bool) {
 }
 
 pub fn State.set_target(edit self, key: BannerKey, target: Picture) {
-  claim if succeeds { @adds_no_layer(old self) }
-  claim if succeeds {
-    @notes_every_slip(old self) and @keeps_gallery_order(old self)
-  }
+  claim @keeps_promises(old self, key, :plain)
 
   var banner = @banner(key)
   banner.set_target(target)
@@ -81,10 +65,7 @@ pub fn State.set_target(edit self, key: BannerKey, target: Picture) {
 }
 
 pub fn State.sketch(edit self, key: BannerKey, area: Area, shade: Shade) {
-  claim if succeeds { @adds_no_layer(old self) }
-  claim if succeeds {
-    @notes_every_slip(old self) and @keeps_gallery_order(old self)
-  }
+  claim @keeps_promises(old self, key, :plain)
 
   var banner = @banner(key)
   banner.sketch(area, shade)

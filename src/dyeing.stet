@@ -5,7 +5,7 @@ import ./vat { Measures }
 
 // Returns how much dye the banner took.
 pub fn State.dip(edit self, key: BannerKey, depth: Row) -> Measures {
-  claim if succeeds { @accounts_for_dye(old self) }
+  claim @keeps_promises(old self, key, :dyeing)
   claim if succeeds { (old self).nobody_waits() }
 
   var banner = @banner(key)
@@ -18,7 +18,7 @@ pub fn State.dip(edit self, key: BannerKey, depth: Row) -> Measures {
 
 // Returns when the layer will set.
 pub fn State.hang(edit self, key: BannerKey, now: Moment) -> Moment {
-  claim if succeeds { @accounts_for_dye(old self) }
+  claim @keeps_promises(old self, key, :dyeing)
 
   var banner = @banner(key)
   until = banner.cloth.hang(now)
@@ -28,11 +28,7 @@ pub fn State.hang(edit self, key: BannerKey, now: Moment) -> Moment {
 
 // Returns how much dye went down the drain.
 pub fn State.rinse(edit self, key: BannerKey) -> Int {
-  claim if succeeds { @accounts_for_dye(old self) }
-  claim if succeeds { @adds_no_layer(old self) }
-  claim if succeeds {
-    @notes_every_slip(old self) and @keeps_gallery_order(old self)
-  }
+  claim @keeps_promises(old self, key, :plain)
 
   var banner = @banner(key)
   lost = banner.cloth.rinse()

@@ -14,9 +14,8 @@ pub spec fn State.keeps_gallery_order(self, before: State) -> Bool {
 
 // Washes off the paste, and moves the banner from its owner's bench to the gallery.
 pub fn State.finish(edit self, key: BannerKey, now: Moment) {
-  claim if succeeds { @accounts_for_dye(old self) }
-  claim if succeeds { @adds_no_layer(old self) }
-  claim @spares_other_banners(old self, key) and @spares_other_dyers(old self, key.0)
+  claim @keeps_promises(old self, key, :finishing)
+  claim @spares_other_dyers(old self, key.0)
   claim succeeds == ((old self).saved(key) is some(banner) and banner.can_be_finished())
 
   // It goes ahead of all that were finished before it, whatever the time is.

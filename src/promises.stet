@@ -1,18 +1,18 @@
-// What a change to the yard may promise in its claims.
+// What work on a banner has to promise. A method of State that changes a banner for a command
+// claims `keeps_promises`, for its kind of work, and then whatever is special to it.
 part of state
 
-// How claims in other modules read a banner.
-pub spec fn State.saved(self, key: BannerKey) -> Banner? { @banners.row(key) }
+// Work is `plain` unless it has to break one of the promises below. To book a dip or to hang a
+// layer is `dyeing` too.
+pub spec type Work = plain | dyeing | undoing | finishing
 
-// The key of the banner on a dyer's bench.
-pub spec fn State.bench(self, dyer: Name) -> BannerKey? {
-  title = @dyers.row(dyer)?.bench else return none
-  (dyer, title)
-}
-
-pub spec fn State.bench_banner(self, dyer: Name) -> Banner? {
-  key = @bench(dyer) else return none
-  @saved(key)
+// `touched` is the banner that's worked on, if there is one.
+pub spec fn State.keeps_promises(self, before: State, touched: BannerKey?, work: Work) -> Bool {
+  @accounts_for_dye(before)
+    and @spares_other_banners(before, touched)
+    and (work is :dyeing or @adds_no_layer(before))
+    and (work is :undoing | :finishing or @notes_every_slip(before))
+    and (work is :finishing or @keeps_gallery_order(before))
 }
 
 // ## Dye
@@ -60,4 +60,20 @@ pub spec fn State.spares_other_dyers(self, before: State, dyer: Name) -> Bool {
 // Every banner but this one is as it was `before`.
 pub spec fn State.spares_other_banners(self, before: State, touched: BannerKey?) -> Bool {
   every key: BannerKey { touched == key or @saved(key) == before.saved(key) }
+}
+
+// ## Reading the yard
+
+// How claims in other modules read a banner.
+pub spec fn State.saved(self, key: BannerKey) -> Banner? { @banners.row(key) }
+
+// The key of the banner on a dyer's bench.
+pub spec fn State.bench(self, dyer: Name) -> BannerKey? {
+  title = @dyers.row(dyer)?.bench else return none
+  (dyer, title)
+}
+
+pub spec fn State.bench_banner(self, dyer: Name) -> Banner? {
+  key = @bench(dyer) else return none
+  @saved(key)
 }

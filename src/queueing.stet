@@ -95,12 +95,8 @@ pub spec fn State.books_at_the_back(self, before: State) -> Bool {
 
 // Books a dip for the banner on a dyer's bench, and returns its place.
 pub fn State.join_queue(edit self, dyer: Name, depth: Row) -> Int {
-  claim if succeeds { @accounts_for_dye(old self) }
-  claim if succeeds {
-    @notes_every_slip(old self) and @keeps_gallery_order(old self)
-  }
-
-  claim @spares_other_banners(old self, (old self).bench(dyer)) and identical(@dyers, old @dyers)
+  claim @keeps_promises(old self, (old self).bench(dyer), :dyeing)
+  claim identical(@dyers, old @dyers)
   claim if succeeds {
     (old self).bench_banner(dyer) is some(was)
       and was.cloth.stage is :dry
@@ -126,11 +122,7 @@ pub fn State.join_queue(edit self, dyer: Name, depth: Row) -> Int {
 }
 
 pub fn State.leave_queue(edit self, dyer: Name) {
-  claim if succeeds { @accounts_for_dye(old self) }
-  claim if succeeds { @adds_no_layer(old self) }
-  claim if succeeds {
-    @notes_every_slip(old self) and @keeps_gallery_order(old self)
-  }
+  claim @keeps_promises(old self, (old self).queued_by(dyer), :plain)
 
   key = @queued_by(dyer) else fail Refusal.no_place
   var banner = @waiting_banner(key).0

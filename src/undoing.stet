@@ -3,11 +3,8 @@ part of state
 
 // Returns the slip that was taken back.
 pub fn State.undo(edit self, key: BannerKey) -> Slip {
-  claim if succeeds { @accounts_for_dye(old self) }
-  claim if succeeds { @adds_no_layer(old self) }
-  claim if succeeds {
-    @takes_back_slip(old self, key) and @keeps_gallery_order(old self)
-  }
+  claim @keeps_promises(old self, key, :undoing)
+  claim if succeeds { @takes_back_slip(old self, key) }
 
   var banner = @banner(key)
   slip = banner.undo()
