@@ -11,6 +11,7 @@ import ./protocol { Action }
 import ./refusal { Refusal }
 import ./state {
   a_command_passes_nobody, a_command_remembers_any_slip, an_undo_command_undoes, BannerKey, State,
+  Work,
 }
 import ./views
 import ./wording { time_left }
@@ -23,6 +24,15 @@ spec fn worked_on(state: State, dyer: Name, action: Action) -> BannerKey? {
       state.bench(dyer)
     :unqueue => state.queued_by(dyer)
     :use(_) | :propose(_) | :vote(_, _) | :say(_) | :set_ink(_) => none
+  }
+}
+
+spec fn kind_of_work(action: Action) -> Work {
+  match action {
+    :step(:dip(_) | :hang) | :queue(_) | :next => :dyeing
+    :undo => :undoing
+    :finish => :finishing
+    else => :plain
   }
 }
 
@@ -46,6 +56,17 @@ spec fn dyes_only_bare_squares(before: State, after: State, action: Action) -> B
       }
     }
   }
+}
+
+// What every action promises, whatever else it does. Time has no part in this, so `run` claims the
+// same things again with room for the layers that set and the turns that come.
+spec fn acts_fairly(before: State, after: State, dyer: Name, action: Action, now: Moment) -> Bool {
+  after.keeps_promises(before, worked_on(before, dyer, action), kind_of_work(action))
+    and after.spares_other_dyers(before, dyer)
+    and after.respects_airing(before, now)
+    and dyes_only_bare_squares(before, after, action)
+    and after.passes_nobody(before)
+    and after.books_at_the_back(before)
 }
 
 // The saved banner on the dyer's bench has changed just as the notebook expects of this step.
@@ -180,24 +201,17 @@ pub fn run(edit state: State, dyer: Name, action: Action, now: Moment) -> Text {
 }
 
 fn perform(edit state: State, dyer: Name, action: Action, now: Moment) -> Text {
-  claim if succeeds { state.accounts_for_dye(old state) }
-  claim if succeeds { state.respects_airing(old state, now) }
-  claim if succeeds { dyes_only_bare_squares(old state, state, action) }
+  claim if succeeds { acts_fairly(old state, state, dyer, action, now) }
   claim if succeeds and action is :step(step) { has_taken(old state, state, dyer, step) }
   claim if succeeds and action is :queue(depth) { has_booked(old state, state, dyer, depth) }
-  claim if succeeds and action is :next { is_within_target(state, dyer) }
-  claim if action is :step(step) and is_ready_for(old state, dyer, step) { succeeds }
-  claim if succeeds {
-    state.passes_nobody(old state) and state.books_at_the_back(old state)
+  claim if succeeds and action is :next {
+    is_within_target(state, dyer) and state.bench_banner(dyer)?.cloth.stage is not some(:waiting(_))
   }
 
+  claim if action is :step(step) and is_ready_for(old state, dyer, step) { succeeds }
   claim if succeeds and keeps_bench(action) { state.bench(dyer) == (old state).bench(dyer) }
   claim state.vat.air >= (old state).vat.air
   claim if action is not :propose(_) | :vote(_, _) { identical(state.motion, old state.motion) }
-  claim if succeeds { state.spares_other_dyers(old state, dyer) }
-  claim if succeeds {
-    state.spares_other_banners(old state, worked_on(old state, dyer, action))
-  }
 
   // `undo` takes back the last slip of the banner on the bench, once, and isn't refused without
   // cause.
@@ -208,9 +222,6 @@ fn perform(edit state: State, dyer: Name, action: Action, now: Moment) -> Text {
   claim if succeeds and action is :undo {
     (old state).bench(dyer) is some(key) and state.takes_back_slip(old state, key)
   }
-
-  claim if succeeds and action is not :undo | :finish { state.notes_every_slip(old state) }
-  claim if succeeds and action is not :finish { state.keeps_gallery_order(old state) }
 
   ink = state.ink_of(dyer)
   match action {
@@ -281,14 +292,7 @@ fn perform(edit state: State, dyer: Name, action: Action, now: Moment) -> Text {
 }
 
 fn take_next_step(edit state: State, dyer: Name, now: Moment) -> Text {
-  claim if succeeds { state.respects_airing(old state, now) }
-  claim if succeeds { dyes_only_bare_squares(old state, state, :next) }
-  claim if succeeds { state.notes_every_slip(old state) }
-  claim if succeeds { state.keeps_gallery_order(old state) }
-  claim if succeeds { state.spares_other_dyers(old state, dyer) }
-  claim if succeeds {
-    state.spares_other_banners(old state, (old state).bench(dyer))
-  }
+  claim if succeeds { acts_fairly(old state, state, dyer, :next, now) }
 
   // It takes the first step of the plan, which never leaves a square too dark.
   claim if succeeds {
@@ -348,16 +352,7 @@ fn take_next_step(edit state: State, dyer: Name, now: Moment) -> Text {
 }
 
 fn take_step(edit state: State, dyer: Name, step: Step, now: Moment) -> Text {
-  claim if succeeds { state.accounts_for_dye(old state) }
-  claim if succeeds { state.respects_airing(old state, now) }
-  claim if succeeds {
-    state.spares_other_banners(old state, (old state).bench(dyer))
-  }
-
-  claim if succeeds { dyes_only_bare_squares(old state, state, :step(step)) }
-  claim if succeeds { state.notes_every_slip(old state) }
-  claim if succeeds { state.keeps_gallery_order(old state) }
-  claim if succeeds { state.spares_other_dyers(old state, dyer) }
+  claim if succeeds { acts_fairly(old state, state, dyer, :step(step), now) }
 
   // A step does what the notebook expects, and isn't refused without cause.
   claim if succeeds { has_taken(old state, state, dyer, step) }

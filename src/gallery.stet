@@ -2,7 +2,7 @@
 part of state
 
 // No banner has been hung in the gallery since `before`, and none that's kept has moved in it.
-pub spec fn State.keeps_gallery_order(self, before: State) -> Bool {
+spec fn State.keeps_gallery_order(self, before: State) -> Bool {
   opaque
   every key: BannerKey {
     if @saved(key) is some(banner) {

@@ -1,5 +1,6 @@
 // What work on a banner has to promise. A method of State that changes a banner for a command
-// claims `keeps_promises`, for its kind of work, and then whatever is special to it.
+// claims `keeps_promises`, for its kind of work, and then whatever is special to it. The command
+// is held to the same by `acts_fairly`, in actions.stet.
 part of state
 
 // Work is `plain` unless it has to break one of the promises below. To book a dip or to hang a

@@ -16,7 +16,7 @@ pub fn State.undo(edit self, key: BannerKey) -> Slip {
 
 // Any change to a banner's paste or target since `before` is its new last slip, and nothing else
 // is.
-pub spec fn State.notes_every_slip(self, before: State) -> Bool {
+spec fn State.notes_every_slip(self, before: State) -> Bool {
   opaque
   every key: BannerKey {
     if before.saved(key) is some(was) and @saved(key) is some(banner) {
