@@ -97,10 +97,12 @@ fn State.settle_motion(edit self, now: Moment) {
       and moment == now
   }
 
-  // Nothing happens without a verdict, and what's carried is done.
+  // Nothing happens without a verdict, and what's carried is done. A rest starts as its vote ends.
   claim identical(self, old self) or has_reached_verdict()
   claim if Motion.verdict returned :carried(:feed) { @vat.dye == vat.capacity }
-  claim if Motion.verdict returned :carried(:rest) { @vat.resting_until is not none }
+  claim if Motion.verdict returned :carried(:rest) {
+    @last_vote_ended is some(start) and @vat.resting_until == start + 10s + (old @vat.air / 2) * 1s
+  }
 
   // One vote pays for one chore.
   claim identical(self, old self) or @motion is none
@@ -109,12 +111,9 @@ fn State.settle_motion(edit self, now: Moment) {
   // A vote that runs out of time ends at its close, even if the server is down then.
   claim if old @motion is some(was) and @motion is none { @last_vote_ended == min(now, was.closes) }
 
-  // The wait after a feeding starts then, and so does a rest. No other verdict starts a wait.
+  // The wait after a feeding starts then, and no other verdict starts one.
   claim @last_fed
     == if Motion.verdict returned :carried(:feed) { @last_vote_ended } else { old @last_fed }
-  claim if Motion.verdict returned :carried(:rest) {
-    @last_vote_ended is some(start) and @vat.resting_until == start + 10s + (old @vat.air / 2) * 1s
-  }
 
   open = @motion else return
   ended = min(now, open.closes)
