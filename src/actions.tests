@@ -22,15 +22,15 @@ test "paste goes on the banner that's on the bench" {
 }
 
 test "anyone may look at a banner, but only its owner may touch it" {
-  var yard = Yard(["ann", "bo"])
+  var yard = Yard(["ann", "bob"])
   yard.play("ann", ["new flag", "paste a1"])
-  before = yard.send("bo", "look ann flag")
-  expect yard.send("bo", "banners ann") == "flag: dry"
-  expect yard.send("bo", "{each("use", "discard")} flag") == "! There's no such banner."
+  before = yard.send("bob", "look ann flag")
+  expect yard.send("bob", "banners ann") == "flag: dry"
+  expect yard.send("bob", "{each("use", "discard")} flag") == "! There's no such banner."
 
-  yard.play("bo", ["new flag", "paste all", "discard flag"])
-  expect yard.send("bo", "look ann flag") == before
-  expect yard.send("bo", "look").starts_with("! There's no banner on your bench.")
+  yard.play("bob", ["new flag", "paste all", "discard flag"])
+  expect yard.send("bob", "look ann flag") == before
+  expect yard.send("bob", "look").starts_with("! There's no banner on your bench.")
 }
 
 test "a title is used once, and a dyer keeps 40 banners at most" {
@@ -102,31 +102,31 @@ test "a layer sets when its time on the line is up, and not a millisecond sooner
 }
 
 test "one dyer's dip slows the next dyer's layer" {
-  var yard = Yard(["ann", "bo"])
+  var yard = Yard(["ann", "bob"])
   yard.play("ann", ["new flag", "dip 9"])
-  expect yard.send("bo", "vat") == """
+  expect yard.send("bob", "vat") == """
     The vat is clear yellow, with a coppery bloom. A layer dipped now sets in 21s.
     dye [################    ] 483 of 600
     air [####                ] 12, and it spoils at 60
     """
-  yard.play("bo", ["new flag", "dip 1"])
-  expect yard.send("bo", "banners") == "flag: green, and needs to hang for 21s"
+  yard.play("bob", ["new flag", "dip 1"])
+  expect yard.send("bob", "banners") == "flag: green, and needs to hang for 21s"
 }
 
 test "a dyer is at work for three minutes after doing something" {
-  var yard = Yard(["ann", "bo"])
-  yard.play("bo", ["new flag"])
+  var yard = Yard(["ann", "bob"])
+  yard.play("bob", ["new flag"])
   yard.wait(1m)
   yard.play("ann", ["say hello"])
-  expect yard.send("ann", "who") == "At work: ann, bo"
+  expect yard.send("ann", "who") == "At work: ann, bob"
   yard.wait(2m)
-  expect yard.send("bo", "who") == "At work: ann"
+  expect yard.send("bob", "who") == "At work: ann"
 }
 
 test "speech keeps its case, and can't forge another line" {
   var yard = Yard(["ann"])
   expect yard.send("ann", "  SAY  Très BIEN ") == "You say: Très BIEN"
-  expect yard.send("ann", "say hi{each("\r", "\u{1b}[1G", "\u{85}", "\u{2028}")}* bo says: no")
+  expect yard.send("ann", "say hi{each("\r", "\u{1b}[1G", "\u{85}", "\u{2028}")}* bob says: no")
     == "! You can only say what can be printed on one line."
 }
 
@@ -178,15 +178,15 @@ test "the gallery shows the latest six, newest first" {
 }
 
 test "color is each dyer's own choice" {
-  var yard = Yard(["ann", "bo"])
+  var yard = Yard(["ann", "bob"])
   yard.play("ann", ["new flag", "color on"])
   expect yard.send("ann", "look ann flag").count("\u{1b}[48;5;230m  \u{1b}[0m") == 117
-  expect not yard.send("bo", "look ann flag").contains("\u{1b}")
+  expect not yard.send("bob", "look ann flag").contains("\u{1b}")
   expect yard.send("ann", "color off")
     == "Shades:  . 0  ░░ 1  ▒▒ 2  ▓▓ 3  ██ 4    x paste    ~ green layer"
 }
 
-type Dyer = ann | bo | cy
+type Dyer = ann | bob | cat
 type Pause = Int where 0 <= it <= 30
 data Turn { dyer: Dyer, pause: Pause, command: Int }
 
@@ -198,7 +198,7 @@ const commands: List<Text> = [
 
 // `Yard.send` also holds each change to the store's rules about dye and airing.
 test "in any game, a dyer's command touches nobody else's banners" (turns: [Turn]) {
-  var yard = Yard(["ann", "bo", "cy"])
+  var yard = Yard(["ann", "bob", "cat"])
   for dyer in Dyer.all { yard.play(dyer.name, ["new a", "target heart"]) }
   for turn in turns {
     yard.wait(turn.pause * 1s)

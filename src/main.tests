@@ -38,7 +38,7 @@ fn play(connection: Str, lines: [Str]) {
 test "a name belongs to whoever has its key, even after a power failure" {
   with_server(() => {
     come_back = join("ann")
-    expect send("ann", "join bo") == "! You have already joined."
+    expect send("ann", "join bob") == "! You have already joined."
 
     power_loss()
     start([])
@@ -55,7 +55,7 @@ fn key_in(come_back: Str) -> Text { come_back.words().last() else panic("an empt
 test "every key is new, even for the same name in another yard" {
   var keys = Set<Text>()
   for _ in 0..2 {
-    with_server(() => for name in ["ann", "bo", "cy"] { keys.add(key_in(join(name))) })
+    with_server(() => for name in ["ann", "bob", "cat"] { keys.add(key_in(join(name))) })
   }
 
   expect keys.size == 6 and keys.all(key => key.size == 32)
@@ -63,9 +63,9 @@ test "every key is new, even for the same name in another yard" {
 
 test "a name opens to its own whole key, and to no other" {
   with_server(() => {
-    (anns, bos) = (key_in(join("ann")), key_in(join("bo")))
+    (anns, bobs) = (key_in(join("ann")), key_in(join("bob")))
     play("ann", ["new flag"])
-    var tries: List<Text> = ["ann {bos}", "bo {anns}", "nobody {anns}", "ann ann", "ann {anns}0"]
+    var tries: List<Text> = ["ann {bobs}", "bob {anns}", "nobody {anns}", "ann ann", "ann {anns}0"]
     tries.push("ann {anns[..31]}")
     for at in 0..32 {
       tries.push("ann {anns[..at]}{if anns[at] == '0' { 1 } else { 0 }}{anns[at + 1..]}")
@@ -83,11 +83,11 @@ test "a name opens to its own whole key, and to no other" {
   })
 }
 
-// All that Bo and some strangers are sent in a new yard, while Ann works, strays and comes back.
+// All that Bob and some strangers are sent in a new yard, while Ann works, strays and comes back.
 fn overheard() -> Text {
   var heard = ""
   with_server(() => {
-    _ = join("bo")
+    _ = join("bob")
     come_back = join("ann")
     play("ann", ["new flag", "target moon", "next", "dip 1", "feed"])
     _ = send("ann", "{come_back}\n{come_back} twice")
@@ -96,16 +96,16 @@ fn overheard() -> Text {
     heard.add(send("stranger", "join ann"))
     heard.add(send("thief", "join ann {"0".repeat(32)}"))
 
-    // Backward first, so that Bo is also refused for having nothing to work on.
+    // Backward first, so that Bob is also refused for having nothing to work on.
     verbs = protocol.Verb.all.filter(verb => verb is not :quit)
     for verb in verbs.reversed() + verbs {
       for rest in ["", "ann", "ann flag", "ann sail", "1"] {
-        heard.add(send("bo", "{verb.name} {rest}"))
+        heard.add(send("bob", "{verb.name} {rest}"))
       }
     }
 
     play("again", ["quit"])
-    heard.add(send("bo", "who"))
+    heard.add(send("bob", "who"))
   })
 
   heard
@@ -125,9 +125,9 @@ test "asking for a name that's taken gives no way to act under it" {
     _ = send("stranger", "join ann")
     expect send("stranger", "discard flag") == "! Come in first: join NAME"
 
-    _ = join("bo")
-    _ = send("bo", "join ann")
-    expect send("bo", "discard flag") == "! There's no such banner."
+    _ = join("bob")
+    _ = send("bob", "join ann")
+    expect send("bob", "discard flag") == "! There's no such banner."
   })
 }
 
@@ -367,8 +367,8 @@ test "while the disk is full nothing is confirmed, and a layer that came due set
     play("ann", ["new flag", "dip 1", "hang"])
     scenarios.set_disk_fault(:full)
     expect send("ann", "new sail").starts_with("! ")
-    expect not send("bo", "join bo").contains("Welcome")
-    expect send("bo", "new flag") == "! Come in first: join NAME"
+    expect not send("bob", "join bob").contains("Welcome")
+    expect send("bob", "new flag") == "! Come in first: join NAME"
     wait(20s)
     expect send("ann", "banners") == "flag: on the line, blue in a moment"
 
@@ -410,8 +410,8 @@ test "however the disk fails, quit says goodbye and closes, and is sure only if 
     power_loss()
     scenarios.set_disk_fault(:ok)
     start([])
-    _ = join("bo")
-    expect send("bo", "who") == "At work: bo"
+    _ = join("bob")
+    expect send("bob", "who") == "At work: bob"
   })
 }
 
@@ -419,17 +419,17 @@ test "the yard hears who comes and goes, what's said, and what's dyed" {
   with_server(() => {
     _ = send("stranger", "help")
     _ = join("ann")
-    _ = join("bo")
-    play("bo", ["say Mind the vat", "new flag", "dip 2", "hang"])
+    _ = join("bob")
+    play("bob", ["say Mind the vat", "new flag", "dip 2", "hang"])
     wait(15s)
-    expect send("bo", "") == "* bo's flag turns blue on the line."
-    play("bo", ["quit"])
+    expect send("bob", "") == "* bob's flag turns blue on the line."
+    play("bob", ["quit"])
     expect send("ann", "") == """
-      * bo comes into the yard.
-      * bo says: Mind the vat
-      * bo dips flag, and takes 26 dye. The vat has 574 dye and 5 air.
-      * bo's flag turns blue on the line.
-      * bo leaves the yard.
+      * bob comes into the yard.
+      * bob says: Mind the vat
+      * bob dips flag, and takes 26 dye. The vat has 574 dye and 5 air.
+      * bob's flag turns blue on the line.
+      * bob leaves the yard.
       """
     expect send("ann", "who") == "At work: ann"
     expect send("stranger", "") == ""
@@ -439,17 +439,17 @@ test "the yard hears who comes and goes, what's said, and what's dyed" {
 test "a dyer who is slow to read hears each item once, in order, and before the next reply" {
   with_server(() => {
     _ = join("ann")
-    _ = join("bo")
+    _ = join("bob")
     speeches = List.filled_by(99, number => "{number} {"o".repeat(1_000)}")
-    for speech in speeches { play("bo", ["say {speech}"]) }
-    play("bo", ["quit"])
-    _ = join("cy")
-    for speech in speeches { play("cy", ["say {speech}"]) }
+    for speech in speeches { play("bob", ["say {speech}"]) }
+    play("bob", ["quit"])
+    _ = join("cat")
+    for speech in speeches { play("cat", ["say {speech}"]) }
 
-    said = ["bo", "cy"].map(name => speeches.map(speech => "* {name} says: {speech}\n").join(""))
+    said = ["bob", "cat"].map(name => speeches.map(speech => "* {name} says: {speech}\n").join(""))
     expect send("ann", "banners")
-      == "* bo comes into the yard.\n{said[0]}* bo leaves the yard.\n"
-        + "* cy comes into the yard.\n{said[1]}No banners."
+      == "* bob comes into the yard.\n{said[0]}* bob leaves the yard.\n"
+        + "* cat comes into the yard.\n{said[1]}No banners."
   })
 }
 
@@ -469,11 +469,11 @@ test "when everyone asks at once for the vat to be fed, it's fed once" {
 test "a dyer with two connections has one vote" {
   with_server(() => {
     come_back = join("ann")
-    _ = join("bo")
+    _ = join("bob")
     play("again", [come_back])
     play("ann", ["new flag", "dip 1", "feed"])
     play("again", ["yes"])
-    play("bo", ["no"])
+    play("bob", ["no"])
     news = send("again", "vat")
     expect news.contains("The yard doesn't agree") and news.contains("] 587 of 600")
   })
@@ -482,8 +482,8 @@ test "a dyer with two connections has one vote" {
 test "a vote closes and a rest ends by themselves, even across a restart" {
   with_server(() => {
     come_back = join("ann")
-    _ = join("bo")
-    play("bo", ["new flag", "dip 1", "rest"])
+    _ = join("bob")
+    play("bob", ["new flag", "dip 1", "rest"])
     power_loss()
     start([])
     play("later", [come_back])
@@ -652,7 +652,7 @@ test "turns that fell due while the server was down are taken as it starts, and 
     if each(true, false) { scenarios.kill() } else { power_loss() }
     wait(1m)
     start([])
-    seen = reply_to("di", "join di\nbanners cat\nbanners bob\nbanners ann\nwho")
+    seen = reply_to("dan", "join dan\nbanners cat\nbanners bob\nbanners ann\nwho")
     expect seen.ends_with("""
       x: on the line, blue in 15s
 
@@ -660,15 +660,15 @@ test "turns that fell due while the server was down are taken as it starts, and 
 
       x: on the line, blue in 24s
 
-      At work: ann, bob, di
+      At work: ann, bob, dan
       """)
-    expect_vat("di", 314, 22)
+    expect_vat("dan", 314, 22)
 
     scenarios.kill()
     start([])
-    _ = join("ed")
+    _ = join("eve")
     wait(1m)
-    expect_vat("ed", 314, 22)
+    expect_vat("eve", 314, 22)
   })
 }
 
@@ -686,9 +686,9 @@ test "a rest that's carried while the server is down runs from the close of its 
     crash_during_a_vote_to_rest()
     wait(30s)
     start([])
-    _ = join("di")
-    expect reply_to("di", "vat").starts_with("The vat is resting under its lid. It opens in 30s.")
-    expect reply_to("di", "banners bob") == "x: waiting for the vat, in place 1"
+    _ = join("dan")
+    expect reply_to("dan", "vat").starts_with("The vat is resting under its lid. It opens in 30s.")
+    expect reply_to("dan", "banners bob") == "x: waiting for the vat, in place 1"
   })
 }
 
@@ -697,9 +697,9 @@ test "a whole rest can pass while the server is down, but a turn waits for the s
     crash_during_a_vote_to_rest()
     wait(90s)
     start([])
-    _ = join("di")
-    expect reply_to("di", "banners bob") == "x: on the line, blue in 15s"
-    expect_vat("di", 2, 4)
+    _ = join("dan")
+    expect reply_to("dan", "banners bob") == "x: on the line, blue in 15s"
+    expect_vat("dan", 2, 4)
   })
 }
 
@@ -858,8 +858,8 @@ test "a dyer who floods the yard is slowed down, and the others aren't" {
     _ = join("ann")
     replies = send("ann", "say hi\n".repeat(120))
     expect replies.count("You say: hi") == 100 and replies.count("! That's too fast.") == 20
-    _ = join("bo")
-    play("bo", ["say hush"])
+    _ = join("bob")
+    play("bob", ["say hush"])
     wait(1s)
     play("ann", ["say sorry"])
   })

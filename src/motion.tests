@@ -24,56 +24,56 @@ test "a dyer who is alone decides at once" {
 }
 
 test "a majority decides without waiting for the rest, and voting twice counts once" {
-  var yard = yard_of(["ann", "bo", "cy"])
+  var yard = yard_of(["ann", "bob", "cat"])
   yard.play("ann", ["feed", "yes", "feed"])
-  expect yard.send("cy", "vat").ends_with("Vote to feed the vat: 1 yes, 0 no, closing in 20s.")
-  expect yard.send("cy", "rest")
+  expect yard.send("cat", "vat").ends_with("Vote to feed the vat: 1 yes, 0 no, closing in 20s.")
+  expect yard.send("cat", "rest")
     == "! The yard is voting on whether to feed the vat. Say: yes feed, or no feed"
   expect yard.state.vat.dye == 483
-  yard.play("bo", ["yes"])
+  yard.play("bob", ["yes"])
   expect yard.state.vat.dye == 600
-  expect yard.send("cy", "no") == "! There's nothing to vote on."
+  expect yard.send("cat", "no") == "! There's nothing to vote on."
 }
 
 test "a tie does nothing" {
-  var yard = yard_of(["ann", "bo"])
+  var yard = yard_of(["ann", "bob"])
   yard.play("ann", ["feed"])
-  yard.play("bo", ["no"])
+  yard.play("bob", ["no"])
   expect yard.state.motion is none and yard.state.vat.dye == 483
 }
 
 test "a dyer may change their mind, and asking again wipes out nobody's no" {
-  var yard = yard_of(["ann", "bo", "cy", "di"])
+  var yard = yard_of(["ann", "bob", "cat", "dan"])
   yard.play("ann", ["feed"])
-  yard.play("bo", ["no"])
+  yard.play("bob", ["no"])
   yard.wait(5s)
   yard.play("ann", ["no"])
   expect yard.state.motion is none and yard.state.vat.dye == 483
 
   yard.play("ann", ["feed"])
-  yard.play("bo", ["no feed"])
+  yard.play("bob", ["no feed"])
   yard.wait(5s)
   yard.play("ann", ["feed"])
-  expect yard.send("cy", "vat").ends_with("1 yes, 1 no, closing in 15s.")
+  expect yard.send("cat", "vat").ends_with("1 yes, 1 no, closing in 15s.")
   yard.wait(15s)
   expect yard.state.motion is none and yard.state.vat.dye == 483
 }
 
 test "those who keep silent don't count once the time is up" {
-  var yard = yard_of(["ann", "bo", "cy"])
+  var yard = yard_of(["ann", "bob", "cat"])
   yard.play("ann", ["feed"])
   yard.wait(19s)
   expect yard.state.vat.dye == 483
   yard.now += 1s  // The timekeeper hasn't got to it yet.
-  expect yard.send("bo", "no") == "! There's nothing to vote on."
+  expect yard.send("bob", "no") == "! There's nothing to vote on."
   yard.wait(0s)
   expect yard.state.vat.dye == 600
 }
 
 test "a vote stops waiting for a dyer who leaves" {
-  var yard = yard_of(["ann", "bo"])
+  var yard = yard_of(["ann", "bob"])
   yard.play("ann", ["feed"])
-  yard.state.leave("bo")
+  yard.state.leave("bob")
   yard.wait(0s)
   expect yard.state.vat.dye == 600
 }
@@ -85,15 +85,15 @@ test "a vat that needs nothing isn't voted on" {
 }
 
 test "however a vote ends, a bare answer to the next is refused for just 10 seconds" {
-  var yard = yard_of(["ann", "bo", "cy"])
+  var yard = yard_of(["ann", "bob", "cat"])
   yard.play("ann", ["feed"])
   is_carried = each(true, false)
   var ended = yard.now
   if each(true, false) {
-    yard.play("bo", ["no"])
-    yard.play("cy", [if is_carried { "yes" } else { "no" }])
+    yard.play("bob", ["no"])
+    yard.play("cat", [if is_carried { "yes" } else { "no" }])
   } else {
-    if not is_carried { yard.play("bo", ["no"]) }
+    if not is_carried { yard.play("bob", ["no"]) }
     ended += 20s
     yard.now = ended + each(0s, 7s)  // Nothing is settled yet, as if the server had been down.
   }
@@ -108,10 +108,10 @@ test "however a vote ends, a bare answer to the next is refused for just 10 seco
   yard.play("ann", [chore])
   yard.wait(ended + 10s - 1ms - yard.now)
   answer = each("yes", "no")
-  expect yard.send("cy", answer)
+  expect yard.send("cat", answer)
     == "! The yard is voting on whether to {chore} the vat. Say: yes {chore}, or no {chore}"
   yard.wait(1ms)
-  expect yard.send("cy", answer) == "You vote {answer} on whether to {chore} the vat."
+  expect yard.send("cat", answer) == "You vote {answer} on whether to {chore} the vat."
 }
 
 // Bob's `feed` has just carried Ann's, and his dip has left 483 dye and 44 air.
@@ -151,7 +151,7 @@ test "the wait after a feeding outlasts a vote to rest, and a lost vote starts n
   expect yard.send("cat", "vat").ends_with("Vote to feed the vat: 1 yes, 0 no, closing in 20s.")
 }
 
-type Voter = ann | bo | cy
+type Voter = ann | bob | cat
 type Line = ask(Chore) | bare(Vote) | named(Vote, Chore)
 type Pause = Int where 0 <= it <= 12
 data Turn { voter: Voter, pause: Pause, line: Line }
@@ -159,7 +159,7 @@ data Turn { voter: Voter, pause: Pause, line: Line }
 test "in any game, a vote counts only where it's surely meant, and a refused one changes no count" (
   turns: [Turn],
 ) {
-  var yard = yard_of(["ann", "bo", "cy"]), last_ended = Moment.epoch()
+  var yard = yard_of(["ann", "bob", "cat"]), last_ended = Moment.epoch()
   for turn in turns {
     closes = yard.state.motion?.closes
     yard.wait(turn.pause * 1s)
@@ -204,11 +204,11 @@ data Round { chore: Chore, ending: Ending, pause: Pause, nudge_ms: Nudge, is_dow
 // Ann has just opened a vote. This leaves the clock at its end.
 fn Yard.end_vote(edit self, chore: Chore, ending: Ending) {
   match ending {
-    :carried_early => @play("bo", [chore.name])
-    :lost_early => for dyer in ["bo", "cy"] { @play(dyer, ["no {chore.name}"]) }
+    :carried_early => @play("bob", [chore.name])
+    :lost_early => for dyer in ["bob", "cat"] { @play(dyer, ["no {chore.name}"]) }
     :carried_at_close => @now += 20s
     :tied_at_close => {
-      @play("bo", ["no {chore.name}"])
+      @play("bob", ["no {chore.name}"])
       @now += 20s
     }
   }
@@ -217,9 +217,9 @@ fn Yard.end_vote(edit self, chore: Chore, ending: Ending) {
 test "in any run of votes, just a feed within 10 seconds of a feeding is held back" (
   rounds: [Round],
 ) {
-  var yard = yard_of(["ann", "bo", "cy"]), last_fed = Moment.epoch()
+  var yard = yard_of(["ann", "bob", "cat"]), last_fed = Moment.epoch()
   for round in rounds {
-    for dyer in ["bo", "cy"] { yard.play(dyer, ["say I'm still at work"]) }
+    for dyer in ["bob", "cat"] { yard.play(dyer, ["say I'm still at work"]) }
     for line in ["rinse", "dip 1"] { _ = yard.send("ann", line) }  // So the vat needs tending.
 
     dye_vat = copy yard.state.vat
@@ -246,12 +246,12 @@ test "in any run of votes, just a feed within 10 seconds of a feeding is held ba
 }
 
 test "the wait after a feeding is just 10 seconds from the end of its vote" {
-  var yard = yard_of(["ann", "bo", "cy"])
+  var yard = yard_of(["ann", "bob", "cat"])
   yard.play("ann", ["feed"])
   yard.end_vote(:feed, each(:carried_early, :carried_at_close))
   yard.now += 10s - 1ms
-  yard.play("bo", ["dip 1"])
-  expect yard.send("cy", "feed") == just_fed
+  yard.play("bob", ["dip 1"])
+  expect yard.send("cat", "feed") == just_fed
   yard.wait(1ms)
-  yard.play("cy", ["feed"])
+  yard.play("cat", ["feed"])
 }
