@@ -1,3 +1,4 @@
+import ./games { Game, Move }
 import ./playing { Yard }
 
 test "paste goes on the banner that's on the bench" {
@@ -186,26 +187,27 @@ test "color is each dyer's own choice" {
     == "Shades:  . 0  ░░ 1  ▒▒ 2  ▓▓ 3  ██ 4    x paste    ~ green layer"
 }
 
-type Dyer = ann | bob | cat
-type Pause = Int where 0 <= it <= 30
-data Turn { dyer: Dyer, pause: Pause, command: Int }
-
-const commands: List<Text> = [
-  "new a", "new b", "use a", "use b", "discard a", "paste a1-f9", "scrape c1-m4", "dip 2", "dip 9",
-  "hang", "rinse", "target moon", "next", "finish", "feed", "rest", "yes", "no", "yes feed",
-  "no rest", "look", "plan", "vat", "undo",
-]
+const game = Game {
+  dyers: ["ann", "bob", "cat"],
+  max_pause_seconds: 30,
+  commands: [
+    "new a", "new b", "use a", "use b", "discard a", "paste a1-f9", "scrape c1-m4", "dip 2",
+    "dip 9", "hang", "rinse", "target moon", "next", "finish", "feed", "rest", "yes", "no",
+    "yes feed", "no rest", "look", "plan", "vat", "undo",
+  ],
+}
 
 // `Yard.send` also holds each change to the store's rules about dye and airing.
-test "in any game, a dyer's command touches nobody else's banners" (turns: [Turn]) {
+test "in any game, a dyer's command touches nobody else's banners" (moves: [Move]) {
   var yard = Yard(["ann", "bob", "cat"])
-  for dyer in Dyer.all { yard.play(dyer.name, ["new a", "target heart"]) }
-  for turn in turns {
-    yard.wait(turn.pause * 1s)
+  for dyer in game.dyers { yard.play(dyer, ["new a", "target heart"]) }
+  for move in moves {
+    (pause, dyer, line) = game.pick(move)
+    yard.wait(pause)
     before = copy yard.state
-    _ = yard.send(turn.dyer.name, commands[turn.command.floor_mod(commands.size)])
-    for other in Dyer.all.filter(dyer => dyer != turn.dyer) {
-      expect yard.state.banners_of(other.name) == before.banners_of(other.name)
+    _ = yard.send(dyer, line)
+    for other in game.dyers.filter(it => it != dyer) {
+      expect yard.state.banners_of(other) == before.banners_of(other)
     }
   }
 }

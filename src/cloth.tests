@@ -1,6 +1,4 @@
-const noon = Moment.from_seconds(1_800_000_000)
-
-fn area(word: Str) -> Area { grid.parse_area([word]) else panic("{word} isn't an area") }
+import ./samples { area, noon }
 
 fn Cloth.add_layer(edit self, depth: Row) {
   self = @soaked(depth, 20s)

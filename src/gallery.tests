@@ -1,4 +1,4 @@
-const noon = Moment.from_seconds(1_800_000_000)
+import ./samples { noon }
 
 // ## What earlier builds saved
 

@@ -1,3 +1,4 @@
+import ./games { Player }
 import ./playing { Yard }
 
 const just_fed = "! The vat has just been fed. Try: vat"
@@ -151,33 +152,32 @@ test "the wait after a feeding outlasts a vote to rest, and a lost vote starts n
   expect yard.send("cat", "vat").ends_with("Vote to feed the vat: 1 yes, 0 no, closing in 20s.")
 }
 
-type Voter = ann | bob | cat
 type Line = ask(Chore) | bare(Vote) | named(Vote, Chore)
-type Pause = Int where 0 <= it <= 12
-data Turn { voter: Voter, pause: Pause, line: Line }
+type ShortPause = Int where 0 <= it <= 12  // In seconds, to fall on both sides of a wait of 10.
+data Ballot { voter: Player, pause: ShortPause, line: Line }
 
 test "in any game, a vote counts only where it's surely meant, and a refused one changes no count" (
-  turns: [Turn],
+  ballots: [Ballot],
 ) {
   var yard = yard_of(["ann", "bob", "cat"]), last_ended = Moment.epoch()
-  for turn in turns {
+  for ballot in ballots {
     closes = yard.state.motion?.closes
-    yard.wait(turn.pause * 1s)
+    yard.wait(ballot.pause * 1s)
     if closes is some(moment) and yard.state.motion is none { last_ended = min(moment, yard.now) }
     for line in ["rinse", "dip 1"] { _ = yard.send("ann", line) }  // So the vat needs tending.
 
     before = copy yard.state.motion
-    (line, vote, is_meant): (Text, Vote, Bool) = match turn.line {
+    (line, vote, is_meant): (Text, Vote, Bool) = match ballot.line {
       :ask(chore) => (chore.name, :yes, before?.chore == chore)
       :bare(given) => (given.name, given, yard.now - last_ended >= 10s)
       :named(given, chore) => ("{given.name} {chore.name}", given, before?.chore == chore)
     }
 
-    reply = yard.send(turn.voter.name, line)
+    reply = yard.send(ballot.voter.name, line)
     if not reply.starts_with("! ") {
-      expect is_meant or (before is none and turn.line is :ask(_))
+      expect is_meant or (before is none and ballot.line is :ask(_))
       if yard.state.motion is some(open) {
-        expect open.votes.get(turn.voter.name) == vote
+        expect open.votes.get(ballot.voter.name) == vote
       } else {
         last_ended = yard.now
       }
@@ -189,7 +189,7 @@ test "in any game, a vote counts only where it's surely meant, and a refused one
     if before?.chore.name is some(chore) {
       expect not is_meant
       expect reply.ends_with("whether to {chore} the vat. Say: yes {chore}, or no {chore}")
-    } else if turn.line is not :ask(_) {
+    } else if ballot.line is not :ask(_) {
       expect reply == "! There's nothing to vote on."
     }
   }
@@ -199,7 +199,7 @@ test "in any game, a vote counts only where it's surely meant, and a refused one
 // it's the next command that finds what has come due.
 type Ending = carried_early | lost_early | carried_at_close | tied_at_close
 type Nudge = Int where -1 <= it <= 1
-data Round { chore: Chore, ending: Ending, pause: Pause, nudge_ms: Nudge, is_down: Bool }
+data Round { chore: Chore, ending: Ending, pause: ShortPause, nudge_ms: Nudge, is_down: Bool }
 
 // Ann has just opened a vote. This leaves the clock at its end.
 fn Yard.end_vote(edit self, chore: Chore, ending: Ending) {

@@ -1,13 +1,9 @@
 import ./patterns { Pattern }
 import ./playing { Yard }
 import ./protocol
+import ./samples { area, noon }
 
-const noon = Moment.from_seconds(1_800_000_000)
 const all_white = "! The target is all white, so there's nothing to dye. Try: patterns"
-
-fn area(words: Str) -> Area {
-  grid.parse_area(words.words().list()) else panic("a bad area")
-}
 
 test "bands need only shallower and shallower dips" {
   rounds = plan(Cloth(), Pattern.tide.picture())

@@ -3,10 +3,11 @@ import server/saved_state
 import ./actions
 import ./names { Name }
 import ./protocol
+import ./samples { noon }
 import ./state { State }
 import ./views
 
-pub data Yard { state: State, now: Moment = Moment.from_seconds(1_800_000_000) }
+pub data Yard { state: State, now: Moment = noon }
 
 pub fn Yard.new(dyers: [Name]) -> Yard {
   var state = State()

@@ -1,3 +1,4 @@
+import ./games { Game, Move }
 import ./playing { Yard }
 
 const is_waiting = "! It's waiting for the vat. Try: unqueue"
@@ -381,25 +382,25 @@ fn Model.follow(edit self, before: Yard, after: Yard, actor: Name?) {
   expect views.show(after.state, "ann", :queue, after.now) == "{list}{line}"
 }
 
-type Player = ann | bob | cat
-type Pause = Int where 0 <= it <= 20
-data Move { player: Player, pause: Pause, command: Int }
-
-const commands: List<Text> = [
-  "queue 9", "queue 9", "queue 5", "queue 1", "unqueue", "dip 9", "dip 1", "hang", "rinse", "next",
-  "new y", "use x", "use y", "discard y", "paste a1-f9", "scrape all", "target moon", "finish",
-  "feed", "rest", "yes", "no", "undo",
-]
+const game = Game {
+  dyers: ["ann", "bob", "cat"],
+  max_pause_seconds: 20,
+  commands: [
+    "queue 9", "queue 9", "queue 5", "queue 1", "unqueue", "dip 9", "dip 1", "hang", "rinse",
+    "next", "new y", "use x", "use y", "discard y", "paste a1-f9", "scrape all", "target moon",
+    "finish", "feed", "rest", "yes", "no", "undo",
+  ],
+}
 
 test "in any game, the queue goes as its model does" (is_low: Bool, moves: [Move]) {
   var yard = if is_low { with_a_low_vat() } else { under_the_lid() }, model = Model {}
   for move in moves {
+    (pause, dyer, line) = game.pick(move)
     var before = copy yard
-    yard.wait(move.pause * 1s)
+    yard.wait(pause)
     model.follow(before, yard, none)
 
     before = copy yard
-    (dyer, line) = (move.player.name, commands[move.command.floor_mod(commands.size)])
     has_place = model.booked.any(place => place.key.0 == dyer)
     reply = yard.send(dyer, line)
     if reply.contains("It comes up green") { expect model.booked.is_empty() }

@@ -1,6 +1,6 @@
 // These tests break each rule in `State.rules` on purpose, which the commands never do.
+import ./samples { noon }
 
-const noon = Moment.from_seconds(1_800_000_000)
 const flag: BannerKey = ("ann", "flag")
 const sail: BannerKey = ("ann", "sail")
 

@@ -1,3 +1,4 @@
+import ./games { Game, Move }
 import ./playing { Yard }
 
 const nothing_to_undo = "! There's nothing to undo."
@@ -238,21 +239,21 @@ fn Yard.check_undo(edit self, key: BannerKey, slip: Remembered) -> Bool {
   true
 }
 
-type Player = ann | bob
-type Pause = Int where 0 <= it <= 20
-data Move { player: Player, pause: Pause, command: Int }
-
-const commands: List<Text> = [
-  "undo", "undo", "undo", "undo", "paste a1-f9", "paste d1-m2", "scrape c1-m4", "scrape all",
-  "target moon", "target tide", "sketch 2 a1-m3", "next", "dip 5", "hang", "rinse", "queue 9",
-  "unqueue", "new y", "use x", "use y", "discard y", "finish", "rest",
-]
+const game = Game {
+  dyers: ["ann", "bob"],
+  max_pause_seconds: 20,
+  commands: [
+    "undo", "undo", "undo", "undo", "paste a1-f9", "paste d1-m2", "scrape c1-m4", "scrape all",
+    "target moon", "target tide", "sketch 2 a1-m3", "next", "dip 5", "hang", "rinse", "queue 9",
+    "unqueue", "new y", "use x", "use y", "discard y", "finish", "rest",
+  ],
+}
 
 test "in any game, undo goes as its model does" (moves: [Move]) {
   var yard = two_benches(), slips = Map<BannerKey, Remembered>()
   for move in moves {
-    yard.wait(move.pause * 1s)
-    (dyer, line) = (move.player.name, commands[move.command.floor_mod(commands.size)])
+    (pause, dyer, line) = game.pick(move)
+    yard.wait(pause)
     if line == "undo" {
       key = yard.state.bench_of(dyer) catch _ { continue }
       match slips.get(key) {

@@ -1,3 +1,4 @@
+import ./games { Player }
 import ./playing { captions_in, Yard }
 
 test "the pattern book shows six patterns, two abreast, in 80 columns" {
@@ -55,11 +56,10 @@ test "a dyer's name makes no difference to a banner's place in the gallery" {
   expect captions_in(yard.send("ann", "gallery")) == "ann's x cat's x bob's x"
 }
 
-type Dyer = ann | bob | cat
 type Title = a | b | c
 type Command = finish | use | discard
 
-// How far the clock moves before a command. It may have been set back.
+// How far the clock errands before a command. It may have been set back.
 table Tick  | length: Duration {
   still     | 0s
   instant   | 1ms
@@ -68,26 +68,28 @@ table Tick  | length: Duration {
   hour_back | -1h
 }
 
-data Move { dyer: Dyer, title: Title, command: Command, tick: Tick }
+data Errand { dyer: Player, title: Title, command: Command, tick: Tick }
 
-test "whatever the clock does, the gallery shows the six that were finished last" (moves: [Move]) {
-  var yard = Yard(["ann", "bob", "cat"]), finishing_all = List<Move>()
+test "whatever the clock does, the gallery shows the six that were finished last" (
+  errands: [Errand],
+) {
+  var yard = Yard(["ann", "bob", "cat"]), finishing_all = List<Errand>()
   for title in Title.all {
-    for dyer in Dyer.all {
+    for dyer in Player.all {
       yard.play(dyer.name, ["new {title.name}", "dip 1", "hang"])
-      finishing_all.push(Move { dyer, title, command: :finish, tick: :still })
+      finishing_all.push(Errand { dyer, title, command: :finish, tick: :still })
     }
   }
 
   yard.wait(1m)
   var newest_first = List<Text>()
-  for move in moves + finishing_all {
-    yard.now += move.tick.length
-    (dyer, title) = (move.dyer.name, move.title.name)
-    if move.command is :discard {
+  for errand in errands + finishing_all {
+    yard.now += errand.tick.length
+    (dyer, title) = (errand.dyer.name, errand.title.name)
+    if errand.command is :discard {
       _ = yard.send(dyer, "discard {title}")
       newest_first.retain(caption => caption != "{dyer}'s {title}")
-    } else if not yard.send(dyer, "use {title}").starts_with("! ") and move.command is :finish {
+    } else if not yard.send(dyer, "use {title}").starts_with("! ") and errand.command is :finish {
       yard.play(dyer, ["finish"])
       newest_first.insert(0, "{dyer}'s {title}")
     }
