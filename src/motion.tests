@@ -1,18 +1,11 @@
 import ./games { Player }
-import ./playing { Yard }
+import ./playing { Yard, yard_of }
+import ./setups { a_feeding, one_dip, trio }
 
 const just_fed = "! The vat has just been fed. Try: vat"
 
-// Everyone is at work, and Ann has just dipped.
-fn yard_of(dyers: [Name]) -> Yard {
-  var yard = Yard(dyers)
-  for dyer in dyers { yard.play(dyer, ["new flag"]) }
-  yard.play("ann", ["dip 9"])
-  yard
-}
-
 test "a dyer who is alone decides at once" {
-  var yard = yard_of(["ann"])
+  var yard = yard_of(["ann"], one_dip)
   yard.play("ann", ["feed"])
   expect yard.state.vat.dye == 600 and yard.state.vat.air == 32
   yard.play("ann", ["rest", "rinse"])
@@ -25,7 +18,7 @@ test "a dyer who is alone decides at once" {
 }
 
 test "a majority decides without waiting for the rest, and voting twice counts once" {
-  var yard = yard_of(["ann", "bob", "cat"])
+  var yard = yard_of(trio, one_dip)
   yard.play("ann", ["feed", "yes", "feed"])
   expect yard.send("cat", "vat").ends_with("Vote to feed the vat: 1 yes, 0 no, closing in 20s.")
   expect yard.send("cat", "rest")
@@ -37,14 +30,14 @@ test "a majority decides without waiting for the rest, and voting twice counts o
 }
 
 test "a tie does nothing" {
-  var yard = yard_of(["ann", "bob"])
+  var yard = yard_of(["ann", "bob"], one_dip)
   yard.play("ann", ["feed"])
   yard.play("bob", ["no"])
   expect yard.state.motion is none and yard.state.vat.dye == 483
 }
 
 test "a dyer may change their mind, and asking again wipes out nobody's no" {
-  var yard = yard_of(["ann", "bob", "cat", "dan"])
+  var yard = yard_of(["ann", "bob", "cat", "dan"], one_dip)
   yard.play("ann", ["feed"])
   yard.play("bob", ["no"])
   yard.wait(5s)
@@ -61,7 +54,7 @@ test "a dyer may change their mind, and asking again wipes out nobody's no" {
 }
 
 test "those who keep silent don't count once the time is up" {
-  var yard = yard_of(["ann", "bob", "cat"])
+  var yard = yard_of(trio, one_dip)
   yard.play("ann", ["feed"])
   yard.wait(19s)
   expect yard.state.vat.dye == 483
@@ -72,7 +65,7 @@ test "those who keep silent don't count once the time is up" {
 }
 
 test "a vote stops waiting for a dyer who leaves" {
-  var yard = yard_of(["ann", "bob"])
+  var yard = yard_of(["ann", "bob"], one_dip)
   yard.play("ann", ["feed"])
   yard.state.leave("bob")
   yard.wait(0s)
@@ -86,7 +79,7 @@ test "a vat that needs nothing isn't voted on" {
 }
 
 test "however a vote ends, a bare answer to the next is refused for just 10 seconds" {
-  var yard = yard_of(["ann", "bob", "cat"])
+  var yard = yard_of(trio, one_dip)
   yard.play("ann", ["feed"])
   is_carried = each(true, false)
   var ended = yard.now
@@ -117,8 +110,7 @@ test "however a vote ends, a bare answer to the next is refused for just 10 seco
 
 // Bob's `feed` has just carried Ann's, and his dip has left 483 dye and 44 air.
 fn just_after_a_feeding() -> Yard {
-  var yard = yard_of(["ann", "bob", "cat"])
-  for dyer in ["ann", "bob"] { yard.play(dyer, ["feed"]) }
+  var yard = yard_of(trio, a_feeding)
   expect yard.state.vat.dye == 600 and yard.state.vat.air == 32
   expect yard.send("cat", "feed") == "! The vat is already full."
   yard.play("bob", ["dip 9"])
@@ -159,7 +151,7 @@ data Ballot { voter: Player, pause: ShortPause, line: Line }
 test "in any game, a vote counts only where it's surely meant, and a refused one changes no count" (
   ballots: [Ballot],
 ) {
-  var yard = yard_of(["ann", "bob", "cat"]), last_ended = Moment.epoch()
+  var yard = yard_of(trio, one_dip), last_ended = Moment.epoch()
   for ballot in ballots {
     closes = yard.state.motion?.closes
     yard.wait(ballot.pause * 1s)
@@ -217,7 +209,7 @@ fn Yard.end_vote(edit self, chore: Chore, ending: Ending) {
 test "in any run of votes, just a feed within 10 seconds of a feeding is held back" (
   rounds: [Round],
 ) {
-  var yard = yard_of(["ann", "bob", "cat"]), last_fed = Moment.epoch()
+  var yard = yard_of(trio, one_dip), last_fed = Moment.epoch()
   for round in rounds {
     for dyer in ["bob", "cat"] { yard.play(dyer, ["say I'm still at work"]) }
     for line in ["rinse", "dip 1"] { _ = yard.send("ann", line) }  // So the vat needs tending.
@@ -246,7 +238,7 @@ test "in any run of votes, just a feed within 10 seconds of a feeding is held ba
 }
 
 test "the wait after a feeding is just 10 seconds from the end of its vote" {
-  var yard = yard_of(["ann", "bob", "cat"])
+  var yard = yard_of(trio, one_dip)
   yard.play("ann", ["feed"])
   yard.end_vote(:feed, each(:carried_early, :carried_at_close))
   yard.now += 10s - 1ms

@@ -161,9 +161,8 @@ test "once the last layer is hung, a banner only needs to air, and then to be fi
   expect yard.send("ann", "plan") == "It matches its target. Try: finish"
   expect yard.send("ann", "next") == "! It matches its target. Try: finish"
 
-  heard = yard.state.news.latest()
+  start = copy yard
   yard.play("ann", ["finish"])
-  expect yard.state.news.since(heard, "bob").lines
-    == "* ann hangs x in the gallery, true to its target.\n"
+  expect yard.heard("bob", start) == ["* ann hangs x in the gallery, true to its target."]
   expect yard.send("bob", "banners ann") == "x: in the gallery"
 }

@@ -4,18 +4,31 @@ import ./actions
 import ./names { Name }
 import ./protocol
 import ./samples { noon }
+import ./setups { Setup }
 import ./state { State }
 import ./views
 
 pub data Yard { state: State, now: Moment = noon }
 
 pub fn Yard.new(dyers: [Name]) -> Yard {
-  var state = State()
-  for dyer in dyers {
-    state.enroll(dyer, "key") catch _ { panic("{dyer} can't join") }
-  }
+  var yard = Yard { state: State() }
+  yard.admit(dyers)
+  yard
+}
 
-  Yard { state }
+// Each dyer starts a banner called x, and then they follow the set-up.
+pub fn yard_of(dyers: [Name], setup: Setup = []) -> Yard {
+  var yard = Yard(dyers)
+  for dyer in dyers { yard.play(dyer, ["new x"]) }
+  yard.follow(setup)
+  yard
+}
+
+// They aren't at work until they act.
+pub fn Yard.admit(edit self, dyers: [Name]) {
+  for dyer in dyers {
+    @state.enroll(dyer, "key") catch _ { panic("{dyer} can't join") }
+  }
 }
 
 // Returns the reply.
@@ -49,6 +62,10 @@ pub fn Yard.play(edit self, dyer: Name, lines: [Str]) {
   }
 }
 
+pub fn Yard.follow(edit self, setup: Setup) {
+  for (dyer, lines) in setup { @play(dyer, lines) }
+}
+
 // Lets time pass, with the timekeeper at work.
 pub fn Yard.wait(edit self, time: Duration) {
   @now += time
@@ -56,6 +73,11 @@ pub fn Yard.wait(edit self, time: Duration) {
   var draft = copy @state
   draft.catch_up(@now)
   @save(draft)
+}
+
+// The lines of news that a dyer has heard since the yard was as it is in `earlier`.
+pub fn Yard.heard(self, dyer: Name, earlier: Yard) -> List<Text> {
+  @state.news.since(earlier.state.news.latest(), dyer).lines.lines().map(line => copy line)
 }
 
 // The captions of the banners that a reply draws, in order, as in "ann's x bob's y".

@@ -1,36 +1,8 @@
 import ./games { Game, Move }
-import ./playing { Yard }
+import ./playing { Yard, yard_of }
+import ./setups { lid_on, low_vat, three_bookings, trio }
 
 const is_waiting = "! It's waiting for the vat. Try: unqueue"
-
-// Ann, Bob and Cat are at work, and each has a white banner called x. So do any others, who have
-// yet to act.
-fn fresh_yard(others: [Name] = []) -> Yard {
-  dyers: List<Name> = ["ann", "bob", "cat"]
-  var yard = Yard(dyers + others)
-  for dyer in dyers { yard.play(dyer, ["new x"]) }
-  yard
-}
-
-// The vat has 483 dye, and its lid is on for 16 seconds.
-fn under_the_lid(others: [Name] = []) -> Yard {
-  var yard = fresh_yard(others)
-  yard.play("ann", ["dip 9", "rinse", "rest"])
-  yard.play("bob", ["yes rest"])
-  yard
-}
-
-// The lines of news that a dyer has heard since the yard was as it is in `earlier`.
-fn Yard.heard(self, dyer: Name, earlier: Yard) -> List<Text> {
-  @state.news.since(earlier.state.news.latest(), dyer).lines.lines().map(line => copy line)
-}
-
-// The vat has 106 dye and 53 air.
-fn with_a_low_vat() -> Yard {
-  var yard = fresh_yard()
-  for depth in [9, 9, 9, 9, 2] { yard.play("ann", ["dip {depth}", "rinse"]) }
-  yard
-}
 
 // The news of a turn for a dyer's x, which leaves the vat with this much dye and air.
 fn turn(dyer: Str, taken: Int, time: Duration, dye: Int, air: Int) -> Text {
@@ -42,8 +14,17 @@ const lid_comes_off = "* The lid comes off. The vat is clear again."
 const needs_dye = "* The queue needs dye. Try: feed"
 const needs_rest = "* The queue needs a rest. Try: rest"
 
+// The lid is on, and dyer-1 to dyer-100 have each booked a dip of one row.
+fn with_a_full_queue() -> Yard {
+  var yard = yard_of(trio, lid_on)
+  crowd: List<Name> = List.filled_by(100, number => "dyer-{number + 1}")
+  yard.admit(crowd)
+  for dyer in crowd { yard.play(dyer, ["new x", "queue 1"]) }
+  yard
+}
+
 test "a dyer takes the last place, and those behind move up when one leaves" {
-  var yard = under_the_lid()
+  var yard = yard_of(trio, lid_on)
   start = copy yard
   expect yard.send("cat", "queue 9") == "You join the queue, in place 1."
   expect yard.send("ann", "QUEUE 1") == "You join the queue, in place 2."
@@ -61,7 +42,7 @@ test "a dyer takes the last place, and those behind move up when one leaves" {
 }
 
 test "a waiting banner can't be worked on, but its owner's others can" {
-  var yard = under_the_lid()
+  var yard = yard_of(trio, lid_on)
   yard.play("ann", ["queue 9"])
   for line in ["paste a1", "scrape all", "dip 1", "next", "hang", "rinse", "finish", "discard x"] {
     expect yard.send("ann", line) == is_waiting
@@ -77,17 +58,14 @@ test "a waiting banner can't be worked on, but its owner's others can" {
 }
 
 test "a booking needs a depth from 1 to 9" {
-  var yard = fresh_yard()
+  var yard = yard_of(trio)
   expect yard.send("ann", "queue {each("0", "10", "x")}")
     == "! A depth is 1 to 9 rows, counted from the bottom."
   expect yard.send("ann", "queue 1 2") == "! Write it as: queue [DEPTH]"
 }
 
-fn hundred_dyers() -> List<Name> { List.filled_by(100, number => "dyer-{number + 1}") }
-
 test "a full queue is the last reason to refuse a booking, and having a place is the first" {
-  var yard = under_the_lid(hundred_dyers())
-  for dyer in hundred_dyers() { yard.play(dyer, ["new x", "queue 1"]) }
+  var yard = with_a_full_queue()
   expect yard.send("ann", "queue 1") == "! The queue is full."
   yard.play("bob", ["paste a1-m1"])
   expect yard.send("bob", "queue 1") == "! No square would take any dye at that depth."
@@ -101,14 +79,14 @@ test "a full queue is the last reason to refuse a booking, and having a place is
 }
 
 test "a green banner can't be booked" {
-  var yard = fresh_yard()
+  var yard = yard_of(trio)
   yard.play("ann", ["dip 1"])
   if each(true, false) { yard.play("ann", ["hang"]) }
   expect yard.send("ann", "queue 2").starts_with("! Its last layer is still green.")
 }
 
 test "a vat that's ready takes a booked dip at once" {
-  var yard = fresh_yard()
+  var yard = yard_of(trio)
   yard.play("ann", ["paste a1"])
   start = copy yard
   expect yard.send("ann", "queue 2") == "You join the queue, in place 1."
@@ -126,10 +104,8 @@ test "a vat that's ready takes a booked dip at once" {
 }
 
 test "when the lid comes off, the turns are taken in the order booked" {
-  var yard = under_the_lid()
-  yard.play("cat", ["queue 9"])
-  yard.play("bob", ["queue 3"])
-  yard.play("ann", ["queue 1"])
+  var yard = yard_of(trio, lid_on)
+  yard.follow(three_bookings)
   expect yard.send("bob", "queue") == """
     1. cat's x, depth 9, 117 dye
     2. bob's x, depth 3, 39 dye
@@ -150,7 +126,7 @@ test "when the lid comes off, the turns are taken in the order booked" {
 }
 
 test "a smaller dip doesn't pass one that needs more dye, but goes when that one leaves" {
-  var yard = with_a_low_vat()
+  var yard = yard_of(trio, low_vat)
   start = copy yard
   yard.play("bob", ["queue 9"])
   expect yard.heard("bob", start) == [needs_dye]
@@ -167,9 +143,8 @@ test "a smaller dip doesn't pass one that needs more dye, but goes when that one
 }
 
 test "a feeding brings the turns on, whether its vote ends early or at its close" {
-  var yard = fresh_yard()
-  for _ in 0..4 { yard.play("ann", ["dip 9", "rinse"]) }
-  yard.play("ann", ["dip 2", "rinse", "rest"])
+  var yard = yard_of(trio, low_vat)
+  yard.play("ann", ["rest"])
   yard.play("bob", ["yes rest"])
   yard.wait(36s)
   yard.play("bob", ["queue 9"])
@@ -180,7 +155,7 @@ test "a feeding brings the turns on, whether its vote ends early or at its close
 }
 
 test "a turn leaves its owner's bench alone, and puts nobody at work" {
-  var yard = under_the_lid()
+  var yard = yard_of(trio, lid_on)
   yard.play("ann", ["queue 9", "new y", "paste a1"])
   bench = yard.send("ann", "look")
   yard.state.leave("ann")
@@ -192,7 +167,7 @@ test "a turn leaves its owner's bench alone, and puts nobody at work" {
 }
 
 test "a command finds the turns and layers that were due, if it beats the timekeeper" {
-  var yard = under_the_lid()
+  var yard = yard_of(trio, lid_on)
   yard.play("bob", ["queue 9"])
   yard.now += 16s
   expect yard.send("bob", "unqueue") == "! You aren't in the queue."
@@ -205,11 +180,11 @@ test "a command finds the turns and layers that were due, if it beats the timeke
 }
 
 test "a dip that the vat can't take says how to queue" {
-  var yard = under_the_lid()
+  var yard = yard_of(trio, lid_on)
   expect yard.send("cat", "dip 9")
     == "! The vat is resting under its lid.\nTo wait your turn: queue 9"
 
-  yard = with_a_low_vat()
+  yard = yard_of(trio, low_vat)
   expect yard.send("cat", "dip 9")
     == "! That takes 117 dye, and the vat has 106. Try: feed\nTo wait your turn: queue 9"
   yard.play("cat", ["dip 4", "rinse", "target tide"])
@@ -218,7 +193,7 @@ test "a dip that the vat can't take says how to queue" {
 }
 
 test "while anyone waits, no other dry banner is dipped" {
-  var yard = with_a_low_vat()
+  var yard = yard_of(trio, low_vat)
   yard.play("ann", ["dip 1"])
   yard.play("bob", ["queue 9", "new y"])
   if each(true, false) {
@@ -239,7 +214,7 @@ test "while anyone waits, no other dry banner is dipped" {
 }
 
 test "a feeding that spoils the vat leaves the queue in need of a rest" {
-  var yard = with_a_low_vat()
+  var yard = yard_of(trio, low_vat)
   yard.play("bob", ["queue 9"])
   yard.play("cat", ["queue 1"])
   yard.play("ann", ["feed"])
@@ -262,7 +237,7 @@ test "a feeding that spoils the vat leaves the queue in need of a rest" {
 }
 
 test "the lid comes before dye, and dye before a rest, and a need is told when it's new" {
-  var yard = with_a_low_vat()
+  var yard = yard_of(trio, low_vat)
   yard.play("ann", ["dip 4", "rinse"])  // That leaves 54 dye, and spoils the vat.
   start = copy yard
   yard.play("ann", ["queue 9"])
@@ -282,8 +257,7 @@ test "the lid comes before dye, and dye before a rest, and a need is told when i
 }
 
 test "a full queue moves until the vat is spoiled" {
-  var yard = under_the_lid(hundred_dyers())
-  for dyer in hundred_dyers() { yard.play(dyer, ["new x", "queue 1"]) }
+  var yard = with_a_full_queue()
   start = copy yard
   yard.wait(16s)
   yard.wait(1s)
@@ -298,7 +272,7 @@ test "a full queue moves until the vat is spoiled" {
 const leave_the_queue = "! Leave the queue, or these will be darker than the target:"
 
 test "a plan counts the booked layer as if it had set" {
-  var yard = under_the_lid()
+  var yard = yard_of(trio, lid_on)
   yard.play("ann", ["target tide", "queue 7"])
   expect yard.send("ann", "plan") == """
     The notebook proposes 3 dips. Wait for the blue after each hang.
@@ -326,7 +300,7 @@ test "a plan counts the booked layer as if it had set" {
 }
 
 test "blue that's already too dark comes before a booked layer that would be" {
-  var yard = with_a_low_vat()
+  var yard = yard_of(trio, low_vat)
   yard.play("ann", ["dip 1", "hang"])
   yard.wait(41s)
   yard.play("ann", ["sketch 1 b1-m1", "queue 9"])
@@ -393,7 +367,7 @@ const game = Game {
 }
 
 test "in any game, the queue goes as its model does" (is_low: Bool, moves: [Move]) {
-  var yard = if is_low { with_a_low_vat() } else { under_the_lid() }, model = Model {}
+  var yard = yard_of(trio, if is_low { low_vat } else { lid_on }), model = Model {}
   for move in moves {
     (pause, dyer, line) = game.pick(move)
     var before = copy yard

@@ -1,15 +1,8 @@
 import ./games { Game, Move }
-import ./playing { Yard }
+import ./playing { Yard, yard_of }
 
 const nothing_to_undo = "! There's nothing to undo."
 const dipped_since = "! It has been dipped since. Rinse it before it sets, and then undo."
-
-// Ann and Bob each have a white banner called x.
-fn two_benches() -> Yard {
-  var yard = Yard(["ann", "bob"])
-  for dyer in ["ann", "bob"] { yard.play(dyer, ["new x"]) }
-  yard
-}
 
 // The pasted squares of the banner on a dyer's bench.
 fn Yard.pasted(self, dyer: Name) -> Text {
@@ -18,7 +11,7 @@ fn Yard.pasted(self, dyer: Name) -> Text {
 }
 
 test "undo takes back the last pasting, and no more" {
-  var yard = two_benches()
+  var yard = yard_of(["ann", "bob"])
   shown = yard.send("ann", "paste a1-c2")
   yard.play("ann", ["paste b2-d3"])
   expect yard.send("ann", "undo") == "You take back your paste.\n{shown}"
@@ -28,18 +21,18 @@ test "undo takes back the last pasting, and no more" {
 }
 
 test "a command that's refused or changes nothing isn't a slip, and others hear of none" {
-  var yard = two_benches()
-  heard = yard.state.news.latest()
+  var yard = yard_of(["ann", "bob"])
+  start = copy yard
   yard.play("ann", ["paste a1-m1 c4", "scrape all", "scrape all"])
   expect yard.send("ann", "paste z9").starts_with("! Name squares")
   expect yard.send("ann", "undo").starts_with("You take back your scrape.\n")
   expect yard.pasted("ann") == "a1-m1 c4"
-  expect yard.state.news.since(heard, "bob").lines == ""
+  expect yard.heard("bob", start) == []
   expect yard.send("ann", "dip 4").starts_with("It comes up green, with 38 dye.")
 }
 
 test "a target or a sketch can be taken back, even the first" {
-  var yard = two_benches()
+  var yard = yard_of(["ann", "bob"])
   shown = yard.send("ann", "sketch 2 a1-m3")
   yard.play("ann", ["target boat"])
   expect yard.send("ann", "undo") == "You take back your target.\n{shown}"
@@ -57,14 +50,14 @@ test "a target or a sketch can be taken back, even the first" {
 }
 
 test "a target or a sketch that changes nothing isn't a slip" {
-  var yard = two_benches()
+  var yard = yard_of(["ann", "bob"])
   shown = yard.send("ann", "target tide")
   yard.play("ann", ["paste a1", "target tide", "sketch 4 a1-m1"])
   expect yard.send("ann", "undo") == "You take back your paste.\n{shown}"
 }
 
 test "a pasting or scraping by next can be taken back" {
-  var yard = two_benches()
+  var yard = yard_of(["ann", "bob"])
   shown = yard.send("ann", "target boat")
   plan = yard.send("ann", "plan")
   yard.play("ann", ["next"])
@@ -78,7 +71,7 @@ test "a pasting or scraping by next can be taken back" {
 }
 
 test "a slip is discarded with its banner" {
-  var yard = two_benches()
+  var yard = yard_of(["ann", "bob"])
   yard.play("ann", ["paste a1", "discard x"])
   expect yard.send("ann", "undo") == "! There's no banner on your bench. Try: new TITLE"
   yard.play("ann", ["new x"])
@@ -87,7 +80,7 @@ test "a slip is discarded with its banner" {
 }
 
 test "undo has no time limit, and puts a dyer at work" {
-  var yard = two_benches()
+  var yard = yard_of(["ann", "bob"])
   yard.play("ann", ["paste a1"])
   yard.wait(24h * 10_000)
   expect yard.send("bob", "undo") == nothing_to_undo
@@ -96,7 +89,7 @@ test "undo has no time limit, and puts a dyer at work" {
 }
 
 test "paste can't be taken back under a green layer, and taking it back later leaves the blue" {
-  var yard = two_benches()
+  var yard = yard_of(["ann", "bob"])
   yard.play("ann", ["paste a1"])
   for line in ["dip 1", "hang"] {
     yard.play("ann", [line])
@@ -111,7 +104,7 @@ test "paste can't be taken back under a green layer, and taking it back later le
 }
 
 test "undo says to rinse a slip that has been dipped, and other commands keep their words" {
-  var yard = two_benches()
+  var yard = yard_of(["ann", "bob"])
   yard.play("ann", ["paste a1-c2", "scrape all", each("queue 2", "dip 2")])
   expect yard.send("ann", "undo") == dipped_since
   expect yard.send("ann", "paste a1")
@@ -122,7 +115,7 @@ test "undo says to rinse a slip that has been dipped, and other commands keep th
 }
 
 test "undo can't change a booked layer" {
-  var yard = two_benches()
+  var yard = yard_of(["ann", "bob"])
   yard.play("ann", ["paste a1-c1", "scrape b1", "dip 1", "rinse", "rest"])
   yard.play("bob", ["yes rest"])
   yard.play("ann", ["queue 1"])
@@ -133,14 +126,14 @@ test "undo can't change a booked layer" {
 }
 
 test "taking back a target doesn't bring back a layer that was rinsed off" {
-  var yard = two_benches()
+  var yard = yard_of(["ann", "bob"])
   white = yard.send("ann", "look")
   yard.play("ann", ["dip 9", "target boat", "rinse", "undo"])
   expect yard.send("ann", "look") == white and yard.state.vat.dye == 483
 }
 
 test "a target can be taken back before a turn or after it, and the cloth stays as it is" {
-  var yard = two_benches()
+  var yard = yard_of(["ann", "bob"])
   yard.play("ann", ["dip 1", "rinse", "rest"])
   yard.play("bob", ["yes rest"])
   yard.play("ann", each(["queue 1", "target boat"], ["target boat", "queue 1"]))
@@ -151,7 +144,7 @@ test "a target can be taken back before a turn or after it, and the cloth stays 
 }
 
 test "the paste that finish washes off can't be put back" {
-  var yard = two_benches()
+  var yard = yard_of(["ann", "bob"])
   yard.play("ann", ["paste a1", "dip 1", "hang"])
   yard.wait(15s)
   yard.play("ann", ["finish"])
@@ -182,7 +175,7 @@ test "whatever a refused undo says to do, doing it saves the banner" (
   depth: Row,
   sequel: Sequel,
 ) {
-  var yard = two_benches()
+  var yard = yard_of(["ann", "bob"])
   if sequel is :waiting {
     yard.play("bob", ["dip 1", "rest"])
     yard.play("ann", ["yes rest"])
@@ -250,7 +243,7 @@ const game = Game {
 }
 
 test "in any game, undo goes as its model does" (moves: [Move]) {
-  var yard = two_benches(), slips = Map<BannerKey, Remembered>()
+  var yard = yard_of(["ann", "bob"]), slips = Map<BannerKey, Remembered>()
   for move in moves {
     (pause, dyer, line) = game.pick(move)
     yard.wait(pause)
