@@ -3,6 +3,7 @@ import tasks
 import server/scenarios { checkpoint, power_loss, send_sigterm, start, wait, write_bytes }
 import ./playing { captions_in }
 import ./protocol
+import ./setups { a_feeding, lid_on, one_dip, Setup, spoiled_vat, three_bookings, trio }
 
 with scenarios
 
@@ -33,6 +34,29 @@ fn play(connection: Str, lines: [Str]) {
   for line in lines {
     expect not send(connection, line).lines().any(it => it.starts_with("! "))
   }
+}
+
+// Ann, Bob and Cat join, each starts a banner called x, and then they follow the set-up. Returns
+// Cat's way back.
+fn gather(setup: Setup) -> Text {
+  ways_back = trio.map(dyer => join(dyer))
+  for dyer in trio { play(dyer, ["new x"]) }
+  follow(setup)
+  ways_back[2]
+}
+
+fn follow(setup: Setup) {
+  for (dyer, lines) in setup { play(dyer, lines) }
+}
+
+fn expect_vat(connection: Str, dye: Int, air: Int) {
+  gauges = reply_to(connection, "vat")
+  expect gauges.contains("] {dye} of 600") and gauges.contains("] {air}, and it spoils")
+}
+
+// The test runs once with a kill, and once with a power loss.
+fn crash() {
+  if each(true, false) { scenarios.kill() } else { power_loss() }
 }
 
 test "a name belongs to whoever has its key, even after a power failure" {
@@ -497,27 +521,17 @@ test "a vote closes and a rest ends by themselves, even across a restart" {
 const voting_on_feed = "! The yard is voting on whether to feed the vat. Say: yes feed, or no feed"
 const voting_on_rest = "! The yard is voting on whether to rest the vat. Say: yes rest, or no rest"
 
-// Ann, Bob and Cat join, and Ann's dip leaves 483 dye and 12 air. Returns Cat's way back.
-fn gather_three() -> Text {
-  _ = join("ann")
-  _ = join("bob")
-  come_back = join("cat")
-  play("ann", ["new x", "dip 9"])
-  come_back
-}
-
 // A feeding is carried before Cat has answered, and Ann asks at once for a rest.
 fn feed_and_ask_to_rest() {
   play("ann", ["feed"])
   play("bob", ["yes"])
-  gauges = reply_to("ann", "vat")
-  expect gauges.contains("] 600 of 600") and gauges.contains("] 32, and it spoils")
+  expect_vat("ann", 600, 32)
   play("ann", ["rest"])
 }
 
 test "a late answer to a feeding doesn't count for the rest that follows it" {
   with_server(() => {
-    _ = gather_three()
+    _ = gather(one_dip)
     feed_and_ask_to_rest()
     for line in ["yes", "no", "yes feed", "no feed"] {
       expect reply_to("cat", line) == voting_on_rest
@@ -538,7 +552,7 @@ test "a late answer to a feeding doesn't count for the rest that follows it" {
 
 test "a bare yes counts again once the last vote is well over, but the wrong chore never does" {
   with_server(() => {
-    _ = gather_three()
+    _ = gather(one_dip)
     feed_and_ask_to_rest()
     wait(11s)
     expect reply_to("cat", "yes feed") == voting_on_rest
@@ -548,9 +562,9 @@ test "a bare yes counts again once the last vote is well over, but the wrong cho
 
 test "a restart doesn't let a late yes through, and asking is still a yes" {
   with_server(() => {
-    come_back = gather_three()
+    come_back = gather(one_dip)
     feed_and_ask_to_rest()
-    if each(true, false) { scenarios.kill() } else { power_loss() }
+    crash()
     start([])
     play("later", [come_back])
     expect reply_to("later", "yes") == voting_on_rest
@@ -560,12 +574,12 @@ test "a restart doesn't let a late yes through, and asking is still a yes" {
 
 test "just after a vote is lost, an answer to the next has to name its chore" {
   with_server(() => {
-    _ = gather_three()
+    _ = gather(one_dip)
     expect reply_to("bob", "yes feed") == "! There's nothing to vote on."
     play("ann", ["rest"])
     play("bob", ["no rest"])
     expect send("cat", "no").ends_with("* The yard doesn't agree to rest the vat.")
-    expect reply_to("cat", "vat").contains("] 12, and it spoils")
+    expect_vat("cat", 483, 12)
 
     play("ann", ["feed"])
     for line in ["rest", "no"] { expect reply_to("bob", line) == voting_on_feed }
@@ -576,8 +590,7 @@ test "just after a vote is lost, an answer to the next has to name its chore" {
     help = reply_to("bob", "help")
     expect help.contains("\nyes [feed|rest] ") and help.contains("\nno [feed|rest] ")
     play("bob", ["yes feed"])
-    gauges = reply_to("bob", "vat")
-    expect gauges.contains("] 600 of 600") and gauges.contains("] 32, and it spoils")
+    expect_vat("bob", 600, 32)
   })
 }
 
@@ -587,11 +600,10 @@ fn wait_until(time: Duration, since: scenarios.Checkpoint) {
 
 test "a restart doesn't let a late feed through" {
   with_server(() => {
-    come_back = gather_three()
-    for dyer in ["ann", "bob"] { play(dyer, ["feed"]) }
+    come_back = gather(a_feeding)
     fed = checkpoint()
-    play("bob", ["new x", "dip 9"])
-    if each(true, false) { scenarios.kill() } else { power_loss() }
+    play("bob", ["dip 9"])
+    crash()
     start([])
     play("later", [come_back])
     wait_until(9s, since: fed)
@@ -601,35 +613,14 @@ test "a restart doesn't let a late feed through" {
   })
 }
 
-// Each of the three has a white x, the vat has 483 dye, and its lid is on for 16 seconds. Returns
-// Cat's way back.
-fn gather_under_the_lid() -> Text {
-  come_back = gather_three()
-  for dyer in ["bob", "cat"] { play(dyer, ["new x"]) }
-  play("ann", ["rinse", "rest"])
-  play("bob", ["yes rest"])
-  come_back
-}
-
-fn book_three() {
-  play("cat", ["queue 9"])
-  play("bob", ["queue 3"])
-  play("ann", ["queue 1"])
-}
-
-fn expect_vat(connection: Str, dye: Int, air: Int) {
-  gauges = reply_to(connection, "vat")
-  expect gauges.contains("] {dye} of 600") and gauges.contains("] {air}, and it spoils")
-}
-
 test "turns are taken with nobody typing, and everyone hears of them" {
   with_server(() => {
-    _ = gather_under_the_lid()
+    _ = gather(lid_on)
     expect reply_to("cat", "dip 9")
       == "! The vat is resting under its lid.\nTo wait your turn: queue 9"
     help = reply_to("cat", "help")
     expect help.contains("\nqueue [DEPTH] ") and help.contains("\nunqueue ")
-    book_three()
+    follow(three_bookings)
     for dyer in ["bob", "cat"] { _ = send(dyer, "") }
 
     wait(16s)
@@ -646,10 +637,9 @@ test "turns are taken with nobody typing, and everyone hears of them" {
 
 test "turns that fell due while the server was down are taken as it starts, and just once" {
   with_server(() => {
-    _ = gather_under_the_lid()
-    book_three()
+    _ = gather(lid_on + three_bookings)
     play("cat", ["quit"])
-    if each(true, false) { scenarios.kill() } else { power_loss() }
+    crash()
     wait(1m)
     start([])
     seen = reply_to("dan", "join dan\nbanners cat\nbanners bob\nbanners ann\nwho")
@@ -674,10 +664,9 @@ test "turns that fell due while the server was down are taken as it starts, and 
 
 // The vat has 15 dye and 60 air, Bob is waiting, and the server dies just after Ann's `rest`.
 fn crash_during_a_vote_to_rest() {
-  _ = gather_three()
-  for _ in 0..4 { play("ann", ["rinse", "dip 9"]) }
-  play("bob", ["new x", "queue 1"])
-  play("ann", ["rinse", "rest"])
+  _ = gather(spoiled_vat)
+  play("bob", ["queue 1"])
+  play("ann", ["rest"])
   scenarios.kill()
 }
 
@@ -705,10 +694,9 @@ test "a whole rest can pass while the server is down, but a turn waits for the s
 
 test "a place outlasts a power failure, and the queue's need isn't announced again" {
   with_server(() => {
-    come_back = gather_three()
-    for _ in 0..4 { play("ann", ["rinse", "dip 9"]) }
-    expect send("cat", "new x\nqueue 9").ends_with("* The queue needs dye. Try: feed")
-    play("bob", ["new x", "queue 1"])
+    come_back = gather(spoiled_vat)
+    expect send("cat", "queue 9").ends_with("* The queue needs dye. Try: feed")
+    play("bob", ["queue 1"])
     power_loss()
     start([])
     play("later", [come_back])
@@ -723,7 +711,7 @@ test "a place outlasts a power failure, and the queue's need isn't announced aga
 
 test "when dyers queue and dip at once, each gets a place of their own, and has that turn" {
   with_server(() => {
-    _ = gather_under_the_lid()
+    _ = gather(lid_on)
     for i in 0..4 { play("dyer-{i}", ["join dyer-{i}\nnew x"]) }
     replies = simulate(only: [], () => tasks.map_index(4, i => send("dyer-{i}", "queue 2\ndip 1")))
     _ = send("cat", "")
@@ -743,8 +731,7 @@ test "when dyers queue and dip at once, each gets a place of their own, and has 
 // This runs many times, with a crash, a power loss or a bad disk at each write and sync in turn.
 test "whatever fails as the lid comes off, each turn is taken once" {
   with_server(() => {
-    come_back = gather_under_the_lid()
-    book_three()
+    come_back = gather(lid_on + three_bookings)
     wait(14s)
     simulate(() => wait(3s))
 
@@ -770,7 +757,7 @@ test "each banner remembers its own last slip, even after quit and a crash" {
     play("ann", ["new x", "paste a1", "new y", "paste b2"])
     play("bob", ["new x", "paste c3"])
     if each(true, false) { play("ann", ["quit"]) }
-    if each(true, false) { scenarios.kill() } else { power_loss() }
+    crash()
     start([])
     play("later", [come_back, "undo"])
     expect corner_of("later", "ann y") == bare_corner and corner_of("later", "ann x") == pasted_a1
@@ -829,7 +816,7 @@ test "banners that are finished by pasted lines keep their order, even after a c
     shown = reply_to("ann", "gallery")
     expect captions_in(shown) == "ann's a ann's b ann's c ann's d ann's e ann's f"
 
-    if each(true, false) { scenarios.kill() } else { power_loss() }
+    crash()
     scenarios.move_clock(each(0s, -1h))
     start([])
     play("later", [come_back])
