@@ -1,9 +1,10 @@
 import ./games { Game, Move }
 import ./playing { Yard }
+import ./replies { empty_bench, no_such_banner, still_green, title_taken }
 
 test "paste goes on the banner that's on the bench" {
   var yard = Yard(["ann"])
-  expect yard.send("ann", "paste a1") == "! There's no banner on your bench. Try: new TITLE"
+  expect yard.send("ann", "paste a1") == empty_bench
   yard.play("ann", ["new flag", "new moon", "use flag", "paste a1-c2 m9", "scrape b2"])
   expect yard.send("ann", "look ann flag") == """
     ann's flag
@@ -27,17 +28,17 @@ test "anyone may look at a banner, but only its owner may touch it" {
   yard.play("ann", ["new flag", "paste a1"])
   before = yard.send("bob", "look ann flag")
   expect yard.send("bob", "banners ann") == "flag: dry"
-  expect yard.send("bob", "{each("use", "discard")} flag") == "! There's no such banner."
+  expect yard.send("bob", "{each("use", "discard")} flag") == no_such_banner
 
   yard.play("bob", ["new flag", "paste all", "discard flag"])
   expect yard.send("bob", "look ann flag") == before
-  expect yard.send("bob", "look").starts_with("! There's no banner on your bench.")
+  expect yard.send("bob", "look") == empty_bench
 }
 
 test "a title is used once, and a dyer keeps 40 banners at most" {
   var yard = Yard(["ann"])
   for number in 0..40 { yard.play("ann", ["new {number}"]) }
-  expect yard.send("ann", "new 7") == "! You already have a banner with that title."
+  expect yard.send("ann", "new 7") == title_taken
   expect yard.send("ann", "new more") == "! You have 40 banners. Discard one first."
   yard.play("ann", ["discard 7", "paste a1", "new more"])
 }
@@ -82,7 +83,7 @@ test "a layer that isn't hung stays green, and one that has set can't be rinsed"
   var yard = Yard(["ann"])
   yard.play("ann", ["new flag", "dip 1"])
   yard.wait(24h)
-  expect yard.send("ann", each("dip 1", "paste a1")).starts_with("! Its last layer is still green.")
+  expect yard.send("ann", each("dip 1", "paste a1")) == still_green
   expect yard.send("ann", "rinse").starts_with("The green runs out, and 13 dye goes down")
 
   yard.play("ann", ["dip 1", "hang"])
@@ -96,7 +97,7 @@ test "a layer sets when its time on the line is up, and not a millisecond sooner
   yard.wait(7_300ms)  // Dripping isn't airing.
   yard.play("ann", [each("hang", "next")])
   yard.wait(21s - 1ms)
-  expect yard.send("ann", "finish").starts_with("! Its last layer is still green.")
+  expect yard.send("ann", "finish") == still_green
   expect yard.send("ann", "banners") == "flag: on the line, blue in 1s"
   yard.wait(1ms)
   expect yard.send("ann", "banners") == "flag: dry"
@@ -155,12 +156,12 @@ test "only a dry, dyed banner can be finished, and then it's left as it is" {
   yard.play("ann", ["new flag", "paste a1", "sketch 1 b1-m1"])
   expect yard.send("ann", "finish") == "! It's still white. Dye it first."
   yard.play("ann", ["dip 1", "hang"])
-  expect yard.send("ann", "finish").starts_with("! Its last layer is still green.")
+  expect yard.send("ann", "finish") == still_green
   yard.wait(15s)
   expect yard.send("ann", "finish")
     .starts_with("You wash it out and hang it up, true to its target.")
   expect yard.send("ann", "gallery").contains("1  .░░")
-  expect yard.send("ann", "dip 1").starts_with("! There's no banner on your bench.")
+  expect yard.send("ann", "dip 1") == empty_bench
   expect yard.send("ann", "use flag") == "! That banner is finished, and hangs in the gallery."
 }
 

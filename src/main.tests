@@ -3,6 +3,10 @@ import tasks
 import server/scenarios { checkpoint, power_loss, send_sigterm, start, wait, write_bytes }
 import ./playing { captions_in }
 import ./protocol
+import ./replies {
+  just_fed, lid_comes_off, needs_dye, no_such_banner, no_vote, nothing_to_undo, three_turns,
+  vat_resting, voting_on,
+}
 import ./setups { a_feeding, lid_on, one_dip, Setup, spoiled_vat, three_bookings, trio }
 
 with scenarios
@@ -151,7 +155,7 @@ test "asking for a name that's taken gives no way to act under it" {
 
     _ = join("bob")
     _ = send("bob", "join ann")
-    expect send("bob", "discard flag") == "! There's no such banner."
+    expect send("bob", "discard flag") == no_such_banner
   })
 }
 
@@ -514,12 +518,9 @@ test "a vote closes and a rest ends by themselves, even across a restart" {
     wait(20s)
     expect send("later", "") == "* The yard agrees, and the lid goes on the vat for 12s."
     wait(12s)
-    expect send("later", "") == "* The lid comes off. The vat is clear again."
+    expect send("later", "") == lid_comes_off
   })
 }
-
-const voting_on_feed = "! The yard is voting on whether to feed the vat. Say: yes feed, or no feed"
-const voting_on_rest = "! The yard is voting on whether to rest the vat. Say: yes rest, or no rest"
 
 // A feeding is carried before Cat has answered, and Ann asks at once for a rest.
 fn feed_and_ask_to_rest() {
@@ -534,7 +535,7 @@ test "a late answer to a feeding doesn't count for the rest that follows it" {
     _ = gather(one_dip)
     feed_and_ask_to_rest()
     for line in ["yes", "no", "yes feed", "no feed"] {
-      expect reply_to("cat", line) == voting_on_rest
+      expect reply_to("cat", line) == voting_on(:rest)
       expect reply_to("cat", "vat").contains("1 yes, 0 no")
     }
 
@@ -555,7 +556,7 @@ test "a bare yes counts again once the last vote is well over, but the wrong cho
     _ = gather(one_dip)
     feed_and_ask_to_rest()
     wait(11s)
-    expect reply_to("cat", "yes feed") == voting_on_rest
+    expect reply_to("cat", "yes feed") == voting_on(:rest)
     expect send("cat", "yes").ends_with("the lid goes on the vat for 26s.")
   })
 }
@@ -567,7 +568,7 @@ test "a restart doesn't let a late yes through, and asking is still a yes" {
     crash()
     start([])
     play("later", [come_back])
-    expect reply_to("later", "yes") == voting_on_rest
+    expect reply_to("later", "yes") == voting_on(:rest)
     expect send("later", "rest").ends_with("the lid goes on the vat for 26s.")
   })
 }
@@ -575,14 +576,14 @@ test "a restart doesn't let a late yes through, and asking is still a yes" {
 test "just after a vote is lost, an answer to the next has to name its chore" {
   with_server(() => {
     _ = gather(one_dip)
-    expect reply_to("bob", "yes feed") == "! There's nothing to vote on."
+    expect reply_to("bob", "yes feed") == no_vote
     play("ann", ["rest"])
     play("bob", ["no rest"])
     expect send("cat", "no").ends_with("* The yard doesn't agree to rest the vat.")
     expect_vat("cat", 483, 12)
 
     play("ann", ["feed"])
-    for line in ["rest", "no"] { expect reply_to("bob", line) == voting_on_feed }
+    for line in ["rest", "no"] { expect reply_to("bob", line) == voting_on(:feed) }
     for line in ["yes please", "yes feed rest"] {
       expect reply_to("bob", line) == "! Write it as: yes [feed|rest]"
     }
@@ -607,7 +608,7 @@ test "a restart doesn't let a late feed through" {
     start([])
     play("later", [come_back])
     wait_until(9s, since: fed)
-    expect reply_to("later", "feed") == "! The vat has just been fed. Try: vat"
+    expect reply_to("later", "feed") == just_fed
     wait_until(10s, since: fed)
     expect reply_to("later", "feed") == "You ask to feed the vat, and vote yes."
   })
@@ -616,22 +617,14 @@ test "a restart doesn't let a late feed through" {
 test "turns are taken with nobody typing, and everyone hears of them" {
   with_server(() => {
     _ = gather(lid_on)
-    expect reply_to("cat", "dip 9")
-      == "! The vat is resting under its lid.\nTo wait your turn: queue 9"
+    expect reply_to("cat", "dip 9") == "{vat_resting}\nTo wait your turn: queue 9"
     help = reply_to("cat", "help")
     expect help.contains("\nqueue [DEPTH] ") and help.contains("\nunqueue ")
     follow(three_bookings)
     for dyer in ["bob", "cat"] { _ = send(dyer, "") }
 
     wait(16s)
-    for dyer in ["ann", "bob", "cat"] {
-      expect send(dyer, "") == """
-        * The lid comes off. The vat is clear again.
-        * cat's x has its turn, takes 117 dye, and hangs for 15s. The vat has 366 dye and 12 air.
-        * bob's x has its turn, takes 39 dye, and hangs for 21s. The vat has 327 dye and 18 air.
-        * ann's x has its turn, takes 13 dye, and hangs for 24s. The vat has 314 dye and 22 air.
-        """
-    }
+    for dyer in ["ann", "bob", "cat"] { expect send(dyer, "") == three_turns.join("\n") }
   })
 }
 
@@ -695,7 +688,7 @@ test "a whole rest can pass while the server is down, but a turn waits for the s
 test "a place outlasts a power failure, and the queue's need isn't announced again" {
   with_server(() => {
     come_back = gather(spoiled_vat)
-    expect send("cat", "queue 9").ends_with("* The queue needs dye. Try: feed")
+    expect send("cat", "queue 9").ends_with(needs_dye)
     play("bob", ["queue 1"])
     power_loss()
     start([])
@@ -779,7 +772,7 @@ test "when several undo at once, each dyer's own slip is taken back, and just on
     connections = ["ann", "again", "bob"]
     replies = simulate(only: [], () => tasks.map_index(3, i => reply_to(connections[i], "undo")))
     expect replies[..2].count(reply => reply.starts_with("You take back your paste.")) == 1
-    expect replies[..2].has("! There's nothing to undo.")
+    expect replies[..2].has(nothing_to_undo)
     expect replies[2].starts_with("You take back your scrape.")
     expect corner_of("bob", "ann x") == pasted_a1 and corner_of("bob", "bob x") == pasted_a1
   })
@@ -801,7 +794,7 @@ test "whatever fails, a slip is either taken back or still there to take back" {
     }
 
     expect corner_of("later", "ann x") == pasted_a1
-    expect reply_to("later", "undo") == "! There's nothing to undo."
+    expect reply_to("later", "undo") == nothing_to_undo
   })
 }
 

@@ -1,17 +1,15 @@
 import ./games { Player }
 import ./playing { Yard, yard_of }
+import ./replies { just_fed, no_vote, vat_resting, voting_on }
 import ./setups { a_feeding, one_dip, trio }
-
-const just_fed = "! The vat has just been fed. Try: vat"
 
 test "a dyer who is alone decides at once" {
   var yard = yard_of(["ann"], one_dip)
   yard.play("ann", ["feed"])
   expect yard.state.vat.dye == 600 and yard.state.vat.air == 32
   yard.play("ann", ["rest", "rinse"])
-  expect yard.send("ann", each("feed", "rest")) == "! The vat is resting under its lid."
-  expect yard.send("ann", "dip 1")
-    == "! The vat is resting under its lid.\nTo wait your turn: queue 1"
+  expect yard.send("ann", each("feed", "rest")) == vat_resting
+  expect yard.send("ann", "dip 1") == "{vat_resting}\nTo wait your turn: queue 1"
   yard.wait(26s)
   expect yard.state.vat.air == 0
   yard.play("ann", ["dip 1"])
@@ -21,12 +19,11 @@ test "a majority decides without waiting for the rest, and voting twice counts o
   var yard = yard_of(trio, one_dip)
   yard.play("ann", ["feed", "yes", "feed"])
   expect yard.send("cat", "vat").ends_with("Vote to feed the vat: 1 yes, 0 no, closing in 20s.")
-  expect yard.send("cat", "rest")
-    == "! The yard is voting on whether to feed the vat. Say: yes feed, or no feed"
+  expect yard.send("cat", "rest") == voting_on(:feed)
   expect yard.state.vat.dye == 483
   yard.play("bob", ["yes"])
   expect yard.state.vat.dye == 600
-  expect yard.send("cat", "no") == "! There's nothing to vote on."
+  expect yard.send("cat", "no") == no_vote
 }
 
 test "a tie does nothing" {
@@ -59,7 +56,7 @@ test "those who keep silent don't count once the time is up" {
   yard.wait(19s)
   expect yard.state.vat.dye == 483
   yard.now += 1s  // The timekeeper hasn't got to it yet.
-  expect yard.send("bob", "no") == "! There's nothing to vote on."
+  expect yard.send("bob", "no") == no_vote
   yard.wait(0s)
   expect yard.state.vat.dye == 600
 }
@@ -92,20 +89,19 @@ test "however a vote ends, a bare answer to the next is refused for just 10 seco
     yard.now = ended + each(0s, 7s)  // Nothing is settled yet, as if the server had been down.
   }
 
-  chore = each("feed", "rest")
+  chore: Chore = each(:feed, :rest)
   yard.play("ann", ["rinse", "dip 1"])
-  if is_carried and chore == "feed" {
-    expect yard.send("ann", chore) == just_fed
+  if is_carried and chore is :feed {
+    expect yard.send("ann", chore.name) == just_fed
     return
   }
 
-  yard.play("ann", [chore])
+  yard.play("ann", [chore.name])
   yard.wait(ended + 10s - 1ms - yard.now)
   answer = each("yes", "no")
-  expect yard.send("cat", answer)
-    == "! The yard is voting on whether to {chore} the vat. Say: yes {chore}, or no {chore}"
+  expect yard.send("cat", answer) == voting_on(chore)
   yard.wait(1ms)
-  expect yard.send("cat", answer) == "You vote {answer} on whether to {chore} the vat."
+  expect yard.send("cat", answer) == "You vote {answer} on whether to {chore.name} the vat."
 }
 
 // Bob's `feed` has just carried Ann's, and his dip has left 483 dye and 44 air.
@@ -129,8 +125,7 @@ test "a late feed doesn't feed the vat twice, and nobody hears of it" {
 test "the wait after a feeding outlasts a vote to rest, and a lost vote starts none" {
   var yard = just_after_a_feeding()
   yard.play("cat", ["rest"])
-  expect yard.send("ann", "feed")
-    == "! The yard is voting on whether to rest the vat. Say: yes rest, or no rest"
+  expect yard.send("ann", "feed") == voting_on(:rest)
   yard.wait(5s)
   for dyer in ["ann", "bob"] { yard.play(dyer, ["no rest"]) }
   yard.wait(1s)
@@ -178,11 +173,10 @@ test "in any game, a vote counts only where it's surely meant, and a refused one
     }
 
     expect yard.state.motion == before
-    if before?.chore.name is some(chore) {
-      expect not is_meant
-      expect reply.ends_with("whether to {chore} the vat. Say: yes {chore}, or no {chore}")
+    if before?.chore is some(chore) {
+      expect not is_meant and reply == voting_on(chore)
     } else if ballot.line is not :ask(_) {
-      expect reply == "! There's nothing to vote on."
+      expect reply == no_vote
     }
   }
 }
@@ -217,7 +211,7 @@ test "in any run of votes, just a feed within 10 seconds of a feeding is held ba
     dye_vat = copy yard.state.vat
     reply = yard.send("ann", round.chore.name)
     expect reply == match round.chore {
-      _ if dye_vat.resting_until is not none => "! The vat is resting under its lid."
+      _ if dye_vat.resting_until is not none => vat_resting
       :rest if dye_vat.air == 0 => "! The vat has no air in it."
       :feed if dye_vat.dye == 600 => "! The vat is already full."
       :feed if yard.now - last_fed < 10s => just_fed

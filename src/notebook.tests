@@ -1,6 +1,7 @@
 import ./patterns { Pattern }
 import ./playing { Yard }
 import ./protocol
+import ./replies { no_target }
 import ./samples { area, noon }
 
 const all_white = "! The target is all white, so there's nothing to dye. Try: patterns"
@@ -33,7 +34,7 @@ test "a green layer counts toward the target" {
 test "a plan is written as commands" {
   var yard = Yard(["ann"])
   yard.play("ann", ["new flag"])
-  expect yard.send("ann", each("plan", "next")) == "! It has no target. Try: patterns"
+  expect yard.send("ann", each("plan", "next")) == no_target
   yard.play("ann", ["paste a1", "dip 1", "sketch 1 a1-m2", "sketch 2 g2"])
   expect yard.send("ann", "plan") == """
     The notebook proposes 2 dips. Wait for the blue after each hang.

@@ -1,11 +1,12 @@
 import ./playing { Yard }
+import ./replies { title_taken }
 
 test "a title is 1 to 16 letters, digits or hyphens, and its case is ignored" {
   var yard = Yard(["ann"])
   expect yard.send("ann", "new {each("abcdefghijklmnopq", "a_b")}")
     == "! A name is 1 to 16 letters, digits or hyphens."
   yard.play("ann", ["new Sail"])
-  expect yard.send("ann", "new SAIL") == "! You already have a banner with that title."
+  expect yard.send("ann", "new SAIL") == title_taken
 }
 
 test "a shade or a pattern that doesn't exist is refused" {

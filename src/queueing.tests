@@ -1,18 +1,10 @@
 import ./games { Game, Move }
 import ./playing { Yard, yard_of }
-import ./setups { lid_on, low_vat, three_bookings, trio }
-
-const is_waiting = "! It's waiting for the vat. Try: unqueue"
-
-// The news of a turn for a dyer's x, which leaves the vat with this much dye and air.
-fn turn(dyer: Str, taken: Int, time: Duration, dye: Int, air: Int) -> Text {
-  "* {dyer}'s x has its turn, takes {taken} dye, and hangs for {time}. "
-    + "The vat has {dye} dye and {air} air."
+import ./replies {
+  empty_bench, is_waiting, lid_comes_off, needs_dye, needs_rest, still_green, three_turns, turn,
+  vat_resting,
 }
-
-const lid_comes_off = "* The lid comes off. The vat is clear again."
-const needs_dye = "* The queue needs dye. Try: feed"
-const needs_rest = "* The queue needs a rest. Try: rest"
+import ./setups { lid_on, low_vat, three_bookings, trio }
 
 // The lid is on, and dyer-1 to dyer-100 have each booked a dip of one row.
 fn with_a_full_queue() -> Yard {
@@ -70,7 +62,7 @@ test "a full queue is the last reason to refuse a booking, and having a place is
   yard.play("bob", ["paste a1-m1"])
   expect yard.send("bob", "queue 1") == "! No square would take any dye at that depth."
   yard.play("bob", ["discard x"])
-  expect yard.send("bob", "queue 1") == "! There's no banner on your bench. Try: new TITLE"
+  expect yard.send("bob", "queue 1") == empty_bench
   yard.play("dyer-7", ["new y", each("paste all", "discard y")])
   expect yard.send("dyer-7", "queue 1") == "! You already have a place, for x. Try: unqueue"
 
@@ -82,7 +74,7 @@ test "a green banner can't be booked" {
   var yard = yard_of(trio)
   yard.play("ann", ["dip 1"])
   if each(true, false) { yard.play("ann", ["hang"]) }
-  expect yard.send("ann", "queue 2").starts_with("! Its last layer is still green.")
+  expect yard.send("ann", "queue 2") == still_green
 }
 
 test "a vat that's ready takes a booked dip at once" {
@@ -117,12 +109,7 @@ test "when the lid comes off, the turns are taken in the order booked" {
   yard.wait(16s - 1ms)
   expect yard.heard("ann", start) == []
   yard.wait(1ms)
-  expect yard.heard("ann", start) == [
-    lid_comes_off,
-    turn("cat", 117, 15s, 366, 12),
-    turn("bob", 39, 21s, 327, 18),
-    turn("ann", 13, 24s, 314, 22),
-  ]
+  expect yard.heard("ann", start) == three_turns
 }
 
 test "a smaller dip doesn't pass one that needs more dye, but goes when that one leaves" {
@@ -181,8 +168,7 @@ test "a command finds the turns and layers that were due, if it beats the timeke
 
 test "a dip that the vat can't take says how to queue" {
   var yard = yard_of(trio, lid_on)
-  expect yard.send("cat", "dip 9")
-    == "! The vat is resting under its lid.\nTo wait your turn: queue 9"
+  expect yard.send("cat", "dip 9") == "{vat_resting}\nTo wait your turn: queue 9"
 
   yard = yard_of(trio, low_vat)
   expect yard.send("cat", "dip 9")
@@ -208,8 +194,7 @@ test "while anyone waits, no other dry banner is dipped" {
   yard.play(dyer, ["paste all"])
   expect yard.send(dyer, "dip 3") == "! The queue comes first.\nTo wait your turn: queue 3"
 
-  expect yard.send("ann", "dip 1")
-    == "! Its last layer is still green. Hang it and wait, or rinse it off."
+  expect yard.send("ann", "dip 1") == still_green
   yard.play("ann", ["hang"])
 }
 

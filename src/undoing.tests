@@ -1,7 +1,7 @@
 import ./games { Game, Move }
 import ./playing { Yard, yard_of }
+import ./replies { empty_bench, is_waiting, no_target, nothing_to_undo, still_green }
 
-const nothing_to_undo = "! There's nothing to undo."
 const dipped_since = "! It has been dipped since. Rinse it before it sets, and then undo."
 
 // The pasted squares of the banner on a dyer's bench.
@@ -46,7 +46,7 @@ test "a target or a sketch can be taken back, even the first" {
 
   yard.play("ann", ["new y", each("sketch 1 a1", "sketch 0 a1")])
   expect yard.send("ann", "undo").starts_with("You take back your sketch.\n")
-  expect yard.send("ann", "plan") == "! It has no target. Try: patterns"
+  expect yard.send("ann", "plan") == no_target
 }
 
 test "a target or a sketch that changes nothing isn't a slip" {
@@ -73,7 +73,7 @@ test "a pasting or scraping by next can be taken back" {
 test "a slip is discarded with its banner" {
   var yard = yard_of(["ann", "bob"])
   yard.play("ann", ["paste a1", "discard x"])
-  expect yard.send("ann", "undo") == "! There's no banner on your bench. Try: new TITLE"
+  expect yard.send("ann", "undo") == empty_bench
   yard.play("ann", ["new x"])
   expect yard.send("ann", "undo") == nothing_to_undo
   expect yard.send("ann", "undo 2") == "! Write it as: undo"
@@ -96,7 +96,7 @@ test "paste can't be taken back under a green layer, and taking it back later le
     expect yard.send("ann", "undo") == dipped_since
   }
 
-  expect yard.send("ann", "scrape all").starts_with("! Its last layer is still green.")
+  expect yard.send("ann", "scrape all") == still_green
   yard.now += 15s  // The timekeeper hasn't got to it yet.
   reply = yard.send("ann", "undo")
   expect reply.starts_with("You take back your paste.\n")
@@ -107,8 +107,7 @@ test "undo says to rinse a slip that has been dipped, and other commands keep th
   var yard = yard_of(["ann", "bob"])
   yard.play("ann", ["paste a1-c2", "scrape all", each("queue 2", "dip 2")])
   expect yard.send("ann", "undo") == dipped_since
-  expect yard.send("ann", "paste a1")
-    == "! Its last layer is still green. Hang it and wait, or rinse it off."
+  expect yard.send("ann", "paste a1") == still_green
   yard.play("ann", ["rinse"])
   expect yard.send("ann", "undo").starts_with("You take back your scrape.\n")
   expect yard.send("ann", "dip 2").starts_with("It comes up green, with 20 dye.")
@@ -119,7 +118,7 @@ test "undo can't change a booked layer" {
   yard.play("ann", ["paste a1-c1", "scrape b1", "dip 1", "rinse", "rest"])
   yard.play("bob", ["yes rest"])
   yard.play("ann", ["queue 1"])
-  expect yard.send("ann", "undo") == "! It's waiting for the vat. Try: unqueue"
+  expect yard.send("ann", "undo") == is_waiting
   expect yard.send("ann", "queue").starts_with("1. ann's x, depth 1, 11 dye\n")
   yard.play("ann", ["unqueue", "undo"])
   expect yard.pasted("ann") == "a1-c1" and yard.state.vat.dye == 589
@@ -148,7 +147,7 @@ test "the paste that finish washes off can't be put back" {
   yard.play("ann", ["paste a1", "dip 1", "hang"])
   yard.wait(15s)
   yard.play("ann", ["finish"])
-  expect yard.send("ann", "undo") == "! There's no banner on your bench. Try: new TITLE"
+  expect yard.send("ann", "undo") == empty_bench
   expect yard.state.banner(("ann", "x")).last_slip is none
 }
 
