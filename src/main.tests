@@ -1,40 +1,39 @@
-// These tests run the real main on a simulated network, disk and clock.
+// A scene runs the real main on a simulated network, disk and clock. This file has what they share,
+// and scenes/ has a file for each subject.
 import tasks
 import server/scenarios { checkpoint, power_loss, send_sigterm, start, wait, write_bytes }
 import ./playing { captions_in }
-import ./protocol
 import ./replies {
-  just_fed, lid_comes_off, needs_dye, no_such_banner, no_vote, nothing_to_undo, three_turns,
-  vat_resting, voting_on,
+  just_fed, lid_comes_off, needs_dye, no_vote, nothing_to_undo, three_turns, vat_resting, voting_on,
 }
 import ./setups { a_feeding, lid_on, one_dip, Setup, spoiled_vat, three_bookings, trio }
 
 with scenarios
 
-fn with_server(scenario: fn()) {
+pub fn with_server(scenario: fn()) {
   scenarios.run(main, settings: ["--listen", "127.0.0.1:8090"], scenario)
 }
 
 // Sends a line on the named connection, which stays open, and returns all that arrives.
-fn send(connection: Str, line: Str) -> Text {
+pub fn send(connection: Str, line: Str) -> Text {
   write_bytes(connection, "{line}\n", 1s).bytes().utf8_lossy().trim_end()
 }
 
 // Like `send`, but leaves out the news.
-fn reply_to(connection: Str, line: Str) -> Text {
+pub fn reply_to(connection: Str, line: Str) -> Text {
   send(connection, line).lines().filter(it => not it.starts_with("* ")).join("\n").trim_end()
 }
 
 // Joins on a connection of the same name, and returns the line to come back with.
-fn join(name: Str) -> Text { way_back(name, send(name, "join {name}")) }
+pub fn join(name: Str) -> Text { way_back(name, send(name, "join {name}")) }
 
-fn way_back(name: Str, reply: Str) -> Text {
+pub fn way_back(name: Str, reply: Str) -> Text {
   reply.lines().first_where(line => line.starts_with("join {name} "))
     else panic("{name} got no key: {reply}")
 }
 
 // Sends lines that all have to be accepted.
-fn play(connection: Str, lines: [Str]) {
+pub fn play(connection: Str, lines: [Str]) {
   for line in lines {
     expect not send(connection, line).lines().any(it => it.starts_with("! "))
   }
@@ -42,142 +41,25 @@ fn play(connection: Str, lines: [Str]) {
 
 // Ann, Bob and Cat join, each starts a banner called x, and then they follow the set-up. Returns
 // Cat's way back.
-fn gather(setup: Setup) -> Text {
+pub fn gather(setup: Setup) -> Text {
   ways_back = trio.map(dyer => join(dyer))
   for dyer in trio { play(dyer, ["new x"]) }
   follow(setup)
   ways_back[2]
 }
 
-fn follow(setup: Setup) {
+pub fn follow(setup: Setup) {
   for (dyer, lines) in setup { play(dyer, lines) }
 }
 
-fn expect_vat(connection: Str, dye: Int, air: Int) {
+pub fn expect_vat(connection: Str, dye: Int, air: Int) {
   gauges = reply_to(connection, "vat")
   expect gauges.contains("] {dye} of 600") and gauges.contains("] {air}, and it spoils")
 }
 
 // The test runs once with a kill, and once with a power loss.
-fn crash() {
+pub fn crash() {
   if each(true, false) { scenarios.kill() } else { power_loss() }
-}
-
-test "a name belongs to whoever has its key, even after a power failure" {
-  with_server(() => {
-    come_back = join("ann")
-    expect send("ann", "join bob") == "! You have already joined."
-
-    power_loss()
-    start([])
-    expect send("thief", "join ann").ends_with("! That name is taken. If it's yours: join NAME KEY")
-    reply = write_bytes("thief", "join ann 00\n{come_back}\n", 1s)
-    expect reply.bytes() == "! That key doesn't fit that name. Connect again to retry.\n\n"
-    expect reply.is_closed()
-    expect send("later", come_back).contains("Welcome back, ann.")
-  })
-}
-
-fn key_in(come_back: Str) -> Text { come_back.words().last() else panic("an empty line") }
-
-test "every key is new, even for the same name in another yard" {
-  var keys = Set<Text>()
-  for _ in 0..2 {
-    with_server(() => for name in ["ann", "bob", "cat"] { keys.add(key_in(join(name))) })
-  }
-
-  expect keys.size == 6 and keys.all(key => key.size == 32)
-}
-
-test "a name opens to its own whole key, and to no other" {
-  with_server(() => {
-    (anns, bobs) = (key_in(join("ann")), key_in(join("bob")))
-    play("ann", ["new flag"])
-    var tries: List<Text> = ["ann {bobs}", "bob {anns}", "nobody {anns}", "ann ann", "ann {anns}0"]
-    tries.push("ann {anns[..31]}")
-    for at in 0..32 {
-      tries.push("ann {anns[..at]}{if anns[at] == '0' { 1 } else { 0 }}{anns[at + 1..]}")
-    }
-
-    for number, words in tries {
-      reply = write_bytes("thief-{number}", "join {words}\ndiscard flag\n", 1s)
-      expect reply.bytes()
-        .ends_with("! That key doesn't fit that name. Connect again to retry.\n\n")
-      expect reply.is_closed()
-    }
-
-    expect send("later", "join ANN {anns.upper_ascii()}").ends_with("Welcome back, ann.")
-    expect send("later", "banners") == "flag: dry"
-  })
-}
-
-// All that Bob and some strangers are sent in a new yard, while Ann works, strays and comes back.
-fn overheard() -> Text {
-  var heard = ""
-  with_server(() => {
-    _ = join("bob")
-    come_back = join("ann")
-    play("ann", ["new flag", "target moon", "next", "dip 1", "feed"])
-    _ = send("ann", "{come_back}\n{come_back} twice")
-    _ = send("mistyped", come_back.replace("ann", "anne"))
-    play("again", [come_back, "hang"])
-    heard.add(send("stranger", "join ann"))
-    heard.add(send("thief", "join ann {"0".repeat(32)}"))
-
-    // Backward first, so that Bob is also refused for having nothing to work on.
-    verbs = protocol.Verb.all.filter(verb => verb is not :quit)
-    for verb in verbs.reversed() + verbs {
-      for rest in ["", "ann", "ann flag", "ann sail", "1"] {
-        heard.add(send("bob", "{verb.name} {rest}"))
-      }
-    }
-
-    play("again", ["quit"])
-    heard.add(send("bob", "who"))
-  })
-
-  heard
-}
-
-// Each new yard gives Ann another key.
-test "nothing that others are sent depends on a dyer's key" {
-  heard = overheard()
-  expect heard.contains("ann's flag") and heard.contains("* ann leaves the yard.")
-  expect heard == overheard()
-}
-
-test "asking for a name that's taken gives no way to act under it" {
-  with_server(() => {
-    _ = join("ann")
-    play("ann", ["new flag"])
-    _ = send("stranger", "join ann")
-    expect send("stranger", "discard flag") == "! Come in first: join NAME"
-
-    _ = join("bob")
-    _ = send("bob", "join ann")
-    expect send("bob", "discard flag") == no_such_banner
-  })
-}
-
-test "another dyer's coming and going leaves a banner as it was" {
-  with_server(() => {
-    _ = join("ann")
-    play("ann", ["new sail", "target boat", "paste a1"])
-    before = ["look", "plan"].map(line => reply_to("ann", line))
-
-    come_back = join("bob")
-    play("bob", ["quit"])
-    play("again", [come_back, "quit"])
-    expect ["look", "plan"].map(line => reply_to("ann", line)) == before
-  })
-}
-
-test "when several ask for one name at once, only one gets it" {
-  with_server(() => {
-    replies = simulate(only: [], () => tasks.map_index(3, i => send("client-{i}", "join ann")))
-    expect replies.count(reply => reply.contains("Welcome, ann.")) == 1
-    expect replies.count(reply => reply.contains("That name is taken.")) == 2
-  })
 }
 
 test "nonsense ends a stranger's connection, but a dyer may mistype" {
@@ -322,39 +204,6 @@ test "whatever fails, a dip happens whole or not at all, and a confirmed one is 
     was_dropped = banners == "flag: dry" and gauges.contains("] 600 of 600")
     expect was_saved or (was_dropped and not reply.contains("It comes up green"))
     expect was_dropped or not reply.contains("it didn't happen")
-  })
-}
-
-test "however the disk fails, whoever gets an answer to join has the key, or the name is free" {
-  with_server(() => {
-    _ = send("ann", "help")
-    scenarios.set_disk_fault(each(:ok, :full, :error, :slow(3s), :slow(6s), :slow(1m)))
-    var reply = write_bytes("ann", "join ann\n", each(10ms, 2m)).bytes().utf8_lossy()
-    if each(true, false) { send_sigterm() } else { scenarios.kill() }
-    reply.add(send("ann", ""))
-
-    scenarios.set_disk_fault(:ok)
-    start([])
-    if send("stranger", "join ann").contains("Welcome, ann.") {
-      expect not reply.contains("Welcome")
-    } else if reply != "" {  // A kill can take the whole answer with it.
-      expect send("later", way_back("ann", reply)).ends_with("Welcome back, ann.")
-    }
-  })
-}
-
-test "a dyer who joins as the yard closes, on a slow disk, can still get in under that name" {
-  with_server(() => {
-    scenarios.set_disk_fault(:slow(6s))  // This outlasts the shutdown.
-    _ = write_bytes("ann", "join ann\n", 10ms)
-    send_sigterm()
-    reply = send("ann", "")
-    expect reply.starts_with("! That may not have been saved.")
-
-    scenarios.set_disk_fault(:ok)
-    start([])
-    expect send("later", "join ann").contains("That name is taken.")
-    expect send("later", way_back("ann", reply)) == "Welcome back, ann."
   })
 }
 
