@@ -1,7 +1,7 @@
 // A scene runs the real main on a simulated network, disk and clock. This file has what they share,
 // and scenes/ has a file for each subject.
 import tasks
-import server/scenarios { checkpoint, power_loss, send_sigterm, start, wait, write_bytes }
+import server/scenarios { checkpoint, power_loss, start, wait, write_bytes }
 import ./playing { captions_in }
 import ./replies {
   just_fed, lid_comes_off, needs_dye, no_vote, nothing_to_undo, three_turns, vat_resting, voting_on,
@@ -60,108 +60,6 @@ pub fn expect_vat(connection: Str, dye: Int, air: Int) {
 // The test runs once with a kill, and once with a power loss.
 pub fn crash() {
   if each(true, false) { scenarios.kill() } else { power_loss() }
-}
-
-test "nonsense ends a stranger's connection, but a dyer may mistype" {
-  with_server(() => {
-    reply = write_bytes("stranger", "EHLO there\njoin ann\n", 1s)
-    expect reply.is_closed() and not reply.contains("Welcome")
-
-    _ = join("ann")
-    expect send("ann", "hlep") == "! That isn't a command. Try: help"
-    expect send("ann", "quit now") == "! Write it as: quit"
-    expect send("ann", "HELP").contains("join NAME [KEY]")
-    expect write_bytes("ann", "quit\n", 1s).is_closed()
-  })
-}
-
-const silent_too_long = "! You have been silent for too long.\n\n"
-
-test "a silent stranger is cut off after 5 minutes, but a dyer isn't" {
-  with_server(() => {
-    _ = join("ann")
-    expect write_bytes("stranger", "", 1s).contains("To come in: join NAME")
-    wait(295s)
-    expect not write_bytes("stranger", "", 1s).is_closed()
-    wait(5s)
-    goodbye = write_bytes("stranger", "", 10ms)
-    expect goodbye.bytes() == silent_too_long and goodbye.is_closed()
-    expect send("ann", "who") == "Nobody is at work."
-  })
-}
-
-test "a silent dyer is cut off after 2 hours" {
-  with_server(() => {
-    _ = join("ann")
-    wait(119m)
-    silence = write_bytes("ann", "", 10ms)
-    expect silence.bytes().is_empty() and not silence.is_closed()
-    wait(2m)
-    goodbye = write_bytes("ann", "", 10ms)
-    expect goodbye.bytes() == silent_too_long and goodbye.is_closed()
-  })
-}
-
-test "a line that's begun has to be ended within 5 minutes, even after joining" {
-  with_server(() => {
-    for dyer in ["ann", "bob", "cat"] { _ = join(dyer) }
-    _ = write_bytes("ann", "say hel", 10ms)
-    wait(290s)
-    if each(false, true) { play("bob", ["say Anyone there?"]) }
-    expect not write_bytes("ann", "", 1s).is_closed()
-    wait(10s)
-    expect write_bytes("ann", "", 1s).is_closed()
-    expect reply_to("cat", "banners") == "No banners."
-  })
-}
-
-test "a stranger can't work in the yard" {
-  with_server(() => {
-    expect send("stranger", "new flag").ends_with("! Come in first: join NAME")
-    _ = join("stranger")
-    expect send("stranger", "banners") == "No banners."
-  })
-}
-
-const closing = "! The yard is closing. Come back later."
-
-test "a shutdown doesn't wait for an idle player" {
-  with_server(() => {
-    _ = join("ann")
-    since = checkpoint()
-    send_sigterm()
-    expect since.exit_codes() == [0]
-    elapsed_ms = checkpoint().at - since.at
-    expect elapsed_ms < 1000
-    expect send("ann", "") == closing
-  })
-}
-
-test "a shutdown tells everyone to come back later, and their work is there when they do" {
-  with_server(() => {
-    dyers = ["ann", "bob", "cat"]
-    ways_back = dyers.map(dyer => join(dyer))
-    for dyer in dyers { play(dyer, ["new x"]) }
-    send_sigterm()
-    for dyer in dyers { expect reply_to(dyer, "") == closing }
-
-    start([])
-    for number, come_back in ways_back {
-      play("later-{number}", [come_back])
-      expect reply_to("later-{number}", "banners") == "x: dry"
-    }
-  })
-}
-
-test "however the disk fails, a shutdown promises nothing to a dyer or a stranger" {
-  with_server(() => {
-    _ = join("ann")
-    _ = send("stranger", "help")
-    scenarios.set_disk_fault(each(:full, :error, :slow(6s), :slow(1m), :ok))
-    _ = write_bytes("ann", "new x\n", 4m)
-    send_sigterm()
-    for connection in ["ann", "stranger"] { expect send(connection, "") == closing }
-  })
 }
 
 test "a layer on the line turns blue by itself, even across a restart" {
@@ -252,81 +150,6 @@ test "while the disk is full nothing is confirmed, and a layer that came due set
     scenarios.set_disk_fault(:ok)
     wait(10s)
     expect send("ann", "banners") == "* ann's flag turns blue on the line.\nflag: dry"
-  })
-}
-
-const unsure_goodbye = "Goodbye. The yard may not have noted that you left."
-
-test "on a full disk, quit still says goodbye" {
-  with_server(() => {
-    _ = join("ann")
-    scenarios.set_disk_fault(:full)
-    expect send("ann", "say hi") == "! That couldn't be saved, so it didn't happen."
-    reply = write_bytes("ann", "quit\n", 1s)
-    expect reply.bytes().utf8_lossy() == "{unsure_goodbye}\n\n"
-    expect reply.is_closed()
-  })
-}
-
-test "however the disk fails, quit says goodbye and closes, and is sure only if it was saved" {
-  with_server(() => {
-    _ = join("ann")
-    fault: scenarios.DiskFault = each(:ok, :full, :error, :slow(3s), :slow(6s))
-    is_closing = each(true, false)
-    scenarios.set_disk_fault(fault)
-    first = write_bytes("ann", "quit\n", 10ms)
-    if is_closing { send_sigterm() }
-    reply = if first.is_closed() { first } else { write_bytes("ann", "", 2m) }
-    expect reply.is_closed()
-
-    // A shutdown waits for 4 s.
-    is_sure = fault == :ok or fault == :slow(3s) or (fault == :slow(6s) and not is_closing)
-    expect reply.bytes().utf8_lossy() == "{if is_sure { "Goodbye." } else { unsure_goodbye }}\n\n"
-    if not is_sure { return }
-
-    power_loss()
-    scenarios.set_disk_fault(:ok)
-    start([])
-    _ = join("bob")
-    expect send("bob", "who") == "At work: bob"
-  })
-}
-
-test "the yard hears who comes and goes, what's said, and what's dyed" {
-  with_server(() => {
-    _ = send("stranger", "help")
-    _ = join("ann")
-    _ = join("bob")
-    play("bob", ["say Mind the vat", "new flag", "dip 2", "hang"])
-    wait(15s)
-    expect send("bob", "") == "* bob's flag turns blue on the line."
-    play("bob", ["quit"])
-    expect send("ann", "") == """
-      * bob comes into the yard.
-      * bob says: Mind the vat
-      * bob dips flag, and takes 26 dye. The vat has 574 dye and 5 air.
-      * bob's flag turns blue on the line.
-      * bob leaves the yard.
-      """
-    expect send("ann", "who") == "At work: ann"
-    expect send("stranger", "") == ""
-  })
-}
-
-test "a dyer who is slow to read hears each item once, in order, and before the next reply" {
-  with_server(() => {
-    _ = join("ann")
-    _ = join("bob")
-    speeches = List.filled_by(99, number => "{number} {"o".repeat(1_000)}")
-    for speech in speeches { play("bob", ["say {speech}"]) }
-    play("bob", ["quit"])
-    _ = join("cat")
-    for speech in speeches { play("cat", ["say {speech}"]) }
-
-    said = ["bob", "cat"].map(name => speeches.map(speech => "* {name} says: {speech}\n").join(""))
-    expect send("ann", "banners")
-      == "* bob comes into the yard.\n{said[0]}* bob leaves the yard.\n"
-        + "* cat comes into the yard.\n{said[1]}No banners."
   })
 }
 
@@ -679,17 +502,5 @@ test "when dyers finish at once, the gallery agrees with the news on who was las
     finished = news.map(line => "{line.trim_prefix("* ").cut(' ').0}'s x")
     expect finished.size == 3
     expect captions_in(send("watcher", "gallery")) == finished.reversed().join(" ")
-  })
-}
-
-test "a dyer who floods the yard is slowed down, and the others aren't" {
-  with_server(() => {
-    _ = join("ann")
-    replies = send("ann", "say hi\n".repeat(120))
-    expect replies.count("You say: hi") == 100 and replies.count("! That's too fast.") == 20
-    _ = join("bob")
-    play("bob", ["say hush"])
-    wait(1s)
-    play("ann", ["say sorry"])
   })
 }
