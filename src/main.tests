@@ -1,12 +1,10 @@
 // A scene runs the real main on a simulated network, disk and clock. This file has what they share,
 // and scenes/ has a file for each subject.
 import tasks
-import server/scenarios { checkpoint, power_loss, start, wait, write_bytes }
+import server/scenarios { power_loss, start, wait, write_bytes }
 import ./playing { captions_in }
-import ./replies {
-  just_fed, lid_comes_off, needs_dye, no_vote, nothing_to_undo, three_turns, vat_resting, voting_on,
-}
-import ./setups { a_feeding, lid_on, one_dip, Setup, spoiled_vat, three_bookings, trio }
+import ./replies { nothing_to_undo }
+import ./setups { Setup, trio }
 
 with scenarios
 
@@ -150,260 +148,6 @@ test "while the disk is full nothing is confirmed, and a layer that came due set
     scenarios.set_disk_fault(:ok)
     wait(10s)
     expect send("ann", "banners") == "* ann's flag turns blue on the line.\nflag: dry"
-  })
-}
-
-test "when everyone asks at once for the vat to be fed, it's fed once" {
-  with_server(() => {
-    for i in 0..4 { _ = join("dyer-{i}") }
-    _ = join("watcher")
-    play("watcher", ["new flag", "dip 1"])
-    _ = simulate(only: [], () => tasks.map_index(4, i => send("dyer-{i}", "feed")))
-    wait(30s)
-    news = send("watcher", "vat")
-    expect news.count("asks to feed") == 1 and news.count("The yard agrees") == 1
-    expect news.contains("stirs 13 dye into the vat") and news.contains("] 600 of 600")
-  })
-}
-
-test "a dyer with two connections has one vote" {
-  with_server(() => {
-    come_back = join("ann")
-    _ = join("bob")
-    play("again", [come_back])
-    play("ann", ["new flag", "dip 1", "feed"])
-    play("again", ["yes"])
-    play("bob", ["no"])
-    news = send("again", "vat")
-    expect news.contains("The yard doesn't agree") and news.contains("] 587 of 600")
-  })
-}
-
-test "a vote closes and a rest ends by themselves, even across a restart" {
-  with_server(() => {
-    come_back = join("ann")
-    _ = join("bob")
-    play("bob", ["new flag", "dip 1", "rest"])
-    power_loss()
-    start([])
-    play("later", [come_back])
-    wait(20s)
-    expect send("later", "") == "* The yard agrees, and the lid goes on the vat for 12s."
-    wait(12s)
-    expect send("later", "") == lid_comes_off
-  })
-}
-
-// A feeding is carried before Cat has answered, and Ann asks at once for a rest.
-fn feed_and_ask_to_rest() {
-  play("ann", ["feed"])
-  play("bob", ["yes"])
-  expect_vat("ann", 600, 32)
-  play("ann", ["rest"])
-}
-
-test "a late answer to a feeding doesn't count for the rest that follows it" {
-  with_server(() => {
-    _ = gather(one_dip)
-    feed_and_ask_to_rest()
-    for line in ["yes", "no", "yes feed", "no feed"] {
-      expect reply_to("cat", line) == voting_on(:rest)
-      expect reply_to("cat", "vat").contains("1 yes, 0 no")
-    }
-
-    expect send("bob", "") == """
-      * ann asks to rest the vat. Within 20s, say: yes rest, or no rest
-      * ann votes yes.
-      """
-    expect send("cat", "YES Rest") == """
-      You vote yes on whether to rest the vat.
-
-      * The yard agrees, and the lid goes on the vat for 26s.
-      """
-  })
-}
-
-test "a bare yes counts again once the last vote is well over, but the wrong chore never does" {
-  with_server(() => {
-    _ = gather(one_dip)
-    feed_and_ask_to_rest()
-    wait(11s)
-    expect reply_to("cat", "yes feed") == voting_on(:rest)
-    expect send("cat", "yes").ends_with("the lid goes on the vat for 26s.")
-  })
-}
-
-test "a restart doesn't let a late yes through, and asking is still a yes" {
-  with_server(() => {
-    come_back = gather(one_dip)
-    feed_and_ask_to_rest()
-    crash()
-    start([])
-    play("later", [come_back])
-    expect reply_to("later", "yes") == voting_on(:rest)
-    expect send("later", "rest").ends_with("the lid goes on the vat for 26s.")
-  })
-}
-
-test "just after a vote is lost, an answer to the next has to name its chore" {
-  with_server(() => {
-    _ = gather(one_dip)
-    expect reply_to("bob", "yes feed") == no_vote
-    play("ann", ["rest"])
-    play("bob", ["no rest"])
-    expect send("cat", "no").ends_with("* The yard doesn't agree to rest the vat.")
-    expect_vat("cat", 483, 12)
-
-    play("ann", ["feed"])
-    for line in ["rest", "no"] { expect reply_to("bob", line) == voting_on(:feed) }
-    for line in ["yes please", "yes feed rest"] {
-      expect reply_to("bob", line) == "! Write it as: yes [feed|rest]"
-    }
-
-    help = reply_to("bob", "help")
-    expect help.contains("\nyes [feed|rest] ") and help.contains("\nno [feed|rest] ")
-    play("bob", ["yes feed"])
-    expect_vat("bob", 600, 32)
-  })
-}
-
-fn wait_until(time: Duration, since: scenarios.Checkpoint) {
-  wait(time - (checkpoint().at - since.at) * 1ms)
-}
-
-test "a restart doesn't let a late feed through" {
-  with_server(() => {
-    come_back = gather(a_feeding)
-    fed = checkpoint()
-    play("bob", ["dip 9"])
-    crash()
-    start([])
-    play("later", [come_back])
-    wait_until(9s, since: fed)
-    expect reply_to("later", "feed") == just_fed
-    wait_until(10s, since: fed)
-    expect reply_to("later", "feed") == "You ask to feed the vat, and vote yes."
-  })
-}
-
-test "turns are taken with nobody typing, and everyone hears of them" {
-  with_server(() => {
-    _ = gather(lid_on)
-    expect reply_to("cat", "dip 9") == "{vat_resting}\nTo wait your turn: queue 9"
-    help = reply_to("cat", "help")
-    expect help.contains("\nqueue [DEPTH] ") and help.contains("\nunqueue ")
-    follow(three_bookings)
-    for dyer in ["bob", "cat"] { _ = send(dyer, "") }
-
-    wait(16s)
-    for dyer in ["ann", "bob", "cat"] { expect send(dyer, "") == three_turns.join("\n") }
-  })
-}
-
-test "turns that fell due while the server was down are taken as it starts, and just once" {
-  with_server(() => {
-    _ = gather(lid_on + three_bookings)
-    play("cat", ["quit"])
-    crash()
-    wait(1m)
-    start([])
-    seen = reply_to("dan", "join dan\nbanners cat\nbanners bob\nbanners ann\nwho")
-    expect seen.ends_with("""
-      x: on the line, blue in 15s
-
-      x: on the line, blue in 21s
-
-      x: on the line, blue in 24s
-
-      At work: ann, bob, dan
-      """)
-    expect_vat("dan", 314, 22)
-
-    scenarios.kill()
-    start([])
-    _ = join("eve")
-    wait(1m)
-    expect_vat("eve", 314, 22)
-  })
-}
-
-// The vat has 15 dye and 60 air, Bob is waiting, and the server dies just after Ann's `rest`.
-fn crash_during_a_vote_to_rest() {
-  _ = gather(spoiled_vat)
-  play("bob", ["queue 1"])
-  play("ann", ["rest"])
-  scenarios.kill()
-}
-
-test "a rest that's carried while the server is down runs from the close of its vote" {
-  with_server(() => {
-    crash_during_a_vote_to_rest()
-    wait(30s)
-    start([])
-    _ = join("dan")
-    expect reply_to("dan", "vat").starts_with("The vat is resting under its lid. It opens in 30s.")
-    expect reply_to("dan", "banners bob") == "x: waiting for the vat, in place 1"
-  })
-}
-
-test "a whole rest can pass while the server is down, but a turn waits for the start" {
-  with_server(() => {
-    crash_during_a_vote_to_rest()
-    wait(90s)
-    start([])
-    _ = join("dan")
-    expect reply_to("dan", "banners bob") == "x: on the line, blue in 15s"
-    expect_vat("dan", 2, 4)
-  })
-}
-
-test "a place outlasts a power failure, and the queue's need isn't announced again" {
-  with_server(() => {
-    come_back = gather(spoiled_vat)
-    expect send("cat", "queue 9").ends_with(needs_dye)
-    play("bob", ["queue 1"])
-    power_loss()
-    start([])
-    play("later", [come_back])
-    expect send("later", "say hello") == "You say: hello"
-    expect send("later", "queue") == """
-      1. cat's x, depth 9, 117 dye
-      2. bob's x, depth 1, 13 dye
-      The queue needs dye. Try: feed
-      """
-  })
-}
-
-test "when dyers queue and dip at once, each gets a place of their own, and has that turn" {
-  with_server(() => {
-    _ = gather(lid_on)
-    for i in 0..4 { play("dyer-{i}", ["join dyer-{i}\nnew x"]) }
-    replies = simulate(only: [], () => tasks.map_index(4, i => send("dyer-{i}", "queue 2\ndip 1")))
-    _ = send("cat", "")
-    wait(16s)
-    turns = send("cat", "").lines().filter(line => line.contains("has its turn")).map(it => copy it)
-    expect turns.size == 4
-    for ahead, line in turns {
-      i = replies.find_where(reply => reply.contains("You join the queue, in place {ahead + 1}."))
-        else panic("nobody got place {ahead + 1}")
-      expect line.starts_with("* dyer-{i}'s x has its turn, takes 26 dye")
-    }
-
-    expect_vat("cat", 483 - 4 * 26, 4 * 5)
-  })
-}
-
-// This runs many times, with a crash, a power loss or a bad disk at each write and sync in turn.
-test "whatever fails as the lid comes off, each turn is taken once" {
-  with_server(() => {
-    come_back = gather(lid_on + three_bookings)
-    wait(14s)
-    simulate(() => wait(3s))
-
-    wait(10s)
-    play("later", [come_back])
-    expect reply_to("later", "queue") == "Nobody is waiting."
-    expect_vat("later", 314, 22)
   })
 }
 
