@@ -5,7 +5,6 @@ import ../main { join, play, reply_to, send, with_server }
 with scenarios
 
 const closing = "! The yard is closing. Come back later."
-
 const unsure_goodbye = "Goodbye. The yard may not have noted that you left."
 
 test "on a full disk, quit still says goodbye" {
