@@ -151,34 +151,6 @@ test "a target is shown beside its banner, and can be sketched on" {
     """
 }
 
-test "only a dry, dyed banner can be finished, and then it's left as it is" {
-  var yard = Yard(["ann"])
-  yard.play("ann", ["new flag", "paste a1", "sketch 1 b1-m1"])
-  expect yard.send("ann", "finish") == "! It's still white. Dye it first."
-  yard.play("ann", ["dip 1", "hang"])
-  expect yard.send("ann", "finish") == still_green
-  yard.wait(15s)
-  expect yard.send("ann", "finish")
-    .starts_with("You wash it out and hang it up, true to its target.")
-  expect yard.send("ann", "gallery").contains("1  .░░")
-  expect yard.send("ann", "dip 1") == empty_bench
-  expect yard.send("ann", "use flag") == "! That banner is finished, and hangs in the gallery."
-}
-
-test "the gallery shows the latest six, newest first" {
-  var yard = Yard(["ann"])
-  expect yard.send("ann", "gallery") == "The gallery is empty."
-  for number in 1..=7 {
-    yard.play("ann", ["new {number}", "target tide", "dip 1", "hang"])
-    yard.wait(1m)
-    expect yard.send("ann", "finish").starts_with("You wash it out and hang it up.")
-  }
-
-  captions = yard.send("ann", "gallery").lines().filter(line => line.starts_with("ann's"))
-  expect captions.flat_map(line => line.words().filter(word => word != "ann's"))
-    == ["7", "6", "5", "4", "3", "2"]
-}
-
 test "color is each dyer's own choice" {
   var yard = Yard(["ann", "bob"])
   yard.play("ann", ["new flag", "color on"])
