@@ -58,8 +58,8 @@ spec fn dyes_only_bare_squares(before: State, after: State, action: Action) -> B
   }
 }
 
-// What every action promises, whatever else it does. Time has no part in this, so `run` claims the
-// same things again with room for the layers that set and the turns that come.
+// What every action promises, whatever else it does. `run` builds its own claims on this, since
+// they also have to allow for the layers that set and the turns that come during a command.
 spec fn acts_fairly(before: State, after: State, dyer: Name, action: Action, now: Moment) -> Bool {
   after.keeps_promises(before, worked_on(before, dyer, action), kind_of_work(action))
     and after.spares_other_dyers(before, dyer)

@@ -16,7 +16,7 @@ pub data Banner {
   last_slip: Slip? = none,
 }
 
-// That's its name in the yards that are saved.
+// Saved yards have this field under its earlier name.
 pub Banner is store.Row { last_slip as "last_step" }
 
 // These two name the fields that may differ, so one that's added later has to stay the same.
